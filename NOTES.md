@@ -1,0 +1,15 @@
+# Notes
+
+## Open questions
+- **Is a value of nothing but whitespace missing?** SPEC.md says that fields "may be empty". Here a blank value is missing too, since `( )` would look like brackets around nothing. Any other value keeps its whitespace.
+- **What if a value holds a line break?** The result is meant to be one line, and values are meant to come out exactly as given. Here the value wins, and its line break is kept.
+- **Which of two equally strong separators wins?** Here the first one does.
+- **Whose label is a word between two fields,** as in `{weight} kg {height}`? A wrong guess would put it on the wrong value, so the template is refused until its author says.
+
+## Rules that must always hold
+1. A separator appears only between two parts that are both present.
+2. When several separators meet, just one is printed, and none of the others is stronger.
+3. Brackets never surround nothing, and never lose their partner.
+4. My values come out exactly as I gave them, and none is dropped unless an earlier fallback was used in its place.
+5. A label is printed with its field or group, and never without it.
+6. A preview shows what I'd really get if those fields were missing.
