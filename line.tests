@@ -1,0 +1,42 @@
+fn field_after(text: Str, strength: Int, name: Str) -> Part {
+  Part { separator: Separator { text, strength }, label: "", content: :field(name), suffix: "" }
+}
+
+// Gives each of these fields its own name as its value.
+fn line_with(row: [Part], names: [Str]) -> Text {
+  var line = ""
+  write_row(edit line, row, Map.of(names, name => (Text(name), Text(name))))
+  line
+}
+
+test "the strongest separator between two present parts is printed" {
+  row = [
+    field_after("", 0, "a"),
+    field_after(",", 1, "b"),
+    field_after(";", 2, "c"),
+    field_after("/", 1, "d"),
+  ]
+
+  expect line_with(row, ["a", "b", "c", "d"]) == "a,b;c/d"
+  expect line_with(row, ["a", "c"]) == "a;c"
+  expect line_with(row, ["b", "d"]) == "b;d"
+  expect line_with(row, ["a", "d"]) == "a;d"
+}
+
+test "a separator outside the present parts has no say" {
+  row = [field_after("", 0, "a"), field_after(";", 2, "b"), field_after(",", 1, "c")]
+  expect line_with(row, ["b", "c"]) == "b,c"
+  expect line_with(row, ["b"]) == "b"
+  expect line_with(row, []) == ""
+}
+
+test "the first of two equally strong separators wins" {
+  row = [field_after("", 0, "a"), field_after(",", 1, "b"), field_after("/", 1, "c")]
+  expect line_with(row, ["a", "c"]) == "a,c"
+}
+
+test "a label and a suffix come and go with their field" {
+  row = [Part { ..field_after("", 0, "a"), label: "about ", suffix: " kg" }]
+  expect line_with(row, ["a"]) == "about a kg"
+  expect line_with(row, []) == ""
+}

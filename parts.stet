@@ -1,0 +1,12 @@
+// The shape of a template once it has been read: a row of parts, with separators between them.
+
+pub data Separator { text: Text, strength: Int }
+
+// What stands before a row's first part, and between two fields that touch. It gives way to every
+// separator that prints something.
+pub const no_separator = Separator { text: "", strength: -1 }
+
+// The separator is the one before the part. The label and the suffix come and go with the content.
+pub data Part { separator: Separator, label: Text, content: Content, suffix: Text }
+
+pub type Content = fixed(Text) | field(Text)
