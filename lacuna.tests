@@ -1,0 +1,107 @@
+// Fills a template with the named fields, each of which has its name in capitals as its value.
+fn filled(template: Str, names: Str) -> Text {
+  parse(template).fill(Map.of(names.words().list(), name => (Text(name), name.upper_ascii())))
+}
+
+// Returns the mistake in a template, and its column.
+fn mistake_in(template: Str) -> (Mistake, Int)? {
+  _ = parse(template) catch e { return (e.mistake, e.column) }
+  none
+}
+
+test "two commas never touch on a contact card" {
+  card = `{name}, {title}, {city}`
+  expect filled(card, "name title city") == "NAME, TITLE, CITY"
+  expect filled(card, "name city") == "NAME, CITY"
+  expect filled(card, "title city") == "TITLE, CITY"
+  expect filled(card, "name title") == "NAME, TITLE"
+  expect filled(card, "title") == "TITLE"
+  expect filled(card, "") == ""
+}
+
+test "more angle brackets make a stronger separator" {
+  expect filled(`{a}<, >{b}<<; >>{c}`, "a c") == "A; C"
+  expect filled(`{a}<<; >>{b}<, >{c}`, "a c") == "A; C"
+  expect filled(`{a}<<; >>{b}<<< | >>>{c}<, >{d}`, "a d") == "A | D"
+}
+
+test "bare spaces are weaker than bare punctuation, which is as strong as one angle bracket" {
+  expect filled(`{a} {b}, {c}`, "a c") == "A, C"
+  expect filled(`{a} {b}< >{c}, {d}`, "a d") == "A D"
+  expect filled(`{a} — {b}<, >{c}`, "a c") == "A — C"
+  expect filled(`{a}<, >{b} — {c}`, "a c") == "A, C"
+  expect filled(`{a} — {b}<<, >>{c}`, "a c") == "A, C"
+}
+
+test "fields that touch don't swallow a separator" {
+  expect filled(`{a}{b} {c}`, "a b c") == "AB C"
+  expect filled(`{a}{b} {c}`, "a c") == "A C"
+}
+
+test "the spaces around a separator go with it" {
+  expect filled(`{a} <at> {b}`, "a b") == "A at B"
+  expect filled(`{a} <at> {b}`, "a") == "A"
+  expect filled(`{a} <at> {b}`, "b") == "B"
+}
+
+test "spaces at the ends of a template are ignored, unless they're escaped" {
+  expect filled(`  { a }  `, "a") == "A"
+  expect filled(`\ {a}\ `, "a") == " A "
+  expect filled(each("", "  "), "a") == ""
+}
+
+test "a label belongs to the field next to it" {
+  expect filled(`Tel. {phone}<, >{weight} kg`, "phone weight") == "Tel. PHONE, WEIGHT kg"
+  expect filled(`Tel. {phone}<, >{weight} kg`, "weight") == "WEIGHT kg"
+  expect filled(`${price} {unit}!`, "unit") == "UNIT!"
+  expect filled(`${price} {unit}!`, "price") == "$PRICE"
+}
+
+test "text with no field beside it is a part of its own" {
+  expect filled(`Contact<: >{name}`, "name") == "Contact: NAME"
+  expect filled(`Contact<: >{name}`, "") == "Contact"
+}
+
+test "a backslash makes a character ordinary text" {
+  expect filled(`{a}< -\> >\<{b}\> \{\\\}`, "a b") == `A -> <B> {\}`
+}
+
+test "an empty or blank value is missing" {
+  values = Map<Text, Text>.of_pairs([("a", "A"), ("b", each("", " ", "\t\n", "\u{a0}"))])
+  expect parse(`{a}, {b}`).fill(values) == "A"
+}
+
+test "a value is never read as a template, or tidied" {
+  value = each(",", ", ,", " x ", `{b}`, "()", `<, >\`, "one\ntwo", "Acme, Inc.,")
+  values = Map<Text, Text>.of_pairs([("a", value), ("b", "B")])
+  expect parse(`{a}, {b}, {a}`).fill(values) == "{value}, B, {value}"
+}
+
+test "a name can be any column heading" {
+  values = Map<Text, Text>.of_pairs([("Größe (cm)", "180")])
+  expect parse(`{Größe (cm)} cm`).fill(values) == "180 cm"
+}
+
+expect mistake_in("a\nb") == (:line_break, 2)
+expect mistake_in("a\u{2028}") == (:line_break, 2)
+expect mistake_in(`C:\Users`) == (:bad_escape, 3)
+expect mistake_in(`a\`) == (:bad_escape, 2)
+expect mistake_in(`é {a`) == (:unclosed, 3)
+expect mistake_in(`{a}<<,>{b}`) == (:unclosed, 4)
+expect mistake_in(`{a} }`) == (:unopened, 5)
+expect mistake_in(`{a}<,>>{b}`) == (:unopened, 7)
+expect mistake_in(`{a} > {b}`) == (:unopened, 5)
+expect mistake_in(`{ }`) == (:bad_name, 1)
+expect mistake_in(`{a|b}`) == (:bad_name, 1)
+expect mistake_in(`{a}<>{b}`) == (:empty_separator, 4)
+expect mistake_in(`{name} <{email}>`) == (:inside_separator, 9)
+expect mistake_in(`<,>{a}`) == (:lone_separator, 1)
+expect mistake_in(`{a}<,>`) == (:lone_separator, 4)
+expect mistake_in(`{a}<,><;>{b}`) == (:lone_separator, 4)
+expect mistake_in(`{weight} kg {height}`) == (:ambiguous_text, 9)
+expect mistake_in(`{a} \-{b}`) == (:ambiguous_text, 4)
+
+test "a mistake says where it is and what to do" {
+  error = TemplateError { mistake: :lone_separator, column: 4 }
+  expect "{error}" == "column 4: a separator needs a part on each side"
+}

@@ -1,0 +1,21 @@
+// What can be wrong with a template, and what to tell its author.
+
+// The column counts characters, from 1.
+pub data TemplateError { mistake: Mistake, column: Int }
+
+TemplateError is Shown {
+  fn text(self) -> Text { "column {@column}: {@mistake.advice}" }
+}
+
+// Each of these would print something that the author didn't mean, or hide something that they did.
+pub table Mistake  | advice: Str {
+  line_break       | `a template has to be one line`
+  bad_escape       | `a backslash goes before punctuation or a space, so write \\ to print one`
+  unclosed         | `this is never closed, so close it or put \ before it`
+  unopened         | `this closes nothing, so open it or put \ before it`
+  bad_name         | `a field needs a name, with none of < > | \ in it`
+  empty_separator  | `this separator has no text`
+  inside_separator | `a separator holds only text, so put \ before this or before the <`
+  lone_separator   | `a separator needs a part on each side`
+  ambiguous_text   | `this text is between two fields, so put it in < > if it's a separator`
+}

@@ -1,0 +1,153 @@
+// Reads a template's text, and decides which field each piece of fixed text belongs to.
+
+import scan { Scanner }
+import ./mistakes { Mistake, TemplateError }
+import ./parts { Content, Part, Separator, no_separator }
+
+// These separate two fields without being put in < >.
+const separating_marks = ",;:/-–—·•"
+
+type Parser { source: Str, input: Scanner }
+
+pub fn parse(source: Str) -> List<Part> {
+  var parser = Parser { source, input: scan.new(source) }
+  _ = parser.input.eat_chars_while(c => not is_line_break(c))
+  if not parser.input.is_at_end() { fail parser.error(:line_break, parser.input.offset()) }
+
+  parser.input = scan.new(source)
+  parser.input.skip_while(" ")
+  row = parser.read_row()
+  parser.input.skip_while(" ")
+  if not parser.input.is_at_end() { fail parser.error(:unopened, parser.input.offset()) }
+
+  row
+}
+
+// Reads parts and separators, and stops before any spaces that follow the last part.
+fn Parser.read_row(edit self) -> List<Part> {
+  var row = @read_stretch(no_separator)
+  while @next_after_spaces() == '<' {
+    start = @input.offset()
+    separator = @read_separator()
+    stretch = @read_stretch(separator)
+    if row.is_empty() or stretch.is_empty() { fail @error(:lone_separator, start) }
+    row.append(stretch)
+  }
+
+  row
+}
+
+// Reads as far as the next separator in < >. Text before the first field is that field's label,
+// text after the last is that one's suffix, and text between two has to be a separator.
+fn Parser.read_stretch(edit self, separator: Separator) -> List<Part> {
+  var stretch = List<Part>(), text = "", text_start = @input.offset()
+  while not @is_at_end_of_stretch() {
+    text_end = @input.offset()
+    content = @read_content()
+    if content is :fixed(more) {
+      text.add(more)
+      continue
+    }
+
+    stretch.push(
+      if stretch.is_empty() {
+        Part { separator, label: text, content, suffix: "" }
+      } else {
+        Part { separator: @bare_separator(text_start, text_end), label: "", content, suffix: "" }
+      }
+    )
+
+    text = ""
+    text_start = @input.offset()
+  }
+
+  if edit stretch.last() is some(last) {
+    last.suffix = text
+  } else if not text.is_blank() {
+    stretch.push(Part { separator, label: "", content: :fixed(text), suffix: "" })
+  }
+
+  stretch
+}
+
+// This looks at the source, so that an escaped mark is never taken for a separator.
+fn Parser.bare_separator(self, start: Size, end: Size) -> Separator {
+  text = @source[start..end]
+  if text.is_empty() { return no_separator }
+  if text.chars.all(c => c == ' ') { return Separator { text, strength: 0 } }
+  if text.chars.all(c => c == ' ' or separating_marks.chars.has(c)) {
+    return Separator { text, strength: 1 }
+  }
+
+  fail @error(:ambiguous_text, start)
+}
+
+// Reads a separator in < >, whose strength is the number of those. The spaces on each side are part
+// of it, or they'd be left over when it's dropped.
+fn Parser.read_separator(edit self) -> Separator {
+  before = @input.eat_while(" ")
+  start = @input.offset()
+  strength = @input.eat_while("<").size
+  var text = ""
+  while @input.peek() is some(c) and c != '>' {
+    if c is '<' | '{' | '}' { fail @error(:inside_separator, @input.offset()) }
+    text.push_char(@read_character())
+  }
+
+  if not @input.eat(">".repeat(strength)) { fail @error(:unclosed, start) }
+  if text.is_empty() { fail @error(:empty_separator, start) }
+  if @input.peek() == '>' { fail @error(:unopened, @input.offset()) }
+
+  after = @input.eat_while(" ")
+  Separator { text: "{before}{text}{after}", strength }
+}
+
+// Reads a field, a run of spaces or one character of text.
+fn Parser.read_content(edit self) -> Content {
+  match @input.peek() {
+    some('{') => :field(@read_field())
+    some(' ') => :fixed(@input.eat_while(" "))
+    else => :fixed("{@read_character()}")
+  }
+}
+
+fn Parser.read_field(edit self) -> Text {
+  start = @input.offset()
+  _ = @input.eat(`{`)
+  name = @input.eat_until_one_of(ascii_set(`{}`)).trim()
+  if not @input.eat(`}`) { fail @error(:unclosed, start) }
+  if name.is_blank() or name.find_in(ascii_set(`<>|\`)) is not none {
+    fail @error(:bad_name, start)
+  }
+
+  name
+}
+
+// An escaped letter or digit is refused, since \n or C:\Users would silently lose its backslash.
+fn Parser.read_character(edit self) -> Char {
+  start = @input.offset()
+  first = @input.next() else panic("the caller has seen a character")
+  if first != '\\' { return first }
+
+  escaped = @input.next() else fail @error(:bad_escape, start)
+  if escaped is 'a'..='z' | 'A'..='Z' | '0'..='9' { fail @error(:bad_escape, start) }
+
+  escaped
+}
+
+fn Parser.is_at_end_of_stretch(self) -> Bool {
+  next = @next_after_spaces() else return true
+  next is '<' | '>' | '}'
+}
+
+fn Parser.next_after_spaces(self) -> Char? {
+  var ahead = @input
+  ahead.skip_while(" ")
+  ahead.peek()
+}
+
+fn Parser.error(self, mistake: Mistake, at: Size) -> TemplateError {
+  TemplateError { mistake, column: @source[..at].char_count() + 1 }
+}
+
+fn is_line_break(c: Char) -> Bool { Int(c) is 0x0a..=0x0d | 0x85 | 0x2028 | 0x2029 }
