@@ -82,6 +82,63 @@ test "a name can be any column heading" {
   expect parse(`{Größe (cm)} cm`).fill(values) == "180 cm"
 }
 
+test "a group ties a label to its field" {
+  card = `{name} {at {company}}, {Tel. {phone}}`
+  expect filled(card, "name company phone") == "NAME at COMPANY, Tel. PHONE"
+  expect filled(card, "name phone") == "NAME, Tel. PHONE"
+  expect filled(card, "name company") == "NAME at COMPANY"
+}
+
+test "a group's label stays while any of its fields does" {
+  greeting = `Dear {{first} {last}},`
+  expect filled(greeting, "first") == "Dear FIRST,"
+  expect filled(greeting, "last") == "Dear LAST,"
+  expect filled(greeting, "") == ""
+}
+
+test "fixed text alone doesn't keep a group" {
+  expect filled(`{Contact<: >{name}}`, "name") == "Contact: NAME"
+  expect filled(`{Contact<: >{name}}`, "") == ""
+}
+
+test "a group's separators stay inside it" {
+  expect filled(`{a}, {{b}<<; >>{c}}`, "a c") == "A, C"
+  expect filled(`{a}, {{b}<<; >>{c}}, {d}`, "a d") == "A, D"
+}
+
+test "the first fallback that has something is used" {
+  name = `by { {nick} | {first} {last} | an unknown<, >hand }`
+  expect filled(name, "nick first last") == "by NICK"
+  expect filled(name, "first last") == "by FIRST LAST"
+  expect filled(name, "last") == "by LAST"
+  expect filled(name, "") == "by an unknown, hand"
+}
+
+test "each fallback has its own label" {
+  contact = `{name}, {Tel. {phone}|Mail: {email}}`
+  expect filled(contact, "name email") == "NAME, Mail: EMAIL"
+  expect filled(contact, "name") == "NAME"
+}
+
+test "a fixed fallback keeps the group around it" {
+  expect filled(`{by {{author}|Anonymous}}, {year}`, "year") == "by Anonymous, YEAR"
+}
+
+fn nested(depth: Size) -> Text { `{`.repeat(depth) + `{a}` + `}`.repeat(depth) }
+
+test "groups nest 64 deep, and no deeper" {
+  expect filled(nested(64), "a") == "A"
+  expect mistake_in(nested(each(65, 100_000))) == (:too_deep, 65)
+}
+
+expect mistake_in(`{a} {at {b}`) == (:unclosed, 5)
+expect mistake_in(`{{a} > b}`) == (:unopened, 6)
+expect mistake_in(`{a\,}`) == (:bad_name, 1)
+expect mistake_in(`{{a}|}`) == (:empty_choice, 6)
+expect mistake_in(`{{a}|\ }`) == (:empty_choice, 6)
+expect mistake_in(`{{a}|none|{b}}`) == (:unreachable, 11)
+expect mistake_in(`{a} | {b}`) == (:stray_bar, 5)
+expect mistake_in(`{a}{<, >{b}}`) == (:lone_separator, 5)
 expect mistake_in("a\nb") == (:line_break, 2)
 expect mistake_in("a\u{2028}") == (:line_break, 2)
 expect mistake_in(`C:\Users`) == (:bad_escape, 3)

@@ -1,6 +1,6 @@
 // Works out which parts of a template are present, and writes them as a line.
 
-import ./parts { Content, Part, Separator }
+import ./parts { Choice, Content, Group, Part, Separator }
 
 pub type Values = Map<Text, Text>
 
@@ -21,14 +21,30 @@ fn write_content(edit line: Text, content: Content, values: Values) {
   match content {
     :fixed(text) => line.add(text)
     :field(name) => if values.get(name) is some(value) { line.add(value) }
+    :group(group) => write_group(edit line, group, values)
   }
+}
+
+fn write_group(edit line: Text, group: Group, values: Values) {
+  for choice in group.choices {
+    if is_usable(choice, values) { return write_row(edit line, choice.row, values) }
+  }
+
+  if group.default is some(text) { line.add(text) }
 }
 
 fn is_present(content: Content, values: Values) -> Bool {
   match content {
     :fixed(_) => true
     :field(name) => values.get(name) is some(value) and not value.is_blank()
+    :group(group) =>
+      group.default is not none or group.choices.any(choice => is_usable(choice, values))
   }
+}
+
+// Fixed text can't keep a choice alive, since it's only there for the sake of the fields.
+fn is_usable(choice: Choice, values: Values) -> Bool {
+  choice.row.any(part => part.content is not :fixed(_) and is_present(part.content, values))
 }
 
 // Chooses among the separators that stand before these parts. The first one wins a tie.

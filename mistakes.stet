@@ -13,9 +13,13 @@ pub table Mistake  | advice: Str {
   bad_escape       | `a backslash goes before punctuation or a space, so write \\ to print one`
   unclosed         | `this is never closed, so close it or put \ before it`
   unopened         | `this closes nothing, so open it or put \ before it`
-  bad_name         | `a field needs a name, with none of < > | \ in it`
+  bad_name         | `a field needs a name, with none of < > | \ in it. A fallback is {{a}|{b}}`
   empty_separator  | `this separator has no text`
   inside_separator | `a separator holds only text, so put \ before this or before the <`
   lone_separator   | `a separator needs a part on each side`
-  ambiguous_text   | `this text is between two fields, so put it in < > if it's a separator`
+  ambiguous_text   | `this text is between two fields, so put it in < >, or in { } with its field`
+  empty_choice     | `there's nothing to print here`
+  stray_bar        | `a fallback has to be inside { }. For a separator, write <|>`
+  unreachable      | `this fallback would never be used, since the one before it has no field`
+  too_deep         | `groups can only be nested 64 deep`
 }

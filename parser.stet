@@ -2,7 +2,7 @@
 
 import scan { Scanner }
 import ./mistakes { Mistake, TemplateError }
-import ./parts { Content, Part, Separator, no_separator }
+import ./parts { Choice, Content, Group, Part, Separator, no_separator }
 
 // These separate two fields without being put in < >.
 const separating_marks = ",;:/-–—·•"
@@ -16,8 +16,9 @@ pub fn parse(source: Str) -> List<Part> {
 
   parser.input = scan.new(source)
   parser.input.skip_while(" ")
-  row = parser.read_row()
+  row = parser.read_row() catch TooDeep(_) { fail parser.error(:too_deep, parser.input.offset()) }
   parser.input.skip_while(" ")
+  if parser.input.peek() == '|' { fail parser.error(:stray_bar, parser.input.offset()) }
   if not parser.input.is_at_end() { fail parser.error(:unopened, parser.input.offset()) }
 
   row
@@ -102,25 +103,75 @@ fn Parser.read_separator(edit self) -> Separator {
   Separator { text: "{before}{text}{after}", strength }
 }
 
-// Reads a field, a run of spaces or one character of text.
+// Reads a field, a group, a run of spaces or one character of text.
 fn Parser.read_content(edit self) -> Content {
   match @input.peek() {
-    some('{') => :field(@read_field())
+    some('{') => if @is_at_field() { :field(@read_field()) } else { :group(@read_group()) }
     some(' ') => :fixed(@input.eat_while(" "))
     else => :fixed("{@read_character()}")
   }
 }
 
+// Braces are a field unless there's another brace in them. A name can't hold a backslash, so
+// there's no need to look past one.
+fn Parser.is_at_field(self) -> Bool {
+  var ahead = @input
+  _ = ahead.eat(`{`)
+  _ = ahead.eat_until_one_of(ascii_set(`{}\`))
+  ahead.peek() == '}'
+}
+
 fn Parser.read_field(edit self) -> Text {
   start = @input.offset()
   _ = @input.eat(`{`)
-  name = @input.eat_until_one_of(ascii_set(`{}`)).trim()
-  if not @input.eat(`}`) { fail @error(:unclosed, start) }
-  if name.is_blank() or name.find_in(ascii_set(`<>|\`)) is not none {
-    fail @error(:bad_name, start)
-  }
+  name = @input.eat_until('}').trim()
+  _ = @input.eat(`}`)
+  if name.is_blank() or name.find_in(ascii_set("<>|")) is not none { fail @error(:bad_name, start) }
 
   name
+}
+
+fn Parser.read_group(edit self) -> Group {
+  // Deeper groups could overflow a browser's stack. The advice for :too_deep names this number.
+  max_depth 64
+
+  start = @input.offset()
+  _ = @input.eat(`{`)
+  var group = Group { choices: [], default: none }
+  loop {
+    @input.skip_while(" ")
+    choice_start = @input.offset()
+    row = @read_row()
+    @input.skip_while(" ")
+    if @input.is_at_end() { fail @error(:unclosed, start) }
+    if @input.peek() == '>' { fail @error(:unopened, @input.offset()) }
+    if row.is_empty() { fail @error(:empty_choice, choice_start) }
+    if group.default is not none { fail @error(:unreachable, choice_start) }
+
+    if row.all(part => part.content is :fixed(_)) {
+      group.default = fixed_text(row)
+    } else {
+      group.choices.push(Choice { row })
+    }
+
+    if not @input.eat("|") { break }
+  }
+
+  _ = @input.eat(`}`)
+  if group.choices.is_empty() { fail @error(:bad_name, start) }
+
+  group
+}
+
+// Joins a row that has no fields, and so is always printed in full.
+fn fixed_text(row: [Part]) -> Text {
+  var text = ""
+  for part in row {
+    :fixed(words) = part.content else panic("the row has only fixed text")
+    text.add("{part.separator.text}{words}")
+  }
+
+  text
 }
 
 // An escaped letter or digit is refused, since \n or C:\Users would silently lose its backslash.
@@ -137,7 +188,7 @@ fn Parser.read_character(edit self) -> Char {
 
 fn Parser.is_at_end_of_stretch(self) -> Bool {
   next = @next_after_spaces() else return true
-  next is '<' | '>' | '}'
+  next is '<' | '>' | '}' | '|'
 }
 
 fn Parser.next_after_spaces(self) -> Char? {

@@ -9,4 +9,9 @@ pub const no_separator = Separator { text: "", strength: -1 }
 // The separator is the one before the part. The label and the suffix come and go with the content.
 pub data Part { separator: Separator, label: Text, content: Content, suffix: Text }
 
-pub type Content = fixed(Text) | field(Text)
+pub type Content = fixed(Text) | field(Text) | group(Group)
+
+// A group prints the first of its choices that has a field or a group present, or else its default.
+pub data Group { choices: List<Choice>, default: Text? }
+
+pub data Choice { row: List<Part> }
