@@ -124,6 +124,47 @@ test "a fixed fallback keeps the group around it" {
   expect filled(`{by {{author}|Anonymous}}, {year}`, "year") == "by Anonymous, YEAR"
 }
 
+test "brackets go when there's nothing in them" {
+  expect filled(`{name} ({title}), {city}`, "name title city") == "NAME (TITLE), CITY"
+  expect filled(`{name} ({title}), {city}`, "name city") == "NAME, CITY"
+  expect filled(`{name} ({title}), {city}`, "title") == "(TITLE)"
+  expect filled(`{a} [see ({b}) {c}]`, "a") == "A"
+  expect filled(`{a}（{b}）「{c}」`, "a c") == "A「C」"
+}
+
+test "a separator never touches the inside of a bracket" {
+  expect filled(`[{year}, {p. {page}}]`, "year page") == "[YEAR, p. PAGE]"
+  expect filled(`[{year}, {p. {page}}]`, "year") == "[YEAR]"
+  expect filled(`[{year}, {p. {page}}]`, "page") == "[p. PAGE]"
+}
+
+test "brackets keep the spaces just inside them, and can hold fallbacks" {
+  expect filled(`[ {a} {b} ]`, "a") == "[ A ]"
+  expect filled(`({year} | no date)`, "year") == "(YEAR)"
+  expect filled(`({year} | no date)`, "") == "(no date)"
+}
+
+test "brackets with no field in them are part of a label" {
+  expect filled(`Author(s) [all]: {names}`, "names") == "Author(s) [all]: NAMES"
+  expect filled(`Author(s) [all]: {names}`, "") == ""
+  expect filled(`{a}, {{price} (net)}`, "a") == "A"
+}
+
+test "an escaped bracket needs no partner" {
+  expect filled(`1\) {a}`, "a") == "1) A"
+  expect filled(`\[ \] {task}`, "task") == "[ ] TASK"
+}
+
+expect mistake_in(`{a} ()`) == (:empty_choice, 6)
+expect mistake_in(`[ ] {a}`) == (:empty_choice, 3)
+expect mistake_in("(\u{a0})") == (:empty_choice, 2)
+expect mistake_in(`({a}`) == (:unclosed, 1)
+expect mistake_in(`{({a}}`) == (:unclosed, 2)
+expect mistake_in(`({a}]`) == (:unopened, 5)
+expect mistake_in(`1) {a}`) == (:unopened, 2)
+expect mistake_in(`{a}< (>{b}<)>{c}`) == (:inside_separator, 6)
+expect mistake_in("(".repeat(100_000)) == (:too_deep, 65)
+
 fn nested(depth: Size) -> Text { `{`.repeat(depth) + `{a}` + `}`.repeat(depth) }
 
 test "groups nest 64 deep, and no deeper" {

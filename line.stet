@@ -21,11 +21,15 @@ fn write_content(edit line: Text, content: Content, values: Values) {
   match content {
     :fixed(text) => line.add(text)
     :field(name) => if values.get(name) is some(value) { line.add(value) }
-    :group(group) => write_group(edit line, group, values)
+    :group(group) => {
+      if group.brackets is some(pair) { line.add(pair.opening) }
+      write_choice(edit line, group, values)
+      if group.brackets is some(pair) { line.add(pair.closing) }
+    }
   }
 }
 
-fn write_group(edit line: Text, group: Group, values: Values) {
+fn write_choice(edit line: Text, group: Group, values: Values) {
   for choice in group.choices {
     if is_usable(choice, values) { return write_row(edit line, choice.row, values) }
   }

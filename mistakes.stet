@@ -19,7 +19,7 @@ pub table Mistake  | advice: Str {
   lone_separator   | `a separator needs a part on each side`
   ambiguous_text   | `this text is between two fields, so put it in < >, or in { } with its field`
   empty_choice     | `there's nothing to print here`
-  stray_bar        | `a fallback has to be inside { }. For a separator, write <|>`
+  stray_bar        | `a fallback has to be inside { } or brackets. For a separator, write <|>`
   unreachable      | `this fallback would never be used, since the one before it has no field`
-  too_deep         | `groups can only be nested 64 deep`
+  too_deep         | `groups and brackets can only be nested 64 deep`
 }

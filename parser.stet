@@ -2,10 +2,25 @@
 
 import scan { Scanner }
 import ./mistakes { Mistake, TemplateError }
-import ./parts { Choice, Content, Group, Part, Separator, no_separator }
+import ./parts { Brackets, Choice, Content, Group, Part, Separator, no_separator }
 
 // These separate two fields without being put in < >.
 const separating_marks = ",;:/-–—·•"
+
+// Quotation marks aren't here, since the same one opens in some languages and closes in others.
+const bracket_pairs = [
+  ('(', ')'),
+  ('[', ']'),
+  ('⟨', '⟩'),
+  ('（', '）'),
+  ('［', '］'),
+  ('【', '】'),
+  ('〔', '〕'),
+  ('〈', '〉'),
+  ('《', '》'),
+  ('「', '」'),
+  ('『', '』'),
+]
 
 type Parser { source: Str, input: Scanner }
 
@@ -91,7 +106,7 @@ fn Parser.read_separator(edit self) -> Separator {
   strength = @input.eat_while("<").size
   var text = ""
   while @input.peek() is some(c) and c != '>' {
-    if c is '<' | '{' | '}' { fail @error(:inside_separator, @input.offset()) }
+    if c is '<' | '{' | '}' or is_bracket(c) { fail @error(:inside_separator, @input.offset()) }
     text.push_char(@read_character())
   }
 
@@ -105,11 +120,12 @@ fn Parser.read_separator(edit self) -> Separator {
 
 // Reads a field, a group, a run of spaces or one character of text.
 fn Parser.read_content(edit self) -> Content {
-  match @input.peek() {
-    some('{') => if @is_at_field() { :field(@read_field()) } else { :group(@read_group()) }
-    some(' ') => :fixed(@input.eat_while(" "))
-    else => :fixed("{@read_character()}")
-  }
+  next = @input.peek() else panic("the stretch hasn't ended")
+  if next == '{' { return @read_braces() }
+  if closer_of(next) is some(closer) { return @read_brackets(closer) }
+  if next == ' ' { return :fixed(@input.eat_while(" ")) }
+
+  :fixed("{@read_character()}")
 }
 
 // Braces are a field unless there's another brace in them. A name can't hold a backslash, so
@@ -131,20 +147,48 @@ fn Parser.read_field(edit self) -> Text {
   name
 }
 
-fn Parser.read_group(edit self) -> Group {
+fn Parser.read_braces(edit self) -> Content {
+  if @is_at_field() { return :field(@read_field()) }
+
+  start = @input.offset()
+  group = @read_group('}')
+  if group.choices.is_empty() { fail @error(:bad_name, start) }
+
+  :group(group)
+}
+
+// Brackets are a group that prints its own ends. With no field in them, as in "Author(s)", they're
+// just text.
+fn Parser.read_brackets(edit self, closer: Char) -> Content {
+  group = @read_group(closer)
+  if group.choices.is_empty() and group.brackets is some(pair) and group.default is some(text) {
+    return :fixed("{pair.opening}{text}{pair.closing}")
+  }
+
+  :group(group)
+}
+
+// Reads the choices between the next character and its closer.
+fn Parser.read_group(edit self, closer: Char) -> Group {
   // Deeper groups could overflow a browser's stack. The advice for :too_deep names this number.
   max_depth 64
 
   start = @input.offset()
-  _ = @input.eat(`{`)
-  var group = Group { choices: [], default: none }
+  _ = @input.next()
+  @input.skip_while(" ")
+  opening = @input.text_since(start)
+  var group = Group { brackets: none, choices: [], default: none }
   loop {
-    @input.skip_while(" ")
     choice_start = @input.offset()
     row = @read_row()
+    choice_end = @input.offset()
     @input.skip_while(" ")
-    if @input.is_at_end() { fail @error(:unclosed, start) }
-    if @input.peek() == '>' { fail @error(:unopened, @input.offset()) }
+    ender_start = @input.offset()
+    ender = @input.next() else fail @error(:unclosed, start)
+    if ender != '|' and ender != closer {
+      fail if ender == '}' { @error(:unclosed, start) } else { @error(:unopened, ender_start) }
+    }
+
     if row.is_empty() { fail @error(:empty_choice, choice_start) }
     if group.default is not none { fail @error(:unreachable, choice_start) }
 
@@ -154,13 +198,16 @@ fn Parser.read_group(edit self) -> Group {
       group.choices.push(Choice { row })
     }
 
-    if not @input.eat("|") { break }
+    if ender == closer {
+      if closer != '}' {
+        group.brackets = Brackets { opening, closing: @input.text_since(choice_end) }
+      }
+
+      return group
+    }
+
+    @input.skip_while(" ")
   }
-
-  _ = @input.eat(`}`)
-  if group.choices.is_empty() { fail @error(:bad_name, start) }
-
-  group
 }
 
 // Joins a row that has no fields, and so is always printed in full.
@@ -188,7 +235,7 @@ fn Parser.read_character(edit self) -> Char {
 
 fn Parser.is_at_end_of_stretch(self) -> Bool {
   next = @next_after_spaces() else return true
-  next is '<' | '>' | '}' | '|'
+  next is '<' | '>' | '}' | '|' or is_closer(next)
 }
 
 fn Parser.next_after_spaces(self) -> Char? {
@@ -200,5 +247,11 @@ fn Parser.next_after_spaces(self) -> Char? {
 fn Parser.error(self, mistake: Mistake, at: Size) -> TemplateError {
   TemplateError { mistake, column: @source[..at].char_count() + 1 }
 }
+
+fn closer_of(c: Char) -> Char? { bracket_pairs.first_where(pair => pair.0 == c)?.1 }
+
+fn is_closer(c: Char) -> Bool { bracket_pairs.any(pair => pair.1 == c) }
+
+fn is_bracket(c: Char) -> Bool { closer_of(c) is not none or is_closer(c) }
 
 fn is_line_break(c: Char) -> Bool { Int(c) is 0x0a..=0x0d | 0x85 | 0x2028 | 0x2029 }

@@ -12,6 +12,9 @@ pub data Part { separator: Separator, label: Text, content: Content, suffix: Tex
 pub type Content = fixed(Text) | field(Text) | group(Group)
 
 // A group prints the first of its choices that has a field or a group present, or else its default.
-pub data Group { choices: List<Choice>, default: Text? }
+pub data Group { brackets: Brackets?, choices: List<Choice>, default: Text? }
+
+// Each includes any spaces that were written just inside it.
+pub data Brackets { opening: Text, closing: Text }
 
 pub data Choice { row: List<Part> }
