@@ -6,10 +6,18 @@ pub module
 import ./line
 import ./mistakes
 import ./parser
-import ./parts { Part }
+import ./parts { Part, add_field_names }
 
 pub type TemplateError = mistakes.TemplateError
 pub type Mistake = mistakes.Mistake
+
+// A preview was asked to leave out a field that nothing has. It's probably misspelled, and carrying
+// on would show a line that looks fine because nothing was left out of it.
+pub data UnknownField { name: Text }
+
+UnknownField is Shown {
+  fn text(self) -> Text { "there's no field named {@name}" }
+}
 
 pub type Template { row: List<Part> }
 
@@ -22,4 +30,30 @@ pub fn Template.fill(self, values: Map<Text, Text>) -> Text {
   var filled = ""
   line.write_row(edit filled, @row, values)
   filled
+}
+
+// Returns the name of each field once, in the order in which they're first written.
+pub fn Template.fields(self) -> List<Text> {
+  var names = Set<Text>()
+  add_field_names(edit names, @row)
+  names.keys()
+}
+
+// Shows the line without these fields. Each of the others stands for itself, as in "{name}".
+pub fn Template.preview(self, without: [Str] = []) -> Text fails UnknownField {
+  @preview_with(Map.of(@fields(), name => (name, "\{{name}}")), without)
+}
+
+// Shows the line that these values would give if the named fields were missing too. Each name has
+// to be a field of the template or a key of the values.
+pub fn Template.preview_with(self, values: Map<Text, Text>, without: [Str]) -> Text
+    fails UnknownField {
+  fields = Set.of(@fields())
+  var remaining = copy values
+  for name in without {
+    if not fields.has(name) and not values.has(name) { fail UnknownField { name } }
+    _ = remaining.swap_remove(name)
+  }
+
+  @fill(remaining)
 }

@@ -165,6 +165,32 @@ expect mistake_in(`1) {a}`) == (:unopened, 2)
 expect mistake_in(`{a}< (>{b}<)>{c}`) == (:inside_separator, 6)
 expect mistake_in("(".repeat(100_000)) == (:too_deep, 65)
 
+test "each field is listed once, in the order written" {
+  expect parse(`{{nick}|{name}} ({title}, {name})`).fields() == ["nick", "name", "title"]
+  expect parse("Hello").fields() == []
+}
+
+test "a preview needs no values" {
+  card = parse(`{{nick}|{name}} ({title}), {city}`)
+  expect card.preview() == `{nick} ({title}), {city}`
+  expect card.preview(without: ["title"]) == `{nick}, {city}`
+  expect card.preview(without: ["city", "nick", "city"]) == `{name} ({title})`
+  expect card.preview(without: card.fields()) == ""
+}
+
+test "a preview can leave fields out of real values" {
+  card = parse(`{name}, {title}, {city}`)
+  values = Map<Text, Text>.of_pairs([("name", "Ann"), ("city", "Oslo"), ("age", "40")])
+  expect card.preview_with(values, without: ["name"]) == "Oslo"
+  expect card.preview_with(values, without: ["title", "age"]) == "Ann, Oslo"
+}
+
+test "a preview refuses a misspelled field" {
+  card = parse(`{name}, {title}`)
+  expect card.preview(without: ["name", "titel"]) fails UnknownField { name: "titel" }
+  expect card.preview_with(Map(), without: ["titel"]) fails UnknownField { name: "titel" }
+}
+
 fn nested(depth: Size) -> Text { `{`.repeat(depth) + `{a}` + `}`.repeat(depth) }
 
 test "groups nest 64 deep, and no deeper" {

@@ -18,3 +18,14 @@ pub data Group { brackets: Brackets?, choices: List<Choice>, default: Text? }
 pub data Brackets { opening: Text, closing: Text }
 
 pub data Choice { row: List<Part> }
+
+// Adds the name of each field, in the order in which they're written.
+pub fn add_field_names(edit names: Set<Text>, row: [Part]) {
+  for part in row {
+    match part.content {
+      :fixed(_) => {}
+      :field(name) => names.add(name)
+      :group(group) => for choice in group.choices { add_field_names(edit names, choice.row) }
+    }
+  }
+}
