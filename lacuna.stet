@@ -7,6 +7,7 @@ import ./line
 import ./mistakes
 import ./parser
 import ./parts { Part, add_field_names }
+import ./rules
 
 pub type TemplateError = mistakes.TemplateError
 pub type Mistake = mistakes.Mistake
@@ -27,6 +28,8 @@ pub fn parse(text: Str) -> Template fails TemplateError { Template { row: parser
 // Returns the line for these values. A field is missing if it has no value, or one that's empty or
 // all whitespace. Values that the template doesn't ask for are ignored.
 pub fn Template.fill(self, values: Map<Text, Text>) -> Text {
+  claim result.bytes == rules.text_of(rules.row_pieces(@row, @row.size, values))
+
   var filled = ""
   line.write_row(edit filled, @row, values)
   filled

@@ -1,15 +1,22 @@
 // Works out which parts of a template are present, and writes them as a line.
 
 import ./parts { Choice, Content, Group, Part, Separator }
+import ./rules
 
 pub type Values = Map<Text, Text>
 
 // Writes the parts that are present, with one separator between each and the next.
 pub fn write_row(edit line: Text, row: [Part], values: Values) {
+  claim line.bytes == old line.bytes + rules.text_of(rules.row_pieces(row, row.size, values))
+
   var previous: Int? = none
   for at, part in row {
+    invariant (previous else -1) == rules.last_present(row, at, values)
+    invariant previous is none or previous != -1
+    invariant line.bytes == old line.bytes + rules.text_of(rules.row_pieces(row, at, values))
+
     if not is_present(part.content, values) { continue }
-    if previous is some(before) { line.add(strongest_separator(row[before + 1..at + 1]).text) }
+    if previous is some(before) { line.add(strongest_separator(row, before + 1, at).text) }
     line.add(part.label)
     write_content(edit line, part.content, values)
     line.add(part.suffix)
@@ -18,6 +25,8 @@ pub fn write_row(edit line: Text, row: [Part], values: Values) {
 }
 
 fn write_content(edit line: Text, content: Content, values: Values) {
+  claim line.bytes == old line.bytes + rules.text_of(rules.content_pieces(content, values))
+
   match content {
     :fixed(text) => line.add(text)
     :field(name) => if values.get(name) is some(value) { line.add(value) }
@@ -30,6 +39,8 @@ fn write_content(edit line: Text, content: Content, values: Values) {
 }
 
 fn write_choice(edit line: Text, group: Group, values: Values) {
+  claim line.bytes == old line.bytes + rules.text_of(rules.choice_pieces(group, values))
+
   for choice in group.choices {
     if is_usable(choice, values) { return write_row(edit line, choice.row, values) }
   }
@@ -38,6 +49,8 @@ fn write_choice(edit line: Text, group: Group, values: Values) {
 }
 
 fn is_present(content: Content, values: Values) -> Bool {
+  claim result == rules.present(content, values)
+
   match content {
     :fixed(_) => true
     :field(name) => values.get(name) is some(value) and not value.is_blank()
@@ -48,16 +61,21 @@ fn is_present(content: Content, values: Values) -> Bool {
 
 // Fixed text can't keep a choice alive, since it's only there for the sake of the fields.
 fn is_usable(choice: Choice, values: Values) -> Bool {
+  claim result == rules.usable(choice, values)
+
   choice.row.any(part => part.content is not :fixed(_) and is_present(part.content, values))
 }
 
-// Chooses among the separators that stand before these parts. The first one wins a tie.
-fn strongest_separator(row: [Part]) -> read Separator {
-  require not row.is_empty()
+// Chooses among the separators that stand before the parts from `first` to `last`.
+fn strongest_separator(row: [Part], first: Int, last: Int) -> read Separator {
+  require 0 <= first <= last < row.size
+  claim result == row[rules.winner(row, first, last)].separator
 
-  var winner = 0
-  for at, part in row {
-    if part.separator.strength > row[winner].separator.strength { winner = at }
+  var winner = first
+  for at in first + 1..last + 1 {
+    invariant winner == rules.winner(row, first, at - 1)
+
+    if row[at].separator.strength > row[winner].separator.strength { winner = at }
   }
 
   row[winner].separator

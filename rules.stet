@@ -1,0 +1,97 @@
+// Says what a line should be, for the claims in line.stet. Nothing here runs. A line is described
+// as a list of pieces, so that a claim can tell a separator from a comma inside a value.
+
+import ./parts { Choice, Content, Group, Part }
+
+pub type Piece =
+  | value(Text)
+  | fixed(Text)
+  | label(Text)
+  | suffix(Text)
+  | separator(Text)
+  | opening(Text)
+  | closing(Text)
+
+pub spec fn text_of(pieces: [Piece]) -> [u8] { pieces.flat_map(piece => bytes_of(piece)) }
+
+pub spec fn bytes_of(piece: Piece) -> [u8] {
+  match piece {
+    :value(text) | :fixed(text) | :label(text) | :suffix(text) => text.bytes
+    :separator(text) | :opening(text) | :closing(text) => text.bytes
+  }
+}
+
+pub spec fn present(content: Content, values: Map<Text, Text>) -> Bool {
+  match content {
+    :fixed(_) => true
+    :field(name) => values.get(name) is some(value) and not value.is_blank()
+    :group(group) => group.default is not none
+      or any choice in group.choices { usable(choice, values) }
+  }
+}
+
+pub spec fn usable(choice: Choice, values: Map<Text, Text>) -> Bool {
+  any part in choice.row {
+    part.content is not :fixed(_) and present(part.content, values)
+  }
+}
+
+// The position of the last part that's present among the first `count`, or -1 if there's none.
+pub spec fn last_present(row: [Part], count: Int, values: Map<Text, Text>) -> Int {
+  claim -1 <= result < max(count, 0) and result < row.size
+
+  if not (0 < count <= row.size) { return -1 }
+  if present(row[count - 1].content, values) {
+    count - 1
+  } else {
+    last_present(row, count - 1, values)
+  }
+}
+
+// Of the parts from `first` to `last`, the position of the one whose separator wins.
+pub spec fn winner(row: [Part], first: Int, last: Int) -> Int {
+  claim first <= result <= max(first, last)
+
+  if not (0 <= first < last < row.size) { return first }
+  earlier = winner(row, first, last - 1)
+  if row[last].separator.strength > row[earlier].separator.strength { last } else { earlier }
+}
+
+// What's printed between the part at `at` and the last one before it that's present.
+pub spec fn gap_pieces(row: [Part], at: Int, values: Map<Text, Text>) -> [Piece] {
+  previous = last_present(row, at, values)
+  if previous < 0 or at >= row.size { return [] }
+  [:separator(row[winner(row, previous + 1, at)].separator.text)]
+}
+
+// What the first `count` parts of a row print.
+pub spec fn row_pieces(row: [Part], count: Int, values: Map<Text, Text>) -> [Piece] {
+  if not (0 < count <= row.size) { return [] }
+  before = row_pieces(row, count - 1, values)
+  if not present(row[count - 1].content, values) { return before }
+  before + gap_pieces(row, count - 1, values) + part_pieces(row[count - 1], values)
+}
+
+pub spec fn part_pieces(part: Part, values: Map<Text, Text>) -> [Piece] {
+  [Piece.label(part.label)] + content_pieces(part.content, values) + [Piece.suffix(part.suffix)]
+}
+
+pub spec fn content_pieces(content: Content, values: Map<Text, Text>) -> [Piece] {
+  match content {
+    :fixed(text) => [:fixed(text)]
+    :field(name) => if values.get(name) is some(value) { [:value(value)] } else { [] }
+    :group(group) => {
+      inside = choice_pieces(group, values)
+      pair = group.brackets else return inside
+      [Piece.opening(pair.opening)] + inside + [Piece.closing(pair.closing)]
+    }
+  }
+}
+
+pub spec fn choice_pieces(group: Group, values: Map<Text, Text>) -> [Piece] {
+  if group.choices.find_where(choice => usable(choice, values)) is some(at) {
+    return row_pieces(group.choices[at].row, group.choices[at].row.size, values)
+  }
+
+  if group.default is some(text) { [:fixed(text)] } else { [] }
+}
