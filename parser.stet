@@ -22,6 +22,9 @@ const bracket_pairs = [
   ('『', '』'),
 ]
 
+// Text is read a little at a time, and only later known to be a label, a separator or a part.
+type Item = text(Text) | content(Content)
+
 type Parser { source: Str, input: Scanner }
 
 pub fn parse(source: Str) -> List<Part> {
@@ -59,10 +62,12 @@ fn Parser.read_stretch(edit self, separator: Separator) -> List<Part> {
   var stretch = List<Part>(), text = "", text_start = @input.offset()
   while not @is_at_end_of_stretch() {
     text_end = @input.offset()
-    content = @read_content()
-    if content is :fixed(more) {
-      text.add(more)
-      continue
+    content = match @read_item() {
+      :content(found) => found
+      :text(more) => {
+        text.add(more)
+        continue
+      }
     }
 
     stretch.push(
@@ -119,13 +124,13 @@ fn Parser.read_separator(edit self) -> Separator {
 }
 
 // Reads a field, a group, a run of spaces or one character of text.
-fn Parser.read_content(edit self) -> Content {
+fn Parser.read_item(edit self) -> Item {
   next = @input.peek() else panic("the stretch hasn't ended")
-  if next == '{' { return @read_braces() }
+  if next == '{' { return :content(@read_braces()) }
   if closer_of(next) is some(closer) { return @read_brackets(closer) }
-  if next == ' ' { return :fixed(@input.eat_while(" ")) }
+  if next == ' ' { return :text(@input.eat_while(" ")) }
 
-  :fixed("{@read_character()}")
+  :text("{@read_character()}")
 }
 
 // Braces are a field unless there's another brace in them. A name can't hold a backslash, so
@@ -159,13 +164,13 @@ fn Parser.read_braces(edit self) -> Content {
 
 // Brackets are a group that prints its own ends. With no field in them, as in "Author(s)", they're
 // just text.
-fn Parser.read_brackets(edit self, closer: Char) -> Content {
+fn Parser.read_brackets(edit self, closer: Char) -> Item {
   group = @read_group(closer)
   if group.choices.is_empty() and group.brackets is some(pair) and group.default is some(text) {
-    return :fixed("{pair.opening}{text}{pair.closing}")
+    return :text("{pair.opening}{text}{pair.closing}")
   }
 
-  :group(group)
+  :content(:group(group))
 }
 
 // Reads the choices between the next character and its closer.
@@ -193,6 +198,7 @@ fn Parser.read_group(edit self, closer: Char) -> Group {
     if group.default is not none { fail @error(:unreachable, choice_start) }
 
     if row.all(part => part.content is :fixed(_)) {
+      // allow(slow-guard): it runs once for each default, and stops at its first visible character.
       group.default = fixed_text(row)
     } else {
       group.choices.push(Choice { row })

@@ -9,10 +9,13 @@ pub const no_separator = Separator { text: "", strength: -1 }
 // The separator is the one before the part. The label and the suffix come and go with the content.
 pub data Part { separator: Separator, label: Text, content: Content, suffix: Text }
 
-pub type Content = fixed(Text) | field(Text) | group(Group)
+// Text that counts as a part can't be blank, or brackets and separators would be kept for nothing.
+pub type Words = Text where not it.is_blank()
+
+pub type Content = fixed(Words) | field(Text) | group(Group)
 
 // A group prints the first of its choices that has a field or a group present, or else its default.
-pub data Group { brackets: Brackets?, choices: List<Choice>, default: Text? }
+pub data Group { brackets: Brackets?, choices: List<Choice>, default: Words? }
 
 // Each includes any spaces that were written just inside it.
 pub data Brackets { opening: Text, closing: Text }

@@ -51,6 +51,10 @@ pub spec fn last_present(row: [Part], count: Int, values: Map<Text, Text>) -> In
 // Of the parts from `first` to `last`, the position of the one whose separator wins.
 pub spec fn winner(row: [Part], first: Int, last: Int) -> Int {
   claim first <= result <= max(first, last)
+  claim if 0 <= first and last < row.size {
+    (every at in first..last + 1 { row[at].separator.strength <= row[result].separator.strength })
+      and every at in first..result { row[at].separator.strength < row[result].separator.strength }
+  }
 
   if not (0 <= first < last < row.size) { return first }
   earlier = winner(row, first, last - 1)
