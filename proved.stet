@@ -116,3 +116,57 @@ pub proof fn strongest_wins(row: [Part], left: Int, right: Int, values: Map<Text
       + [Piece.separator(row[chosen].separator.text)]
       + part_pieces(row[right], values)
 }
+
+// Whether this field is in the content, other than behind a fallback that's used in its place.
+spec fn asks_for(content: Content, name: Text, values: Map<Text, Text>) -> Bool {
+  match content {
+    :fixed(_) => false
+    :field(own_name) => own_name == name
+    :group(group) => any at in 0..group.choices.size {
+      (every earlier in 0..at { not usable(group.choices[earlier], values) })
+        and any part in group.choices[at].row { asks_for(part.content, name, values) }
+    }
+  }
+}
+
+// A value that the template asks for is printed whole, whatever else is missing.
+pub proof fn no_value_is_lost(
+  row: [Part],
+  at: Int,
+  count: Int,
+  name: Text,
+  value: Text,
+  values: Map<Text, Text>,
+) {
+  require 0 <= at < count <= row.size
+  require values.get(name) == value and not value.is_blank()
+  require asks_for(row[at].content, name, values)
+  claim present(row[at].content, values)
+  claim row_pieces(row, count, values).has(:value(value))
+
+  if at == count - 1 {
+    content_keeps_value(row[at].content, name, value, values)
+  } else {
+    no_value_is_lost(row, at, count - 1, name, value, values)
+  }
+}
+
+proof fn content_keeps_value(content: Content, name: Text, value: Text, values: Map<Text, Text>) {
+  require values.get(name) == value and not value.is_blank()
+  require asks_for(content, name, values)
+  claim present(content, values)
+  claim content_pieces(content, values).has(:value(value))
+
+  if content is :group(group) {
+    prove every choice in group.choices {
+      every at in 0..choice.row.size {
+        if asks_for(choice.row[at].content, name, values) {
+          usable(choice, values)
+            and row_pieces(choice.row, choice.row.size, values).has(:value(value))
+        }
+      }
+    } by {
+      no_value_is_lost(choice.row, at, choice.row.size, name, value, values)
+    }
+  }
+}
