@@ -51,12 +51,23 @@ pub fn Template.preview(self, without: [Str] = []) -> Text fails UnknownField {
 // to be a field of the template or a key of the values.
 pub fn Template.preview_with(self, values: Map<Text, Text>, without: [Str]) -> Text
     fails UnknownField {
+  claim if succeeds { result == @fill(leave_out(values, without)) }
+  claim if without.all(name => values.has(name)) { succeeds }
+
   fields = Set.of(@fields())
-  var remaining = copy values
-  for name in without {
-    if not fields.has(name) and not values.has(name) { fail UnknownField { name } }
-    _ = remaining.swap_remove(name)
+  if without.first_where(name => not fields.has(name) and not values.has(name)) is some(name) {
+    fail UnknownField { name }
   }
 
-  @fill(remaining)
+  @fill(leave_out(values, without))
+}
+
+fn leave_out(values: Map<Text, Text>, names: [Str]) -> Map<Text, Text> {
+  claim every name: Text {
+    result.get(name) == if names.has(name) { none } else { values.get(name) }
+  }
+
+  var remaining = copy values
+  for name in names { _ = remaining.swap_remove(name) }
+  remaining
 }
