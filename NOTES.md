@@ -13,3 +13,13 @@
 4. My values come out exactly as I gave them, and none is dropped unless an earlier fallback was used in its place.
 5. A label is printed with its field or group, and never without it.
 6. A preview shows what I'd really get if those fields were missing.
+
+## Other rules
+- A template with no fields is allowed, and so is an empty one.
+- Spaces around a field's name are ignored. Spaces just inside brackets are printed with the brackets.
+- Two fields may touch, as in `{a}{b}`. That gap gives way to any separator that it meets.
+- A separator in `< >` needs some text, and a part on each side within its own group. Braces and brackets in it have to be escaped.
+- A backslash before an ASCII letter or digit is refused, so that `\n` or `C:\Users` never loses its backslash unnoticed.
+- An empty fallback is refused, and so is one that comes after plain text.
+- A plain-text fallback counts as present, so it keeps the labels, brackets and groups around it.
+- Only a template's first mistake is reported, and a line break is reported before any other. Its column counts characters from 1.

@@ -223,6 +223,7 @@ expect mistake_in(`<,>{a}`) == (:lone_separator, 1)
 expect mistake_in(`{a}<,>`) == (:lone_separator, 4)
 expect mistake_in(`{a}<,><;>{b}`) == (:lone_separator, 4)
 expect mistake_in(`{weight} kg {height}`) == (:ambiguous_text, 9)
+expect mistake_in(`{name} \<{email}\>`) == (:ambiguous_text, 7)
 expect mistake_in(`{a} \-{b}`) == (:ambiguous_text, 4)
 
 test "a mistake says where it is and what to do" {

@@ -1,0 +1,47 @@
+// The examples in README.md.
+
+import lacuna
+
+fn filled(template: Str, names: [Str]) -> Text {
+  lacuna.parse(template).fill(Map.of(names, name => (Text(name), name.upper_ascii())))
+}
+
+test "the first example" {
+  card = lacuna.parse(`{name} ({title}), {city} <<—>> Tel. {phone}`)
+  ann = Map<Text, Text>.of_pairs([("name", "Ann Lee"), ("title", ""), ("phone", "555 0100")])
+
+  expect card.fill(ann) == "Ann Lee — Tel. 555 0100"
+  expect card.preview_with(ann, without: ["phone"]) == "Ann Lee"
+  expect card.preview(without: ["title", "phone"]) == `{name}, {city}`
+}
+
+expect filled(`{name}, {title}, {city}`, ["name", "city"]) == "NAME, CITY"
+expect filled(`{name} <at> {firm}`, ["firm"]) == "FIRM"
+expect filled(`{name}, {title} <<—>> {city}`, ["name", "city"]) == "NAME — CITY"
+expect filled(`Tel. {phone} <·> {age} years`, ["age"]) == "AGE years"
+expect filled(`{name} ({title}, {firm})`, ["name", "firm"]) == "NAME (FIRM)"
+expect filled(`{name} ({title}, {firm})`, ["name"]) == "NAME"
+expect filled(`{name}, {Tel. {phone}}, {city}`, ["name", "city"]) == "NAME, CITY"
+expect filled(`Dear {{first} {last}},`, ["last"]) == "Dear LAST,"
+expect filled(`{{nick}|{first} {last}|Anonymous}`, ["last"]) == "LAST"
+expect filled(`{{nick}|{first} {last}|Anonymous}`, []) == "Anonymous"
+expect filled(`{name} {\<{email}\>}`, ["name", "email"]) == "NAME <EMAIL>"
+expect filled(`"{{first} {last}}"`, ["last"]) == `"LAST"`
+expect filled(`{{weight} kg} {height}`, ["height"]) == "HEIGHT"
+expect filled(`{name}<, >Tel. {phone}`, ["phone"]) == "Tel. PHONE"
+
+expect lacuna.parse(`{name}, Tel. {phone}`) fails lacuna.TemplateError {
+  mistake: :ambiguous_text,
+  ..,
+}
+
+test "each bare mark that's listed is a separator" {
+  mark = each(",", ";", ":", "/", "-", "–", "—", "·", "•")
+  expect filled("\{a} \{b}{mark}\{c}", ["a", "c"]) == "A{mark}C"
+}
+
+test "each pair that's listed is a pair of brackets" {
+  pair = each("()", "[]", "⟨⟩", "（）", "［］", "【】", "〔〕", "〈〉", "《》", "「」", "『』")
+    .char_list()
+  expect filled("{pair[0]}\{a}, \{b}{pair[1]}", ["b"]) == "{pair[0]}B{pair[1]}"
+}
