@@ -77,7 +77,9 @@ These hold for any template that has been read, and any values, whenever the cal
 - A value that isn't blank is printed byte for byte, unless its field is in a fallback that comes after the one that was used.
 - `preview_with` gives the same line as `fill` does when those values are removed.
 
-The proofs are about the template's own separators and brackets. A value, or text that you've escaped, can look like anything.
+Those are about the template's own separators and brackets. A value, or text that you've escaped, can look like anything.
+
+It's also proved that `parse` never loops forever, whatever text it's given.
 
 ## What's only tested
 Reading a template is only tested: that is, which text counts as a label, a separator or a bracket, how strong each separator is, and which mistakes are refused. So are `fields`, the stand-ins that `preview` shows, when a preview refuses a name, and that no call panics. The tests compare generated templates with a plain model, and try every template of up to five tokens. That a fixed part isn't blank is checked as each template is read.

@@ -28,6 +28,8 @@ type Item = text(Text) | content(Content)
 type Parser { source: Str, input: Scanner }
 
 pub fn parse(source: Str) -> List<Part> {
+  claim terminates
+
   var parser = Parser { source, input: scan.new(source) }
   _ = parser.input.eat_chars_while(c => not is_line_break(c))
   if not parser.input.is_at_end() { fail parser.error(:line_break, parser.input.offset()) }
@@ -44,8 +46,13 @@ pub fn parse(source: Str) -> List<Part> {
 
 // Reads parts and separators, and stops before any spaces that follow the last part.
 fn Parser.read_row(edit self) -> List<Part> {
+  claim if succeeds { @input.remaining() <= old @input.remaining() }
+
   var row = @read_stretch(no_separator)
   while @next_after_spaces() == '<' {
+    invariant @input.remaining() <= old @input.remaining()
+    decreases @input.remaining()
+
     start = @input.offset()
     separator = @read_separator()
     stretch = @read_stretch(separator)
@@ -59,8 +66,12 @@ fn Parser.read_row(edit self) -> List<Part> {
 // Reads as far as the next separator in < >. Text before the first field is that field's label,
 // text after the last is that one's suffix, and text between two has to be a separator.
 fn Parser.read_stretch(edit self, separator: Separator) -> List<Part> {
+  claim if succeeds { @input.remaining() <= old @input.remaining() }
+
   var stretch = List<Part>(), text = "", text_start = @input.offset()
   while not @is_at_end_of_stretch() {
+    invariant @input.remaining() <= old @input.remaining()
+
     text_end = @input.offset()
     content = match @read_item() {
       :content(found) => found
@@ -106,11 +117,15 @@ fn Parser.bare_separator(self, start: Size, end: Size) -> Separator {
 // Reads a separator in < >, whose strength is the number of those. The spaces on each side are part
 // of it, or they'd be left over when it's dropped.
 fn Parser.read_separator(edit self) -> Separator {
+  claim if succeeds { @input.remaining() < old @input.remaining() }
+
   before = @input.eat_while(" ")
   start = @input.offset()
   strength = @input.eat_while("<").size
   var text = ""
   while @input.peek() is some(c) and c != '>' {
+    invariant @input.remaining() + min(text.size, 1) <= old @input.remaining()
+
     if c is '<' | '{' | '}' or is_bracket(c) { fail @error(:inside_separator, @input.offset()) }
     text.push_char(@read_character())
   }
@@ -125,12 +140,14 @@ fn Parser.read_separator(edit self) -> Separator {
 
 // Reads a field, a group, a run of spaces or one character of text.
 fn Parser.read_item(edit self) -> Item {
+  claim if succeeds { @input.remaining() < old @input.remaining() }
+
   next = @input.peek() else panic("the stretch hasn't ended")
   if next == '{' { return :content(@read_braces()) }
   if closer_of(next) is some(closer) { return @read_brackets(closer) }
-  if next == ' ' { return :text(@input.eat_while(" ")) }
 
-  :text("{@read_character()}")
+  spaces = @input.eat_while(" ")
+  :text(if spaces.is_empty() { "{@read_character()}" } else { spaces })
 }
 
 // Braces are a field unless there's another brace in them. A name can't hold a backslash, so
@@ -175,6 +192,8 @@ fn Parser.read_brackets(edit self, closer: Char) -> Item {
 
 // Reads the choices between the next character and its closer.
 fn Parser.read_group(edit self, closer: Char) -> Group {
+  claim if succeeds { @input.remaining() < old @input.remaining() }
+
   // Deeper groups could overflow a browser's stack. The advice for :too_deep names this number.
   max_depth 64
 
