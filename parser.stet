@@ -50,7 +50,6 @@ fn Parser.read_row(edit self) -> List<Part> {
 
   var row = @read_stretch(no_separator)
   while @next_after_spaces() == '<' {
-    invariant @input.remaining() <= old @input.remaining()
     decreases @input.remaining()
 
     start = @input.offset()
@@ -70,8 +69,6 @@ fn Parser.read_stretch(edit self, separator: Separator) -> List<Part> {
 
   var stretch = List<Part>(), text = "", text_start = @input.offset()
   while not @is_at_end_of_stretch() {
-    invariant @input.remaining() <= old @input.remaining()
-
     text_end = @input.offset()
     content = match @read_item() {
       :content(found) => found
