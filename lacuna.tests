@@ -230,3 +230,35 @@ test "a mistake says where it is and what to do" {
   error = TemplateError { mistake: :lone_separator, column: 4 }
   expect "{error}" == "column 4: a separator needs a part on each side"
 }
+
+fn refused_at(template: Str) -> Int? { mistake_in(template)?.1 }
+
+test "a mark in a label is refused where it could join two parts" {
+  expect refused_at(`{name}{, {title}}{, {city}}`) == 8
+  expect refused_at(`{name}{, Tel. {phone}}`) == 8
+  expect refused_at(`{name} ({title}{, {firm}})`) == 17
+  expect refused_at(`{name}, {{title}{, {firm}}}`) == 18
+  expect refused_at(`{{name}, }{city}`) == 8
+  expect refused_at(`{name}, <at> {firm}`) == 7
+  expect refused_at(`{name} {{; {a}} {b}}`) == 10
+  expect refused_at(`{x} {-{y}}`) == 6
+}
+
+test "an escaped mark stays with its field" {
+  expect filled(`{host}{\:{port}}`, "host port") == "HOST:PORT"
+  expect filled(`{host}{\:{port}}`, "port") == ":PORT"
+}
+
+test "a label keeps a mark that has no other part beyond it" {
+  expect filled(`- {item}`, "item") == "- ITEM"
+  expect filled(`{Dear {name},|Hello,}`, "name") == "Dear NAME,"
+  expect filled(`{Dear {name},|Hello,}`, "") == "Hello,"
+  expect filled(`{{a}|/{b}}`, "b") == "/B"
+  expect filled(`{name} (-{discount})`, "name discount") == "NAME (-DISCOUNT)"
+  expect filled(`{name} (-{discount})`, "name") == "NAME"
+}
+
+test "a mark is just text at a label's inner end, or in a plain fallback" {
+  expect filled(`{name}, {Tel: {phone}}`, "phone") == "Tel: PHONE"
+  expect filled(`{name}, {{score}|-}`, "name") == "NAME, -"
+}
