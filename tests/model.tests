@@ -117,6 +117,37 @@ test "a preview is the model's line for the fields that are left" (row: Row, hid
   expect template.preview_with(values_for(15), without) == expected_line(row, left)
 }
 
+// Whether the line's one · has a part on each side, once the separators are taken out. A value is
+// V, and a labeled one starts with T and ends with x.
+fn mark_joins_parts(line: Str) -> Bool {
+  packed =
+    line.replace("Tel.", "T").replace("(x)", "x").char_list().filter(c => not " ,/—;|".chars.has(c))
+  at = packed.find('·') else return false
+  packed.get(at - 1) is some('V' | ')' | ']' | 'x')
+    and packed.get(at + 1) is some('V' | '(' | '[' | 'T')
+}
+
+// This knows nothing of which templates are refused, and looks only at the lines.
+test "wherever a mark is typed, if it can join two parts it's never printed without both" (
+  row: Row,
+) {
+  // A mark in plain text is printed as it was written, so there's none of that here.
+  source = source_of(row).replace("|none", "").char_list()
+  every_set = List.filled_by(16, mask => Map.of(values_for(mask).keys(), name => (name, Text("V"))))
+  for at in 0..=source.size {
+    var marked = ""
+    for c in source[..at] { marked.push_char(c) }
+    marked.add("·")
+    for c in source[at..] { marked.push_char(c) }
+
+    template = lacuna.parse(marked) catch _ { continue }
+    lines = every_set.map(values => template.fill(values)).filter(line => line.contains("·"))
+    if lines.any(line => mark_joins_parts(line)) {
+      expect (marked, lines.first_where(line => not mark_joins_parts(line))) == (marked, none)
+    }
+  }
+}
+
 // Every short string of these is tried, which covers templates that nobody would think to write.
 const tokens = [`{a}`, `{b}`, `{`, `}`, "(", ")", "|", "<;>", " ", "x", `\`]
 

@@ -1,0 +1,167 @@
+// Compares the package with a plain model of which marks in labels are refused, on generated
+// templates that have labels everywhere.
+
+import lacuna
+
+type Mark = Int where 0 <= it < 9
+
+const marks = [",", ";", ":", "/", "-", "–", "—", "·", "•"]
+
+// What labels and plain text are made of.
+type Bit = mark(Mark) | escaped_mark(Mark) | word | escaped_space | escaped_backslash | aside
+
+fn written(bit: Bit) -> Text {
+  match bit {
+    :mark(mark) => marks[mark]
+    :escaped_mark(mark) => `\` + marks[mark]
+    :word => "é"
+    :escaped_space => `\ `
+    :escaped_backslash => `\\`
+    :aside => "(-x<;>y,)"
+  }
+}
+
+fn printed(bit: Bit) -> Text {
+  match bit {
+    :mark(mark) | :escaped_mark(mark) => marks[mark]
+    :word => "é"
+    :escaped_space => " "
+    :escaped_backslash => `\`
+    :aside => "(-x;y,)"
+  }
+}
+
+type Label = List<Bit> where it.size <= 2
+type Name = a | b | c
+type Labeled { label: Label, node: Node, suffix: Label }
+type Part = labeled(Labeled) | bare(Node) | plain(Mark)
+type Node = field(Name) | group(Group)
+type Group { is_bracketed: Bool, first: Row, fallbacks: List<Row>, default: Mark? }
+
+// One part always has a field, or the row would be plain text.
+type Row { before: List<Part>, middle: Labeled, after: List<Part> }
+
+fn parts_of(row: Row) -> List<Part> { row.before + [Part.labeled(row.middle)] + row.after }
+
+fn rows_of(group: Group) -> List<Row> { [group.first] + group.fallbacks }
+
+fn labeled_of(part: Part) -> Labeled? {
+  match part {
+    :labeled(labeled) => labeled
+    :bare(node) => Labeled { label: [], node, suffix: [] }
+    :plain(_) => none
+  }
+}
+
+// Two parts touch, unless there's text between them.
+fn touch(left: Part, right: Part) -> Bool {
+  labeled_of(left)?.suffix.size == 0 and labeled_of(right)?.label.size == 0
+}
+
+// A template's source, with the columns of the marks that have to be refused.
+type Draft { padding: Text, source: Text = "", columns: List<Int> = [] }
+
+// The flags say whether the template has another part before and after the row.
+fn Draft.add_row(edit self, row: Row, has_before: Bool, has_after: Bool) {
+  parts = parts_of(row)
+  @source.add(@padding)
+  for at, part in parts {
+    if at > 0 and not touch(parts[at - 1], part) { @source.add("{@padding}<_>{@padding}") }
+    if part is :plain(mark) { @source.add(marks[mark]) }
+    if labeled_of(part) is some(labeled) {
+      @add_labeled(labeled, has_before or at > 0, has_after or at < parts.size - 1)
+    }
+  }
+
+  @source.add(@padding)
+}
+
+fn Draft.add_labeled(edit self, labeled: Labeled, has_before: Bool, has_after: Bool) {
+  for at, bit in labeled.label { @add_bit(bit, has_before and at == 0) }
+
+  match labeled.node {
+    :field(name) => @source.add("\{{name.name}}")
+    :group(group) => {
+      is_open = not group.is_bracketed
+      @source.add(if is_open { `{` } else { "[" })
+      for at, row in rows_of(group) {
+        if at > 0 { @source.add("|") }
+        @add_row(row, is_open and has_before, is_open and has_after)
+      }
+
+      if group.default is some(mark) { @source.add("|{marks[mark]}{@padding}") }
+      @source.add(if is_open { `}` } else { "]" })
+    }
+  }
+
+  for at, bit in labeled.suffix { @add_bit(bit, has_after and at == labeled.suffix.size - 1) }
+}
+
+fn Draft.add_bit(edit self, bit: Bit, faces_a_part: Bool) {
+  if faces_a_part and bit is :mark(_) { @columns.push(@source.char_count() + 1) }
+  @source.add(written(bit))
+}
+
+fn expected_line(row: Row, names: [Name], padding: Str) -> Text {
+  parts = parts_of(row)
+  var line = "", gap = ""
+  for at, part in parts {
+    if at > 0 and not touch(parts[at - 1], part) { gap = "{padding}_{padding}" }
+    words = expected_words(part, names, padding)
+    if words.is_empty() { continue }
+    line = if line.is_empty() { words } else { line + gap + words }
+    gap = ""
+  }
+
+  line
+}
+
+fn expected_words(part: Part, names: [Name], padding: Str) -> Text {
+  if part is :plain(mark) { return marks[mark] }
+  labeled = labeled_of(part) else panic("only plain text has no labels")
+  inside = expected_inside(labeled.node, names, padding) else return ""
+  labeled.label.map(printed).join("") + inside + labeled.suffix.map(printed).join("")
+}
+
+fn expected_inside(node: Node, names: [Name], padding: Str) -> Text? {
+  match node {
+    :field(name) => if names.has(name) { name.name.upper_ascii() } else { none }
+    :group(group) => {
+      used = rows_of(group).first_where(
+        row => parts_of(row)
+          .any(part => part is not :plain(_) and expected_words(part, names, padding) != "")
+      )
+      line = if used is some(row) {
+        expected_line(row, names, padding)
+      } else {
+        Text(marks[try group.default])
+      }
+
+      if group.is_bracketed { "[{padding}{line}{padding}]" } else { line }
+    }
+  }
+}
+
+fn refused_at(source: Str) -> Int? {
+  _ = lacuna.parse(source) catch error { return error.column }
+  none
+}
+
+test "each mark that faces another part is refused in turn, and a backslash keeps it" (
+  row: Row,
+  names: List<Name>,
+  is_padded: Bool,
+) {
+  var draft = Draft { padding: if is_padded { " " } else { "" } }
+  draft.add_row(row, has_before: false, has_after: false)
+
+  var source = copy draft.source
+  for escaped_so_far, column in draft.columns {
+    expect (source, refused_at(source)) == (source, column + escaped_so_far)
+    offset = source.char_list()[..column + escaped_so_far - 1].sum(c => c.utf8_size())
+    source.insert(offset, `\`)
+  }
+
+  values = Map.of(names, name => (Text(name.name), name.name.upper_ascii()))
+  expect lacuna.parse(source).fill(values) == expected_line(row, names, draft.padding)
+}
