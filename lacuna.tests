@@ -231,17 +231,39 @@ test "a mistake says where it is and what to do" {
   expect "{error}" == "column 4: a separator needs a part on each side"
 }
 
-fn refused_at(template: Str) -> Int? { mistake_in(template)?.1 }
-
 test "a mark in a label is refused where it could join two parts" {
-  expect refused_at(`{name}{, {title}}{, {city}}`) == 8
-  expect refused_at(`{name}{, Tel. {phone}}`) == 8
-  expect refused_at(`{name} ({title}{, {firm}})`) == 17
-  expect refused_at(`{name}, {{title}{, {firm}}}`) == 18
-  expect refused_at(`{{name}, }{city}`) == 8
-  expect refused_at(`{name}, <at> {firm}`) == 7
-  expect refused_at(`{name} {{; {a}} {b}}`) == 10
-  expect refused_at(`{x} {-{y}}`) == 6
+  expect mistake_in(`{name}{, {title}}{, {city}}`) == (:ambiguous_mark, 8)
+  expect mistake_in(`{name}{, Tel. {phone}}`) == (:ambiguous_mark, 8)
+  expect mistake_in(`{name} ({title}{, {firm}})`) == (:ambiguous_mark, 17)
+  expect mistake_in(`{name}, {{title}{, {firm}}}`) == (:ambiguous_mark, 18)
+  expect mistake_in(`{{name}, }{city}`) == (:ambiguous_mark, 8)
+  expect mistake_in(`{name}, <at> {firm}`) == (:ambiguous_mark, 7)
+  expect mistake_in(`{name} {{; {a}} {b}}`) == (:ambiguous_mark, 10)
+  expect mistake_in(`{x} {-{y}}`) == (:ambiguous_mark, 6)
+}
+
+test "the first mark is reported, even if a later one is deeper" {
+  expect mistake_in(`{a}{, {{b}{; {c}}}}`) == (:ambiguous_mark, 5)
+  expect mistake_in(`{{a},}({b}{; {c}})`) == (:ambiguous_mark, 5)
+}
+
+test "a mark takes its turn among a template's other mistakes" {
+  expect mistake_in(`{a}{, {b}} {c`) == (:ambiguous_mark, 5)
+  expect mistake_in(`{a}{, {b}`) == (:unclosed, 4)
+  expect mistake_in(`{a} kg {b}{, {c}}`) == (:ambiguous_text, 4)
+  expect mistake_in(`{a}{, {b}}` + "\n") == (:line_break, 11)
+}
+
+test "a refused mark comes with both ways to mend it" {
+  error = TemplateError { mistake: :ambiguous_mark, column: 8 }
+  expect "{error}"
+    == `column 8: move the mark between the parts, or put \ before it to keep it with its field`
+}
+
+test "only an unescaped, ordinary space is skipped on the way to a mark" {
+  expect mistake_in(`{a}{  , {b}}`) == (:ambiguous_mark, 7)
+  expect filled(`{a}{\ , {b}}`, "b") == " , B"
+  expect filled("\{a}\{\u{a0}: \{b}}", "b") == "\u{a0}: B"
 }
 
 test "an escaped mark stays with its field" {

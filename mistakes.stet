@@ -22,4 +22,5 @@ pub table Mistake  | advice: Str {
   stray_bar        | `a fallback has to be inside { } or brackets. For a separator, write <|>`
   unreachable      | `this fallback would never be used, since the one before it has no field`
   too_deep         | `groups and brackets can only be nested 64 deep`
+  ambiguous_mark   | `move the mark between the parts, or put \ before it to keep it with its field`
 }

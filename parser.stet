@@ -25,7 +25,17 @@ const bracket_pairs = [
 // Text is read a little at a time, and only later known to be a label, a separator or a part.
 type Item = text(Text) | content(Content)
 
-type Parser { source: Str, input: Scanner }
+type Parser {
+  source: Str,
+  input: Scanner,
+
+  // The first mark that ends a suffix, and is refused if another part follows.
+  trailing_mark: Size? = none,
+
+  // The first mark that's refused. Those inside a group are found before those that lead up to it,
+  // so reading goes on after one is found.
+  refused_mark: Size? = none,
+}
 
 pub fn parse(source: Str) -> List<Part> {
   claim terminates
@@ -36,25 +46,30 @@ pub fn parse(source: Str) -> List<Part> {
 
   parser.input = scan.new(source)
   parser.input.skip_while(" ")
-  row = parser.read_row() catch TooDeep(_) { fail parser.error(:too_deep, parser.input.offset()) }
+  row = parser.read_row(follows_part: false) catch TooDeep(_) {
+    fail parser.error(:too_deep, parser.input.offset())
+  }
+
   parser.input.skip_while(" ")
   if parser.input.peek() == '|' { fail parser.error(:stray_bar, parser.input.offset()) }
   if not parser.input.is_at_end() { fail parser.error(:unopened, parser.input.offset()) }
+  if parser.refused_mark is some(at) { fail parser.error(:ambiguous_mark, at) }
 
   row
 }
 
-// Reads parts and separators, and stops before any spaces that follow the last part.
-fn Parser.read_row(edit self) -> List<Part> {
+// Reads parts and separators, and stops before any spaces that follow the last part. `follows_part`
+// says whether another part comes before them, in the same brackets and the same fallbacks.
+fn Parser.read_row(edit self, follows_part: Bool) -> List<Part> {
   claim if succeeds { @input.remaining() <= old @input.remaining() }
 
-  var row = @read_stretch(no_separator)
+  var row = @read_stretch(no_separator, follows_part)
   while @next_after_spaces() == '<' {
     decreases @input.remaining()
 
     start = @input.offset()
     separator = @read_separator()
-    stretch = @read_stretch(separator)
+    stretch = @read_stretch(separator, follows_part: true)
     if row.is_empty() or stretch.is_empty() { fail @error(:lone_separator, start) }
     row.append(stretch)
   }
@@ -64,13 +79,18 @@ fn Parser.read_row(edit self) -> List<Part> {
 
 // Reads as far as the next separator in < >. Text before the first field is that field's label,
 // text after the last is that one's suffix, and text between two has to be a separator.
-fn Parser.read_stretch(edit self, separator: Separator) -> List<Part> {
+fn Parser.read_stretch(edit self, separator: Separator, follows_part: Bool) -> List<Part> {
   claim if succeeds { @input.remaining() <= old @input.remaining() }
 
   var stretch = List<Part>(), text = "", text_start = @input.offset()
+  var item_start = text_start
+
+  // Unescaped spaces are never read at either end of a stretch, so they can't hide a mark.
+  leading_mark = if follows_part { @mark_at(text_start) } else { none }
   while not @is_at_end_of_stretch() {
-    text_end = @input.offset()
-    content = match @read_item() {
+    item_start = @input.offset()
+    mark_before = @trailing_mark else leading_mark
+    content = match @read_item(follows_part or not stretch.is_empty()) {
       :content(found) => found
       :text(more) => {
         text.add(more)
@@ -78,11 +98,12 @@ fn Parser.read_stretch(edit self, separator: Separator) -> List<Part> {
       }
     }
 
+    @refuse_mark(mark_before)
     stretch.push(
       if stretch.is_empty() {
         Part { separator, label: text, content, suffix: "" }
       } else {
-        Part { separator: @bare_separator(text_start, text_end), label: "", content, suffix: "" }
+        Part { separator: @bare_separator(text_start, item_start), label: "", content, suffix: "" }
       }
     )
 
@@ -92,11 +113,25 @@ fn Parser.read_stretch(edit self, separator: Separator) -> List<Part> {
 
   if edit stretch.last() is some(last) {
     last.suffix = text
+    @trailing_mark = @trailing_mark else @mark_at(item_start)
   } else if not text.is_blank() {
+    @refuse_mark(@trailing_mark)
     stretch.push(Part { separator, label: "", content: :fixed(text), suffix: "" })
   }
 
   stretch
+}
+
+// Returns an item's offset if it's a mark. An escaped one starts with \, and so doesn't count.
+fn Parser.mark_at(self, at: Size) -> Size? {
+  if separating_marks.chars.has(try scan.new(@source[at..]).peek()) { at } else { none }
+}
+
+// A mark at the outer end of a label, with another part beyond it, may be meant to join the two, as
+// in {a}{, {b}}, or be a sign, as in {x} {-{y}}. As a label it would dangle, and as a separator it
+// would be lost.
+fn Parser.refuse_mark(edit self, mark: Size?) {
+  if mark is some(at) { @refused_mark = min(at, @refused_mark else at) }
 }
 
 // This looks at the source, so that an escaped mark is never taken for a separator.
@@ -136,11 +171,11 @@ fn Parser.read_separator(edit self) -> Separator {
 }
 
 // Reads a field, a group, a run of spaces or one character of text.
-fn Parser.read_item(edit self) -> Item {
+fn Parser.read_item(edit self, follows_part: Bool) -> Item {
   claim if succeeds { @input.remaining() < old @input.remaining() }
 
   next = @input.peek() else panic("the stretch hasn't ended")
-  if next == '{' { return :content(@read_braces()) }
+  if next == '{' { return :content(@read_braces(follows_part)) }
   if closer_of(next) is some(closer) { return @read_brackets(closer) }
 
   spaces = @input.eat_while(" ")
@@ -166,11 +201,11 @@ fn Parser.read_field(edit self) -> Text {
   name
 }
 
-fn Parser.read_braces(edit self) -> Content {
+fn Parser.read_braces(edit self, follows_part: Bool) -> Content {
   if @is_at_field() { return :field(@read_field()) }
 
   start = @input.offset()
-  group = @read_group('}')
+  group = @read_group('}', follows_part)
   if group.choices.is_empty() { fail @error(:bad_name, start) }
 
   :group(group)
@@ -179,7 +214,11 @@ fn Parser.read_braces(edit self) -> Content {
 // Brackets are a group that prints its own ends. With no field in them, as in "Author(s)", they're
 // just text.
 fn Parser.read_brackets(edit self, closer: Char) -> Item {
-  group = @read_group(closer)
+  // The marks on one side of a bracket have nothing to do with the parts on the other.
+  outer_mark = @trailing_mark
+  group = @read_group(closer, follows_part: false)
+  @trailing_mark = outer_mark
+
   if group.choices.is_empty() and group.brackets is some(pair) and group.default is some(text) {
     return :text("{pair.opening}{text}{pair.closing}")
   }
@@ -188,7 +227,7 @@ fn Parser.read_brackets(edit self, closer: Char) -> Item {
 }
 
 // Reads the choices between the next character and its closer.
-fn Parser.read_group(edit self, closer: Char) -> Group {
+fn Parser.read_group(edit self, closer: Char, follows_part: Bool) -> Group {
   claim if succeeds { @input.remaining() < old @input.remaining() }
 
   // Deeper groups could overflow a browser's stack. The advice for :too_deep names this number.
@@ -199,9 +238,15 @@ fn Parser.read_group(edit self, closer: Char) -> Group {
   @input.skip_while(" ")
   opening = @input.text_since(start)
   var group = Group { brackets: none, choices: [], default: none }
+  var trailing_mark: Size? = none
   loop {
     choice_start = @input.offset()
-    row = @read_row()
+
+    // A choice doesn't follow the one before it, but what follows the group follows them all.
+    @trailing_mark = none
+    row = @read_row(follows_part)
+    trailing_mark = trailing_mark else @trailing_mark
+
     choice_end = @input.offset()
     @input.skip_while(" ")
     ender_start = @input.offset()
@@ -225,6 +270,7 @@ fn Parser.read_group(edit self, closer: Char) -> Group {
         group.brackets = Brackets { opening, closing: @input.text_since(choice_end) }
       }
 
+      @trailing_mark = trailing_mark
       return group
     }
 
@@ -266,9 +312,16 @@ fn Parser.next_after_spaces(self) -> Char? {
   ahead.peek()
 }
 
+// Only the first mistake is reported, and that may be a mark that has already been refused.
 fn Parser.error(self, mistake: Mistake, at: Size) -> TemplateError {
-  TemplateError { mistake, column: @source[..at].char_count() + 1 }
+  if @refused_mark is some(mark) and mark < at {
+    return TemplateError { mistake: :ambiguous_mark, column: @column_of(mark) }
+  }
+
+  TemplateError { mistake, column: @column_of(at) }
 }
+
+fn Parser.column_of(self, at: Size) -> Int { @source[..at].char_count() + 1 }
 
 fn closer_of(c: Char) -> Char? { bracket_pairs.first_where(pair => pair.0 == c)?.1 }
 
