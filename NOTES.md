@@ -5,6 +5,7 @@
 - **What if a value holds a line break?** The result is meant to be one line, and values are meant to come out exactly as given. Here the value wins, and its line break is kept.
 - **Which of two equally strong separators wins?** Here the first one does.
 - **Whose label is a word between two fields,** as in `{weight} kg {height}`? A wrong guess would put it on the wrong value, so the template is refused until its author says.
+- **Does an escaped space, a tab or a no-break space hide a label's mark?** Here it does, since those are ordinary text everywhere else in a template. So `{a}{\ , {b}}` is accepted, and its comma stays with `b`.
 
 ## Rules that must always hold
 1. A separator appears only between two parts that are both present.
@@ -13,6 +14,7 @@
 4. My values come out exactly as I gave them, and none is dropped unless an earlier fallback was used in its place.
 5. A label is printed with its field or group, and never without it.
 6. A preview shows what I'd really get if those fields were missing.
+7. An unescaped comma or other mark that joins two parts is never printed with one of them missing.
 
 ## Other rules
 - A template with no fields is allowed, and so is an empty one.
@@ -20,6 +22,7 @@
 - Two fields may touch, as in `{a}{b}`. That gap gives way to any separator that it meets.
 - A separator in `< >` needs some text, and a part on each side within its own group. Braces and brackets in it have to be escaped.
 - A backslash before an ASCII letter or digit is refused, so that `\n` or `C:\Users` never loses its backslash unnoticed.
+- Of several marks in a row, only the one at a label's outer end is refused, so escaping that one keeps them all.
 - An empty fallback is refused, and so is one that comes after plain text.
 - A plain-text fallback counts as present, so it keeps the labels, brackets and groups around it.
 - Only a template's first mistake is reported, and a line break is reported before any other. Its column counts characters from 1.

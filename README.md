@@ -59,6 +59,16 @@ In these examples, each field that exists has its name in capitals as its value.
 
 Text that could belong to either of two fields, as in `{weight} kg {height}`, is refused. Write `{{weight} kg} {height}`. The same goes for a label next to a bare comma: write `{name}, {Tel. {phone}}` or `{name}<, >Tel. {phone}`.
 
+**A mark at the outer end of a label** is refused if there's another part beyond it, since it could be a separator or a sign. The marks are the nine in the table above. A label before a field or a group can't begin with one if another part comes before it, and a label after one can't end with one if another part comes after it. Unescaped spaces don't hide the mark. The other part may be outside any number of braces, but doesn't count if it's outside the nearest brackets, or in another fallback of the same group. The error gives the column of the first such mark. Move the mark between the parts, or put a backslash before it to keep it with its field.
+
+| Refused | Write | Fields that exist | Line |
+|-|-|-|-|
+| `{name}{, {title}}{, {city}}` | `{name}, {title}, {city}` | title, city | `TITLE, CITY` |
+| `{name}, <at> {firm}` | `{name}<, at >{firm}` | name | `NAME` |
+| `{host}{:{port}}` | `{host}{\:{port}}` | port | `:PORT` |
+
+So `- {item}`, `{name} (-{discount})` and `{name}, {Tel: {phone}}` are all fine. Plain text that's a part or a fallback of its own isn't a label, so `{name}, {{score}|-}` is fine too.
+
 **Groups** are braces with fields inside them. A group is printed if any field or group in it is. Its separators stay inside it, and never meet those outside.
 
 **Brackets** are groups that print their own ends. They are `( )`, `[ ]`, `⟨ ⟩` and the East Asian `（） ［］ 【】 〔〕 〈〉 《》 「」 『』`. They have to be paired, and can't be empty. With no field inside, as in `Author(s): {names}`, they're just text. Groups and brackets can be nested 64 deep.
@@ -77,9 +87,9 @@ These hold for any template that has been read, and any values, whenever the cal
 - A value that isn't blank is printed byte for byte, unless its field is in a fallback that comes after the one that was used.
 - `preview_with` gives the same line as `fill` does when those values are removed.
 
-Those are about the template's own separators and brackets. A value, or text that you've escaped, can look like anything.
+Those are about the template's own separators and brackets. A value, a label or plain text can look like anything.
 
 It's also proved that `parse` never loops forever, whatever text it's given.
 
 ## What's only tested
-Reading a template is only tested: that is, which text counts as a label, a separator or a bracket, how strong each separator is, and which mistakes are refused. So are `fields`, the stand-ins that `preview` shows, when a preview refuses a name, and that no call panics. The tests compare generated templates with a plain model, and try every template of up to five tokens. That a fixed part isn't blank is checked as each template is read.
+Reading a template is only tested: that is, which text counts as a label, a separator or a bracket, how strong each separator is, and which mistakes are refused, such as a mark in a label that could be left dangling. So are `fields`, the stand-ins that `preview` shows, when a preview refuses a name, and that no call panics. The tests compare generated templates with plain models, type a mark at every position in them, and try every template of up to five tokens. That a fixed part isn't blank is checked as each template is read.

@@ -35,6 +35,15 @@ expect lacuna.parse(`{name}, Tel. {phone}`) fails lacuna.TemplateError {
   ..,
 }
 
+test "a mark at the outer end of a label is refused" {
+  template = each(`{name}{, {title}}{, {city}}`, `{name}, <at> {firm}`, `{host}{:{port}}`)
+  expect lacuna.parse(template) fails lacuna.TemplateError { mistake: :ambiguous_mark, .. }
+}
+
+expect filled(`{name}, {title}, {city}`, ["title", "city"]) == "TITLE, CITY"
+expect filled(`{name}<, at >{firm}`, ["name"]) == "NAME"
+expect filled(`{host}{\:{port}}`, ["port"]) == ":PORT"
+
 test "each bare mark that's listed is a separator" {
   mark = each(",", ";", ":", "/", "-", "–", "—", "·", "•")
   expect filled("\{a} \{b}{mark}\{c}", ["a", "c"]) == "A{mark}C"
