@@ -6,13 +6,39 @@ import lacuna
 
 type Name = a | b | c | d
 
-table Gap   | written: Str | printed: Str | strength: Int {
-  space     | " "          | " "          | 0
-  comma     | ", "         | ", "         | 1
-  slash     | "</>"        | "/"          | 1
-  dash      | " <<—>> "    | " — "        | 2
-  semicolon | "<<; >>"     | "; "         | 2
-  bar       | "<<< | >>>"  | " | "        | 3
+const bare_marks = [",", ";", ":", "/", "-", "–", "—", "·", "•"]
+
+type BareMark = Int where 0 <= it < 9
+
+table Angled | written: Str | printed: Str | strength: Int {
+  slash      | "</>"        | "/"          | 1
+  dash       | " <<—>> "    | " — "        | 2
+  semicolon  | "<<; >>"     | "; "         | 2
+  bar        | "<<< | >>>"  | " | "        | 3
+}
+
+type Joint = touching | space | bare(BareMark) | two_bare(BareMark, BareMark) | angled(Angled)
+type Gap { written: Text, printed: Text, strength: Int }
+
+// A bare separator can't stand beside a label or fixed text, so there it's put in < >.
+fn gap_of(joint: Joint, is_beside_text: Bool) -> Gap {
+  (text, strength): (Text, Int) = match joint {
+    :touching => ("", -1)
+    :space => (" ", 0)
+    :bare(mark) => ("{bare_marks[mark]} ", 1)
+    :two_bare(first, second) => (" {bare_marks[first]}{bare_marks[second]}", 1)
+    :angled(angled) => return Gap {
+      written: angled.written,
+      printed: angled.printed,
+      strength: angled.strength,
+    }
+  }
+
+  if is_beside_text {
+    return Gap { written: "<{text} >", printed: "{text} ", strength: 1 }
+  }
+
+  Gap { written: text, printed: text, strength }
 }
 
 table Ends | opener: Str | closer: Str | opening: Str | closing: Str {
@@ -22,12 +48,67 @@ table Ends | opener: Str | closer: Str | opening: Str | closing: Str {
   square   | "[ "        | " ]"        | "[ "         | " ]"
 }
 
-type Row { first: Node, rest: List<(Gap, Node)> }
+table Labels | before: Str | after: Str {
+  leading    | "Tel. "     | ""
+  trailing   | ""          | " (x)"
+  both       | "Tel. "     | " (x)"
+}
+
+// One part always has a field, or the row would be plain text.
+type Row { before: List<(Part, Joint)>, middle: Labeled, after: List<(Joint, Part)> }
+type Part = bare(Node) | labeled(Labeled) | fixed
+type Labeled { labels: Labels?, node: Node }
 type Group { ends: Ends, first: Row, fallbacks: List<Row>, has_default: Bool }
 type Node = field(Name) | group(Group)
 
+fn parts_of(row: Row) -> List<Part> {
+  row.before.map(pair => pair.0) + [Part.labeled(row.middle)] + row.after.map(pair => pair.1)
+}
+
+// Returns what stands between each part and the next.
+fn gaps_of(row: Row) -> List<Gap> {
+  parts = parts_of(row)
+  joints = row.before.map(pair => pair.1) + row.after.map(pair => pair.0)
+  List.filled_by(
+    joints.size,
+    at => gap_of(joints[at], text_after(parts[at]) != "" or text_before(parts[at + 1]) != ""),
+  )
+}
+
+fn text_before(part: Part) -> Str {
+  match part {
+    :bare(_) => ""
+    :labeled(labeled) => labeled.labels?.before else ""
+    :fixed => "Contact"
+  }
+}
+
+fn text_after(part: Part) -> Str {
+  match part {
+    :bare(_) => ""
+    :labeled(labeled) => labeled.labels?.after else ""
+    :fixed => "Contact"
+  }
+}
+
+fn node_of(part: Part) -> read Node? {
+  match part {
+    :bare(node) => node
+    :labeled(labeled) => labeled.node
+    :fixed => none
+  }
+}
+
 fn source_of(row: Row) -> Text {
-  node_source(row.first) + row.rest.map(((gap, node)) => gap.written + node_source(node)).join("")
+  gaps = gaps_of(row)
+  var source = ""
+  for at, part in parts_of(row) {
+    if at > 0 { source.add(gaps[at - 1].written) }
+    source.add(text_before(part))
+    if node_of(part) is some(node) { source.add(node_source(node) + text_after(part)) }
+  }
+
+  source
 }
 
 fn node_source(node: Node) -> Text {
@@ -45,10 +126,11 @@ fn node_source(node: Node) -> Text {
 type Mark = words(Text) | gap(Gap)
 
 fn expected_line(row: Row, values: Map<Text, Text>) -> Text {
-  var marks: List<Mark> = [:words(expected_words(row.first, values))]
-  for (gap, node) in row.rest {
-    marks.push(:gap(gap))
-    marks.push(:words(expected_words(node, values)))
+  gaps = gaps_of(row)
+  var marks = List<Mark>()
+  for at, part in parts_of(row) {
+    if at > 0 { marks.push(:gap(gaps[at - 1])) }
+    marks.push(:words(expected_part(part, values)))
   }
 
   marks.retain(mark => mark != :words(""))
@@ -59,7 +141,7 @@ fn expected_line(row: Row, values: Map<Text, Text>) -> Text {
   marks
     .map(mark => match mark {
       :words(text) => text
-      :gap(gap) => Text(gap.printed)
+      :gap(gap) => gap.printed
     })
     .join("")
 }
@@ -75,17 +157,28 @@ fn weaker_neighbor(marks: [Mark]) -> Int? {
   none
 }
 
+fn expected_part(part: Part, values: Map<Text, Text>) -> Text {
+  node = node_of(part) else return "Contact"
+  words = expected_words(node, values)
+  if words == "" { "" } else { "{text_before(part)}{words}{text_after(part)}" }
+}
+
 fn expected_words(node: Node, values: Map<Text, Text>) -> Text {
   match node {
     :field(name) => values.get(name.name) else ""
     :group(group) => {
-      var lines: List<Text> = [expected_line(group.first, values)]
-      for row in group.fallbacks { lines.push(expected_line(row, values)) }
+      var lines = ([group.first] + group.fallbacks)
+        .filter(row => has_more_than_fixed_text(row, values))
+        .map(row => expected_line(row, values))
       if group.has_default { lines.push("none") }
       inside = lines.first_where(line => line != "") else return ""
       "{group.ends.opening}{inside}{group.ends.closing}"
     }
   }
+}
+
+fn has_more_than_fixed_text(row: Row, values: Map<Text, Text>) -> Bool {
+  parts_of(row).any(part => part is not :fixed and expected_part(part, values) != "")
 }
 
 // These look like the template's own punctuation, so that any tidying of a value would show.
@@ -102,10 +195,32 @@ fn values_for(mask: Int) -> Map<Text, Text> {
   Map.of(supplied, name => (Text(name.name), Text(awkward_value(name))))
 }
 
-test "a template is filled as the model fills it, whichever fields exist" (row: Row) {
-  template = lacuna.parse(source_of(row))
+fn expect_lines_of_model(row: Row) {
+  source = source_of(row)
+  template = lacuna.parse(source)
   for mask in 0..16 {
-    expect template.fill(values_for(mask)) == expected_line(row, values_for(mask))
+    values = values_for(mask)
+    expect (source, template.fill(values)) == (source, expected_line(row, values))
+  }
+}
+
+test "a template is filled as the model fills it, whichever fields exist" (row: Row) {
+  expect_lines_of_model(row)
+}
+
+// Generated rows are mostly short, so they'd seldom bring a given pair of separators together.
+test "every two kinds of separator meet as in the model, beside every kind of part" {
+  var joints: List<Joint> = [:touching, :space, :two_bare(0, 4)]
+  joints.extend(List.filled_by(9, mark => Joint.bare(mark)))
+  joints.extend(Angled.all.map(angled => Joint.angled(angled)))
+
+  ends = [Part.bare(:field(:a)), :labeled(Labeled { labels: :both, node: :field(:c) }), :fixed]
+  (first, last) = (each(ends), each(ends))
+  middle = Labeled { labels: none, node: :field(:b) }
+  for left in joints {
+    for right in joints {
+      expect_lines_of_model(Row { before: [(first, left)], middle, after: [(right, last)] })
+    }
   }
 }
 
@@ -120,8 +235,11 @@ test "a preview is the model's line for the fields that are left" (row: Row, hid
 // Whether the line's one · has a part on each side, once the separators are taken out. A value is
 // V, and a labeled one starts with T and ends with x.
 fn mark_joins_parts(line: Str) -> Bool {
-  packed =
-    line.replace("Tel.", "T").replace("(x)", "x").char_list().filter(c => not " ,/—;|".chars.has(c))
+  packed = line
+    .replace("Tel.", "T")
+    .replace("(x)", "x")
+    .char_list()
+    .filter(c => not " ,;:/-–—•|".chars.has(c))
   at = packed.find('·') else return false
   packed.get(at - 1) is some('V' | ')' | ']' | 'x')
     and packed.get(at + 1) is some('V' | '(' | '[' | 'T')
@@ -131,8 +249,10 @@ fn mark_joins_parts(line: Str) -> Bool {
 test "wherever a mark is typed, if it can join two parts it's never printed without both" (
   row: Row,
 ) {
-  // A mark in plain text is printed as it was written, so there's none of that here.
-  source = source_of(row).replace("|none", "").char_list()
+  // A mark in plain text is printed as it was written, so there's none of that here. The only · is
+  // the one that's typed.
+  source =
+    source_of(row).replace("|none", "").replace("Contact", `{a}`).replace("·", "•").char_list()
   every_set = List.filled_by(16, mask => Map.of(values_for(mask).keys(), name => (name, Text("V"))))
   for at in 0..=source.size {
     var marked = ""
