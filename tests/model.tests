@@ -269,7 +269,13 @@ test "wherever a mark is typed, if it can join two parts it's never printed with
 }
 
 // Every short string of these is tried, which covers templates that nobody would think to write.
-const tokens = [`{a}`, `{b}`, `{`, `}`, "(", ")", "|", "<;>", " ", "x", `\`]
+const tokens = [`{a}`, `{b}`, `{`, `}`, "(", ")", "|", "<;>", ",", " ", "x", `\`]
+
+fn lines_of(template: lacuna.Template) -> List<Text> {
+  ["", "a", "b", "a b"].map(
+    names => template.fill(Map.of(names.words().list(), name => (Text(name), name.upper_ascii())))
+  )
+}
 
 fn expect_clean_or_refused(source: Str) {
   template = lacuna.parse(source) catch error {
@@ -277,17 +283,51 @@ fn expect_clean_or_refused(source: Str) {
     return
   }
 
-  // What's escaped is printed as it was written, clean or not.
-  if source.has('\\') { return }
+  lines = lines_of(template)
+  if source.find('\\') is some(at) { return expect_escape_is_text(source, at, lines) }
 
-  for names in ["", "a", "b", "a b"] {
-    line = template.fill(Map.of(names.words().list(), name => (Text(name), name.upper_ascii())))
+  for line in lines {
     expect line == line.trim()
     expect line.count("(") == line.count(")")
+    expect not closes_before_opening(line)
 
     packed = "({line.replace(" ", "")})"
     expect line.is_empty() or not ["()", "(;", ";)", ";;"].any(flaw => packed.contains(flaw))
   }
+
+  // A comma that joins two values must never dangle. With two, the lines don't say which is which.
+  if source.count(",") == 1 and lines.any(line => comma_joins_values(line)) {
+    for line in lines {
+      // When one of those values is missing, the comma may go on to join fixed text.
+      expect not line.has(',') or comma_joins_values(line.replace("x", "A"))
+    }
+  }
+}
+
+// An escaped character is printed as it was written, clean or not. So a digit takes its place, and
+// that template has to be clean, and to give the same lines apart from the digit.
+fn expect_escape_is_text(source: Str, backslash: Size, lines: [Text]) {
+  escaped = source[backslash + 1..backslash + 2]
+
+  // Each escape gets its own digit. A space is blank even when it's escaped, so its stand-in is
+  // too.
+  stand_in: Text = if escaped == " " { "\u{a0}" } else { "{source.count(`\`)}" }
+  plain = source[..backslash] + stand_in + source[backslash + 2..]
+  expect_clean_or_refused(plain)
+
+  plain_lines = lines_of(lacuna.parse(plain)).map(line => line.replace(stand_in, escaped))
+  expect lines.map(line => line.replace(stand_in, escaped)) == plain_lines
+}
+
+fn closes_before_opening(line: Str) -> Bool {
+  any end in 0..=line.size {
+    line.bytes[..end].count(b => b == ')') > line.bytes[..end].count(b => b == '(')
+  }
+}
+
+fn comma_joins_values(line: Str) -> Bool {
+  packed = line.replace(" ", "").replace("B", "A")
+  ["A,A", "A),A", "A,(A"].any(joined => packed.contains(joined))
 }
 
 fn try_every_ending(start: Str, tokens_left: Int) {
