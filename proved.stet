@@ -170,3 +170,83 @@ proof fn content_keeps_value(content: Content, name: Text, value: Text, values: 
     }
   }
 }
+
+// The name at each place where a field is written, from left to right, leaving out the fallbacks
+// that come after one that's used.
+spec fn places_in_row(row: [Part], values: Map<Text, Text>) -> [Text] {
+  row.flat_map(part => places_in(part.content, values))
+}
+
+spec fn places_in(content: Content, values: Map<Text, Text>) -> [Text] {
+  match content {
+    :fixed(_) => []
+    :field(name) => [name]
+    :group(group) => places_from(group, 0, values)
+  }
+}
+
+spec fn places_from(group: Group, at: Int, values: Map<Text, Text>) -> [Text] {
+  if not (0 <= at < group.choices.size) { return [] }
+  here = places_in_row(group.choices[at].row, values)
+  if usable(group.choices[at], values) { here } else { here + places_from(group, at + 1, values) }
+}
+
+spec fn given_values(names: [Text], values: Map<Text, Text>) -> [Text] {
+  names.flat_map(name => given_value(name, values))
+}
+
+spec fn given_value(name: Text, values: Map<Text, Text>) -> [Text] {
+  if values.get(name) is some(value) and not value.is_blank() { [value] } else { [] }
+}
+
+spec fn printed_values(pieces: [Piece]) -> [Text] {
+  pieces.flat_map(piece => if piece is :value(value) { [value] } else { [] })
+}
+
+// The values in a line are exactly those given for these places: one for each, in the same order.
+pub proof fn values_keep_their_order(row: [Part], count: Int, values: Map<Text, Text>) {
+  require 0 <= count <= row.size
+  claim printed_values(row_pieces(row, count, values))
+    == given_values(places_in_row(row[..count], values), values)
+
+  if count > 0 {
+    values_keep_their_order(row, count - 1, values)
+    content_keeps_order(row[count - 1].content, values)
+    prove places_in_row(row[..count], values)
+      == places_in_row(row[..count - 1], values) + places_in(row[count - 1].content, values)
+  }
+}
+
+proof fn content_keeps_order(content: Content, values: Map<Text, Text>) {
+  claim given_values(places_in(content, values), values)
+    == if present(content, values) { printed_values(content_pieces(content, values)) } else { [] }
+
+  if content is :group(group) { choices_keep_order(group, 0, values) }
+}
+
+proof fn choices_keep_order(group: Group, at: Int, values: Map<Text, Text>) {
+  require 0 <= at <= group.choices.size
+  require every earlier in 0..at { not usable(group.choices[earlier], values) }
+  claim given_values(places_from(group, at, values), values)
+    == printed_values(choice_pieces(group, values))
+
+  if at < group.choices.size {
+    row = group.choices[at].row
+    values_keep_their_order(row, row.size, values)
+    if not usable(group.choices[at], values) {
+      fixed_text_has_no_values(row, row.size, values)
+      choices_keep_order(group, at + 1, values)
+    }
+  }
+}
+
+proof fn fixed_text_has_no_values(row: [Part], count: Int, values: Map<Text, Text>) {
+  require 0 <= count <= row.size
+  require every part in row {
+    part.content is :fixed(_) or not present(part.content, values)
+  }
+
+  claim printed_values(row_pieces(row, count, values)).size == 0
+
+  if count > 0 { fixed_text_has_no_values(row, count - 1, values) }
+}
