@@ -1,6 +1,9 @@
 // Reads a template's text, and decides which field each piece of fixed text belongs to.
 
+part proofs/parser
+
 import scan { Scanner }
+import ./grammar { are_partners, are_spaces, char_at, partner_of }
 import ./mistakes { Mistake, TemplateError }
 import ./parts { Brackets, Choice, Content, Group, Part, Separator, no_separator }
 
@@ -36,6 +39,11 @@ type Parser {
   // so reading goes on after one is found.
   refused_mark: Size? = none,
 }
+  claim @input.text == @source and @input.rest.bytes == @source.bytes[@input.offset()..]
+
+spec fn Parser.at(self) -> Int { @input.offset() }
+
+spec fn Parser.next_char(self) -> Char? { char_at(@source, @at()) }
 
 pub fn parse(source: Str) -> List<Part> {
   claim terminates
@@ -45,12 +53,12 @@ pub fn parse(source: Str) -> List<Part> {
   if not parser.input.is_at_end() { fail parser.error(:line_break, parser.input.offset()) }
 
   parser.input = scan.new(source)
-  parser.input.skip_while(" ")
+  _ = parser.eat_spaces()
   row = parser.read_row(follows_part: false) catch TooDeep(_) {
     fail parser.error(:too_deep, parser.input.offset())
   }
 
-  parser.input.skip_while(" ")
+  _ = parser.eat_spaces()
   if parser.input.peek() == '|' { fail parser.error(:stray_bar, parser.input.offset()) }
   if not parser.input.is_at_end() { fail parser.error(:unopened, parser.input.offset()) }
   if parser.refused_mark is some(at) { fail parser.error(:ambiguous_mark, at) }
@@ -151,7 +159,7 @@ fn Parser.bare_separator(self, start: Size, end: Size) -> Separator {
 fn Parser.read_separator(edit self) -> Separator {
   claim if succeeds { @input.remaining() < old @input.remaining() }
 
-  before = @input.eat_while(" ")
+  before = @eat_spaces()
   start = @input.offset()
   strength = @input.eat_while("<").size
   var text = ""
@@ -166,7 +174,7 @@ fn Parser.read_separator(edit self) -> Separator {
   if text.is_empty() { fail @error(:empty_separator, start) }
   if @input.peek() == '>' { fail @error(:unopened, @input.offset()) }
 
-  after = @input.eat_while(" ")
+  after = @eat_spaces()
   Separator { text: "{before}{text}{after}", strength }
 }
 
@@ -174,11 +182,12 @@ fn Parser.read_separator(edit self) -> Separator {
 fn Parser.read_item(edit self, follows_part: Bool) -> Item {
   claim if succeeds { @input.remaining() < old @input.remaining() }
 
+  proof peek_is_char_at(self)
   next = @input.peek() else panic("the stretch hasn't ended")
   if next == '{' { return :content(@read_braces(follows_part)) }
   if closer_of(next) is some(closer) { return @read_brackets(closer) }
 
-  spaces = @input.eat_while(" ")
+  spaces = @eat_spaces()
   :text(if spaces.is_empty() { "{@read_character()}" } else { spaces })
 }
 
@@ -202,6 +211,8 @@ fn Parser.read_field(edit self) -> Text {
 }
 
 fn Parser.read_braces(edit self, follows_part: Bool) -> Content {
+  proved require @next_char() == '{'
+
   if @is_at_field() { return :field(@read_field()) }
 
   start = @input.offset()
@@ -214,6 +225,8 @@ fn Parser.read_braces(edit self, follows_part: Bool) -> Content {
 // Brackets are a group that prints its own ends. With no field in them, as in "Author(s)", they're
 // just text.
 fn Parser.read_brackets(edit self, closer: Char) -> Item {
+  proved require @next_char() is some(opener) and partner_of(opener) == closer
+
   // The marks on one side of a bracket have nothing to do with the parts on the other.
   outer_mark = @trailing_mark
   group = @read_group(closer, follows_part: false)
@@ -228,14 +241,16 @@ fn Parser.read_brackets(edit self, closer: Char) -> Item {
 
 // Reads the choices between the next character and its closer.
 fn Parser.read_group(edit self, closer: Char, follows_part: Bool) -> Group {
+  proved require @next_char() is some(opener)
+    and if closer == '}' { opener == '{' } else { partner_of(opener) == closer }
   claim if succeeds { @input.remaining() < old @input.remaining() }
 
   // Deeper groups could overflow a browser's stack. The advice for :too_deep names this number.
   max_depth 64
 
   start = @input.offset()
-  _ = @input.next()
-  @input.skip_while(" ")
+  _ = @eat_char()
+  _ = @eat_spaces()
   opening = @input.text_since(start)
   var group = Group { brackets: none, choices: [], default: none }
   var trailing_mark: Size? = none
@@ -248,9 +263,9 @@ fn Parser.read_group(edit self, closer: Char, follows_part: Bool) -> Group {
     trailing_mark = trailing_mark else @trailing_mark
 
     choice_end = @input.offset()
-    @input.skip_while(" ")
+    _ = @eat_spaces()
     ender_start = @input.offset()
-    ender = @input.next() else fail @error(:unclosed, start)
+    ender = @eat_char() else fail @error(:unclosed, start)
     if ender != '|' and ender != closer {
       fail if ender == '}' { @error(:unclosed, start) } else { @error(:unopened, ender_start) }
     }
@@ -267,14 +282,23 @@ fn Parser.read_group(edit self, closer: Char, follows_part: Bool) -> Group {
 
     if ender == closer {
       if closer != '}' {
-        group.brackets = Brackets { opening, closing: @input.text_since(choice_end) }
+        proof ends_are_partners(
+          @source,
+          start,
+          start + opening.size,
+          choice_end,
+          @at(),
+          char_at(@source, start) else never,
+          closer,
+        )
+        group.brackets = Brackets.new(opening, @input.text_since(choice_end))
       }
 
       @trailing_mark = trailing_mark
       return group
     }
 
-    @input.skip_while(" ")
+    _ = @eat_spaces()
   }
 }
 
@@ -292,13 +316,27 @@ fn fixed_text(row: [Part]) -> Text {
 // An escaped letter or digit is refused, since \n or C:\Users would silently lose its backslash.
 fn Parser.read_character(edit self) -> Char {
   start = @input.offset()
-  first = @input.next() else panic("the caller has seen a character")
+  first = @eat_char() else panic("the caller has seen a character")
   if first != '\\' { return first }
 
-  escaped = @input.next() else fail @error(:bad_escape, start)
+  escaped = @eat_char() else fail @error(:bad_escape, start)
   if escaped is 'a'..='z' | 'A'..='Z' | '0'..='9' { fail @error(:bad_escape, start) }
 
   escaped
+}
+
+fn Parser.eat_char(edit self) -> Char? {
+  claim result == (old self).next_char()
+  claim @at() == (old self).at() + (result?.utf8_size() else 0)
+
+  @input.next()
+}
+
+fn Parser.eat_spaces(edit self) -> Str {
+  claim are_spaces(@source, (old self).at(), @at()) and @next_char() != ' '
+  claim result.bytes == @source.bytes[(old self).at()..@at()]
+
+  @input.eat_while(" ")
 }
 
 fn Parser.is_at_end_of_stretch(self) -> Bool {
@@ -323,7 +361,11 @@ fn Parser.error(self, mistake: Mistake, at: Size) -> TemplateError {
 
 fn Parser.column_of(self, at: Size) -> Int { @source[..at].char_count() + 1 }
 
-fn closer_of(c: Char) -> Char? { bracket_pairs.first_where(pair => pair.0 == c)?.1 }
+fn closer_of(c: Char) -> Char? {
+  claim result == partner_of(c)
+
+  bracket_pairs.first_where(pair => pair.0 == c)?.1
+}
 
 fn is_closer(c: Char) -> Bool { bracket_pairs.any(pair => pair.1 == c) }
 

@@ -1,5 +1,7 @@
 // The shape of a template once it has been read: a row of parts, with separators between them.
 
+import ./grammar
+
 pub data Separator { text: Text, strength: Int }
 
 // What stands before a row's first part, and between two fields that touch. It gives way to every
@@ -18,7 +20,14 @@ pub type Content = fixed(Words) | field(Text) | group(Group)
 pub data Group { brackets: Brackets?, choices: List<Choice>, default: Words? }
 
 // Each includes any spaces that were written just inside it.
-pub data Brackets { opening: Text, closing: Text }
+pub type Brackets { pub readonly opening: Text, pub readonly closing: Text }
+  claim grammar.are_partners(@opening, @closing)
+
+pub fn Brackets.new(opening: Str, closing: Str) -> Brackets {
+  proved require grammar.are_partners(opening, closing)
+
+  Brackets { opening, closing }
+}
 
 pub data Choice { row: List<Part> }
 

@@ -2,10 +2,11 @@
 // pieces that `row_pieces` lists, and these laws are about those pieces, for any template and any
 // values.
 
+import ./grammar { are_partners }
 import ./parts { Content, Group, Part }
 import ./rules {
-  Piece, choice_pieces, content_pieces, last_present, part_pieces, present, row_pieces, usable,
-  winner,
+  Piece, choice_pieces, content_pieces, gap_pieces, last_present, part_pieces, present, row_pieces,
+  usable, winner,
 }
 
 // No separator, label or bracket is left dangling: nothing that leads up to something is followed
@@ -94,6 +95,65 @@ proof fn content_is_balanced(content: Content, values: Map<Text, Text>) {
   if content is :group(group)
       and group.choices.find_where(choice => usable(choice, values)) is some(at) {
     brackets_keep_their_partners(group.choices[at].row, group.choices[at].row.size, values)
+  }
+}
+
+// Returns the brackets that are still open, with the innermost last. It's none if a closing bracket
+// comes when nothing is open, or isn't the partner of the innermost one.
+spec fn still_open(pieces: [Piece]) -> [Text]? {
+  last = pieces.last() else return some([])
+  open = try still_open(pieces[..pieces.size - 1])
+  match last {
+    :opening(opening) => open + [opening]
+    :closing(closing) => if open.size > 0 and are_partners(open[open.size - 1], closing) {
+      open[..open.size - 1]
+    } else {
+      none
+    }
+    else => open
+  }
+}
+
+// Each bracket is closed by one of its own kind, and the inner ones first.
+pub proof fn brackets_match(row: [Part], values: Map<Text, Text>) {
+  claim still_open(row_pieces(row, row.size, values)) is some(open) and open.size == 0
+
+  row_closes_its_own([], row, row.size, values)
+}
+
+proof fn row_closes_its_own(before: [Piece], row: [Part], count: Int, values: Map<Text, Text>) {
+  require 0 <= count <= row.size
+  claim still_open(before + row_pieces(row, count, values)) == still_open(before)
+
+  if count > 0 {
+    row_closes_its_own(before, row, count - 1, values)
+    part = row[count - 1]
+    earlier = before + row_pieces(row, count - 1, values)
+    separated = earlier + gap_pieces(row, count - 1, values)
+    labeled = separated + [Piece.label(part.label)]
+    prove still_open(separated) == still_open(earlier)
+    prove still_open(labeled) == still_open(separated)
+    content_closes_its_own(labeled, part.content, values)
+    prove still_open(labeled + content_pieces(part.content, values) + [Piece.suffix(part.suffix)])
+      == still_open(labeled)
+  }
+}
+
+proof fn content_closes_its_own(before: [Piece], content: Content, values: Map<Text, Text>) {
+  claim still_open(before + content_pieces(content, values)) == still_open(before)
+
+  if content is :group(group) {
+    opened = if group.brackets is some(pair) {
+      before + [Piece.opening(pair.opening)]
+    } else {
+      before
+    }
+
+    if group.choices.find_where(choice => usable(choice, values)) is some(at) {
+      row_closes_its_own(opened, group.choices[at].row, group.choices[at].row.size, values)
+    }
+
+    prove still_open(opened + choice_pieces(group, values)) == still_open(opened)
   }
 }
 
