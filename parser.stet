@@ -3,12 +3,16 @@
 part proofs/parser
 
 import scan { Scanner }
-import ./grammar { are_partners, are_spaces, char_at, partner_of }
+import ./grammar {
+  after_spaces, are_all, is_end_of_stretch, are_characters, are_partners, are_spaces, char_at,
+  is_angled_separator, is_bare_separator, is_character, is_closing_bracket, is_field, is_mark,
+  needs_escape, partner_of,
+}
 import ./mistakes { Mistake, TemplateError }
 import ./parts { Brackets, Choice, Content, Group, Part, Separator, no_separator }
 
 // These separate two fields without being put in < >.
-const separating_marks = ",;:/-–—·•"
+const separating_marks = [',', ';', ':', '/', '-', '–', '—', '·', '•']
 
 // Quotation marks aren't here, since the same one opens in some languages and closes in others.
 const bracket_pairs = [
@@ -132,7 +136,7 @@ fn Parser.read_stretch(edit self, separator: Separator, follows_part: Bool) -> L
 
 // Returns an item's offset if it's a mark. An escaped one starts with \, and so doesn't count.
 fn Parser.mark_at(self, at: Size) -> Size? {
-  if separating_marks.chars.has(try scan.new(@source[at..]).peek()) { at } else { none }
+  if is_separating_mark(try scan.new(@source[at..]).peek()) { at } else { none }
 }
 
 // A mark at the outer end of a label, with another part beyond it, may be meant to join the two, as
@@ -144,10 +148,12 @@ fn Parser.refuse_mark(edit self, mark: Size?) {
 
 // This looks at the source, so that an escaped mark is never taken for a separator.
 fn Parser.bare_separator(self, start: Size, end: Size) -> Separator {
+  claim if succeeds { is_bare_separator(@source, start, end, result) }
+
   text = @source[start..end]
   if text.is_empty() { return no_separator }
   if text.chars.all(c => c == ' ') { return Separator { text, strength: 0 } }
-  if text.chars.all(c => c == ' ' or separating_marks.chars.has(c)) {
+  if text.chars.all(c => c == ' ' or is_separating_mark(c)) {
     return Separator { text, strength: 1 }
   }
 
@@ -157,6 +163,8 @@ fn Parser.bare_separator(self, start: Size, end: Size) -> Separator {
 // Reads a separator in < >, whose strength is the number of those. The spaces on each side are part
 // of it, or they'd be left over when it's dropped.
 fn Parser.read_separator(edit self) -> Separator {
+  proved require char_at(@source, after_spaces(@source, @at())) == '<'
+  claim if succeeds { is_angled_separator(@source, (old self).at(), @at(), result) }
   claim if succeeds { @input.remaining() < old @input.remaining() }
 
   before = @eat_spaces()
@@ -165,21 +173,31 @@ fn Parser.read_separator(edit self) -> Separator {
   var text = ""
   while @input.peek() is some(c) and c != '>' {
     invariant @input.remaining() + min(text.size, 1) <= old @input.remaining()
+    invariant are_characters(@source, start + strength, @at(), text)
 
+    proof peek_is_char_at(self)
     if c is '<' | '{' | '}' or is_bracket(c) { fail @error(:inside_separator, @input.offset()) }
-    text.push_char(@read_character())
+    spec earlier = text
+    spec cut = @at()
+    character = @read_character()
+    text.push_char(character)
+    proof one_more_character(@source, start + strength, cut, @at(), earlier, character)
   }
 
   if not @input.eat(">".repeat(strength)) { fail @error(:unclosed, start) }
   if text.is_empty() { fail @error(:empty_separator, start) }
   if @input.peek() == '>' { fail @error(:unopened, @input.offset()) }
 
+  spec right = @at()
   after = @eat_spaces()
-  Separator { text: "{before}{text}{after}", strength }
+  separator = Separator { text: "{before}{text}{after}", strength }
+  proof angled_separator_of(@source, (old self).at(), start, right, @at(), text, separator)
+  separator
 }
 
 // Reads a field, a group, a run of spaces or one character of text.
 fn Parser.read_item(edit self, follows_part: Bool) -> Item {
+  proved require not is_end_of_stretch(@source, @at())
   claim if succeeds { @input.remaining() < old @input.remaining() }
 
   proof peek_is_char_at(self)
@@ -201,6 +219,9 @@ fn Parser.is_at_field(self) -> Bool {
 }
 
 fn Parser.read_field(edit self) -> Text {
+  proved require @next_char() == '{' and @is_at_field()
+  claim if succeeds { is_field(@source, (old self).at(), @at(), result) }
+
   start = @input.offset()
   _ = @input.eat(`{`)
   name = @input.eat_until('}').trim()
@@ -226,6 +247,7 @@ fn Parser.read_braces(edit self, follows_part: Bool) -> Content {
 // just text.
 fn Parser.read_brackets(edit self, closer: Char) -> Item {
   proved require @next_char() is some(opener) and partner_of(opener) == closer
+  claim if succeeds { @input.remaining() < old @input.remaining() }
 
   // The marks on one side of a bracket have nothing to do with the parts on the other.
   outer_mark = @trailing_mark
@@ -315,6 +337,9 @@ fn fixed_text(row: [Part]) -> Text {
 
 // An escaped letter or digit is refused, since \n or C:\Users would silently lose its backslash.
 fn Parser.read_character(edit self) -> Char {
+  proved require @next_char() is some(c) and not needs_escape(c)
+  claim if succeeds { is_character(@source, (old self).at(), @at(), result) }
+
   start = @input.offset()
   first = @eat_char() else panic("the caller has seen a character")
   if first != '\\' { return first }
@@ -340,11 +365,15 @@ fn Parser.eat_spaces(edit self) -> Str {
 }
 
 fn Parser.is_at_end_of_stretch(self) -> Bool {
+  claim result == is_end_of_stretch(@source, @at())
+
   next = @next_after_spaces() else return true
   next is '<' | '>' | '}' | '|' or is_closer(next)
 }
 
 fn Parser.next_after_spaces(self) -> Char? {
+  claim result == char_at(@source, after_spaces(@source, @at()))
+
   var ahead = @input
   ahead.skip_while(" ")
   ahead.peek()
@@ -367,7 +396,17 @@ fn closer_of(c: Char) -> Char? {
   bracket_pairs.first_where(pair => pair.0 == c)?.1
 }
 
-fn is_closer(c: Char) -> Bool { bracket_pairs.any(pair => pair.1 == c) }
+fn is_closer(c: Char) -> Bool {
+  claim result == is_closing_bracket(c)
+
+  bracket_pairs.any(pair => pair.1 == c)
+}
+
+fn is_separating_mark(c: Char) -> Bool {
+  claim result == is_mark(c)
+
+  separating_marks.has(c)
+}
 
 fn is_bracket(c: Char) -> Bool { closer_of(c) is not none or is_closer(c) }
 

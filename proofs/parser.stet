@@ -35,3 +35,32 @@ proof fn char_appears(source: [u8], at: Int, c: Char) {
   require char_at(source, at) == c
   claim appears_at(source, "{c}", at)
 }
+
+proof fn one_more_character(source: [u8], start: Int, cut: Int, end: Int, text: [u8], c: Char) {
+  require start <= cut < end
+  require are_characters(source, start, cut, text) and is_character(source, cut, end, c)
+  claim are_characters(source, start, end, text + "{c}")
+
+  prove (text + "{c}")[..text.size] == text
+  prove appears_at(text + "{c}", "{c}", text.size)
+}
+
+proof fn angled_separator_of(
+  source: [u8],
+  start: Int,
+  left: Int,
+  right: Int,
+  end: Int,
+  text: Text,
+  separator: Separator,
+) {
+  spec count = separator.strength
+
+  require count > 0 and left <= right and text.size > 0
+  require are_spaces(source, start, left), are_spaces(source, right, end)
+  require are_all('<', source, left, left + count), are_all('>', source, right - count, right)
+  require are_characters(source, left + count, right - count, text)
+  require separator.text.bytes == source[start..left] + text.bytes + source[right..end]
+
+  claim is_angled_separator(source, start, end, separator)
+}
