@@ -3,7 +3,265 @@
 //
 // Most of these say that the bytes of `source` from `start` to `end` are a way to write something.
 
-import ./parts { Separator }
+import ./parts { Brackets, Choice, Content, Group, Part, Separator }
+
+// Every byte of a template is accounted for, in order. One that's blank has no parts.
+pub spec fn is_template(source: [u8], row: [Part]) -> Bool {
+  any start in 0..=source.size {
+    any end in start..=source.size {
+      are_spaces(source, 0, start)
+        and are_spaces(source, end, source.size)
+        and is_row_or_blank(source, start, end, row)
+    }
+  }
+}
+
+pub spec fn is_row_or_blank(source: [u8], start: Int, end: Int, row: [Part]) -> Bool {
+  if row.size == 0 { is_blank(source, start, end) } else { is_row(source, start, end, row) }
+}
+
+pub spec fn is_blank(source: [u8], start: Int, end: Int) -> Bool {
+  any text: Text { is_text(source, start, end, text) and is_whitespace(text) }
+}
+
+// A row is one or more stretches, with a separator in < > between each and the next.
+pub spec fn is_row(source: [u8], start: Int, end: Int, row: [Part]) -> Bool {
+  opaque
+
+  decreases (max(end - start, 0), 5)
+
+  if row.size == 0 { return false }
+  if row[0].separator == Separator { text: "", strength: -1 }
+      and is_stretch(source, start, end, row) {
+    return true
+  }
+
+  any at in 1..row.size {
+    any left in start..end {
+      any right in left..=end {
+        is_row(source, start, left, row[..at])
+          and is_angled_separator(source, left, right, row[at].separator)
+          and is_stretch(source, right, end, row[at..])
+      }
+    }
+  }
+}
+
+// A stretch with nothing but text is one fixed part. In any other, the text before the first field
+// or group is that one's label, the text after the last is that one's suffix, and there's no other.
+pub spec fn is_stretch(source: [u8], start: Int, end: Int, parts: [Part]) -> Bool {
+  opaque
+
+  decreases (max(end - start, 0), 4)
+
+  if parts.size == 0 or char_at(source, start) == ' ' { return false }
+  (first, last) = (parts[0], parts[parts.size - 1])
+  if first.content is :fixed(words) {
+    return parts.size == 1
+      and first.label == ""
+      and first.suffix == ""
+      and is_text(source, start, end, words)
+  }
+
+  (every at in 1..parts.size { parts[at - 1].suffix == "" and parts[at].label == "" })
+    and any left in start..=end {
+      any right in left..=end {
+        is_text(source, start, left, first.label)
+          and are_contents(source, left, right, parts, parts.size)
+          and is_text(source, right, end, last.suffix)
+      }
+    }
+}
+
+// The fields and groups of the first `count` parts, with bare separators between them.
+pub spec fn are_contents(source: [u8], start: Int, end: Int, parts: [Part], count: Int) -> Bool {
+  opaque
+
+  decreases (max(end - start, 0), 3)
+
+  if not (0 < count <= parts.size) { return false }
+  last = parts[count - 1]
+  if count == 1 { return is_content(source, start, end, last.content) }
+
+  any left in start..end {
+    any right in left..end {
+      are_contents(source, start, left, parts, count - 1)
+        and is_bare_separator(source, left, right, last.separator)
+        and is_content(source, right, end, last.content)
+    }
+  }
+}
+
+// A field, or a group that has a field in it.
+pub spec fn is_content(source: [u8], start: Int, end: Int, content: Content) -> Bool {
+  decreases (max(end - start, 0), 2)
+
+  match content {
+    :fixed(_) => false
+    :field(name) => is_field(source, start, end, name)
+    :group(group) => group.choices.size > 0 and is_group(source, start, end, group)
+  }
+}
+
+pub spec fn is_group(source: [u8], start: Int, end: Int, group: Group) -> Bool {
+  opaque
+
+  decreases (max(end - start, 0), 1)
+
+  any left in start + 1..end {
+    any right in left..end {
+      are_ends(source, start, left, right, end, group.brackets)
+        and are_fallbacks(source, left, right, group.choices, group.default)
+    }
+  }
+}
+
+// What a group has before `left` and after `right`. Spaces just inside braces aren't kept.
+pub spec fn are_ends(
+  source: [u8],
+  start: Int,
+  left: Int,
+  right: Int,
+  end: Int,
+  brackets: Brackets?,
+) -> Bool {
+  opaque
+
+  if not (0 <= start <= left <= right <= end <= source.size) { return false }
+  if brackets is some(pair) {
+    return pair.opening.bytes == source[start..left] and pair.closing.bytes == source[right..end]
+  }
+
+  char_at(source, start) == '{'
+    and are_spaces(source, start + 1, left)
+    and are_spaces(source, right, end - 1)
+    and char_at(source, end - 1) == '}'
+}
+
+// The choices and then the default, if there is one, with a bar between each and the next.
+pub spec fn are_fallbacks(
+  source: [u8],
+  start: Int,
+  end: Int,
+  choices: [Choice],
+  default: Text?,
+) -> Bool {
+  opaque
+
+  decreases (max(end - start, 0), 8)
+
+  any cut in start..=end {
+    if default is some(text) {
+      are_earlier_choices(source, start, cut, choices) and is_plain_row(source, cut, end, text)
+    } else {
+      choices.size > 0
+        and are_earlier_choices(source, start, cut, choices[..choices.size - 1])
+        and is_choice(source, cut, end, choices[choices.size - 1])
+    }
+  }
+}
+
+// No choices, or some that are followed by a bar.
+pub spec fn are_earlier_choices(source: [u8], start: Int, end: Int, choices: [Choice]) -> Bool {
+  opaque
+
+  decreases (max(end - start, 0), 7)
+
+  if choices.size == 0 { return start == end }
+  any cut in start..end {
+    are_fallbacks(source, start, cut, choices, none) and is_bar(source, cut, end)
+  }
+}
+
+pub spec fn is_bar(source: [u8], start: Int, end: Int) -> Bool {
+  any at in start..end {
+    are_spaces(source, start, at)
+      and char_at(source, at) == '|'
+      and are_spaces(source, at + 1, end)
+      and char_at(source, end) != ' '
+  }
+}
+
+pub spec fn is_choice(source: [u8], start: Int, end: Int, choice: Choice) -> Bool {
+  decreases (max(end - start, 0), 6)
+
+  is_row(source, start, end, choice.row) and not is_all_fixed(choice.row)
+}
+
+pub spec fn is_all_fixed(row: [Part]) -> Bool {
+  every part in row { part.content is :fixed(_) }
+}
+
+// A row with no field is just text, since its separators are always printed.
+pub spec fn is_plain_row(source: [u8], start: Int, end: Int, text: [u8]) -> Bool {
+  opaque
+
+  decreases (max(end - start, 0), 4)
+
+  is_text(source, start, end, text) or any left in start..end {
+    any right in left..=end {
+      any before in 0..=text.size {
+        any after in before..=text.size {
+          is_plain_row(source, start, left, text[..before])
+            and prints_separator(source, left, right, text[before..after])
+            and is_text(source, right, end, text[after..])
+        }
+      }
+    }
+  }
+}
+
+pub spec fn prints_separator(source: [u8], start: Int, end: Int, text: [u8]) -> Bool {
+  any separator: Separator {
+    is_angled_separator(source, start, end, separator) and separator.text.bytes == text
+  }
+}
+
+// Text is any number of items. None starts at the end of a stretch, so the last isn't a bare space.
+pub spec fn is_text(source: [u8], start: Int, end: Int, text: [u8]) -> Bool {
+  opaque
+
+  decreases (max(end - start, 0), 3)
+
+  (start == end and text.size == 0) or any cut in start..end {
+    any size in 0..=text.size {
+      is_text(source, start, cut, text[..size])
+        and not is_end_of_stretch(source, cut)
+        and is_text_item(source, cut, end, text[size..])
+    }
+  }
+}
+
+// Some spaces, one character, or brackets with no field in them.
+pub spec fn is_text_item(source: [u8], start: Int, end: Int, text: [u8]) -> Bool {
+  opaque
+
+  decreases (max(end - start, 0), 2)
+
+  (are_spaces(source, start, end) and text == source[start..end])
+    or (any c: Char { is_character(source, start, end, c) and text == "{c}" })
+    or is_aside(source, start, end, text)
+}
+
+// Brackets with no field in them, as in "Author(s)", are still partners around something.
+pub spec fn is_aside(source: [u8], start: Int, end: Int, text: [u8]) -> Bool {
+  opaque
+
+  decreases (max(end - start, 0), 1)
+
+  0 <= start and end <= source.size and any left in start + 1..end {
+    any right in left..end {
+      (opening, closing) = (source[start..left], source[right..end])
+      after = text.size - closing.size
+      opening.size <= after
+        and are_partners(opening, closing)
+        and text[..opening.size] == opening
+        and is_plain_row(source, left, right, text[opening.size..after])
+        and not is_whitespace(text[opening.size..after])
+        and text[after..] == closing
+    }
+  }
+}
 
 // A field is its name in braces, without the ASCII whitespace around it.
 pub spec fn is_field(source: [u8], start: Int, end: Int, name: Text) -> Bool {
@@ -13,7 +271,7 @@ pub spec fn is_field(source: [u8], start: Int, end: Int, name: Text) -> Bool {
     and source[start] == '{'
     and source[end - 1] == '}'
     and name.bytes == source[start + 1..end - 1].trim()
-    and not name.is_blank()
+    and not is_whitespace(name)
     and every byte in name.bytes { byte is not '{' | '}' | '<' | '>' | '|' | '\\' }
 }
 
@@ -117,6 +375,10 @@ pub spec fn are_partners(opening: [u8], closing: [u8]) -> Bool {
       and are_spaces(closing, 0, closing.size - closer.utf8_size())
       and appears_at(closing, "{closer}", closing.size - closer.utf8_size())
   }
+}
+
+pub spec fn is_whitespace(text: [u8]) -> Bool {
+  every c in utf8_chars(text) { is_blank_char(c) }
 }
 
 pub spec fn are_spaces(source: [u8], start: Int, end: Int) -> Bool {

@@ -3,6 +3,7 @@
 
 pub module
 
+import ./grammar
 import ./line
 import ./mistakes
 import ./parser
@@ -23,7 +24,11 @@ UnknownField is Shown {
 pub type Template { row: List<Part> }
 
 // Reads a template. All of its mistakes are found here, so filling it can't fail.
-pub fn parse(text: Str) -> Template fails TemplateError { Template { row: parser.parse(text) } }
+pub fn parse(text: Str) -> Template fails TemplateError {
+  claim if succeeds { grammar.is_template(text, result.row) }
+
+  Template { row: parser.parse(text) }
+}
 
 // Returns the line for these values. A field is missing if it has no value, or one that's empty or
 // all whitespace. Values that the template doesn't ask for are ignored.

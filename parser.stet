@@ -4,9 +4,11 @@ part proofs/parser
 
 import scan { Scanner }
 import ./grammar {
-  after_spaces, are_all, is_end_of_stretch, are_characters, are_partners, are_spaces, char_at,
-  is_angled_separator, is_bare_separator, is_character, is_closing_bracket, is_field, is_mark,
-  needs_escape, partner_of,
+  after_spaces, is_template, is_row_or_blank, is_blank, is_row, is_stretch, are_contents,
+  is_content, is_group, are_ends, are_fallbacks, are_earlier_choices, is_bar, is_choice,
+  is_plain_row, is_aside, prints_separator, is_all_fixed, is_text, is_text_item, are_all,
+  is_end_of_stretch, are_characters, are_partners, are_spaces, char_at, is_angled_separator,
+  is_bare_separator, is_character, is_closing_bracket, is_field, is_mark, needs_escape, partner_of,
 }
 import ./mistakes { Mistake, TemplateError }
 import ./parts { Brackets, Choice, Content, Group, Part, Separator, no_separator }
@@ -32,6 +34,13 @@ const bracket_pairs = [
 // Text is read a little at a time, and only later known to be a label, a separator or a part.
 type Item = text(Text) | content(Content)
 
+spec fn is_item(source: [u8], start: Int, end: Int, item: Item) -> Bool {
+  match item {
+    :text(text) => is_text_item(source, start, end, text)
+    :content(content) => is_content(source, start, end, content)
+  }
+}
+
 type Parser {
   source: Str,
   input: Scanner,
@@ -51,6 +60,7 @@ spec fn Parser.next_char(self) -> Char? { char_at(@source, @at()) }
 
 pub fn parse(source: Str) -> List<Part> {
   claim terminates
+  claim if succeeds { is_template(source, result) }
 
   var parser = Parser { source, input: scan.new(source) }
   _ = parser.input.eat_chars_while(c => not is_line_break(c))
@@ -73,16 +83,21 @@ pub fn parse(source: Str) -> List<Part> {
 // Reads parts and separators, and stops before any spaces that follow the last part. `follows_part`
 // says whether another part comes before them, in the same brackets and the same fallbacks.
 fn Parser.read_row(edit self, follows_part: Bool) -> List<Part> {
+  proved require @next_char() != ' '
+  claim if succeeds { is_row_or_blank(@source, (old self).at(), @at(), result) }
   claim if succeeds { @input.remaining() <= old @input.remaining() }
 
   var row = @read_stretch(no_separator, follows_part)
   while @next_after_spaces() == '<' {
     decreases @input.remaining()
+    invariant (old self).at() <= @at() and is_row_or_blank(@source, (old self).at(), @at(), row)
 
     start = @input.offset()
     separator = @read_separator()
+    spec right = @at()
     stretch = @read_stretch(separator, follows_part: true)
     if row.is_empty() or stretch.is_empty() { fail @error(:lone_separator, start) }
+    proof one_more_stretch(@source, (old self).at(), start, right, @at(), row, stretch)
     row.append(stretch)
   }
 
@@ -92,25 +107,40 @@ fn Parser.read_row(edit self, follows_part: Bool) -> List<Part> {
 // Reads as far as the next separator in < >. Text before the first field is that field's label,
 // text after the last is that one's suffix, and text between two has to be a separator.
 fn Parser.read_stretch(edit self, separator: Separator, follows_part: Bool) -> List<Part> {
+  proved require @next_char() != ' '
+  claim if succeeds {
+    if result.size == 0 {
+      is_blank(@source, (old self).at(), @at())
+    } else {
+      result[0].separator == separator and is_stretch(@source, (old self).at(), @at(), result)
+    }
+  }
+
   claim if succeeds { @input.remaining() <= old @input.remaining() }
 
   var stretch = List<Part>(), text = "", text_start = @input.offset()
   var item_start = text_start
+  spec var label_end: Int = text_start
 
   // Unescaped spaces are never read at either end of a stretch, so they can't hide a mark.
   leading_mark = if follows_part { @mark_at(text_start) } else { none }
   while not @is_at_end_of_stretch() {
+    invariant (old self).at() <= text_start <= @at() and is_text(@source, text_start, @at(), text)
+    invariant is_stretch_so_far(@source, (old self).at(), label_end, text_start, separator, stretch)
+
     item_start = @input.offset()
     mark_before = @trailing_mark else leading_mark
     content = match @read_item(follows_part or not stretch.is_empty()) {
       :content(found) => found
       :text(more) => {
+        proof one_more_item(@source, text_start, item_start, @at(), text, more)
         text.add(more)
         continue
       }
     }
 
     @refuse_mark(mark_before)
+    spec earlier = stretch
     stretch.push(
       if stretch.is_empty() {
         Part { separator, label: text, content, suffix: "" }
@@ -119,13 +149,41 @@ fn Parser.read_stretch(edit self, separator: Separator, follows_part: Bool) -> L
       }
     )
 
+    proof if earlier.size == 0 {
+      first_part(@source, text_start, item_start, @at(), stretch)
+    } else {
+      one_more_part(
+        @source,
+        (old self).at(),
+        label_end,
+        text_start,
+        item_start,
+        @at(),
+        separator,
+        earlier,
+        stretch[earlier.size],
+      )
+    }
+
+    spec label_end = if earlier.size == 0 { item_start } else { label_end }
     text = ""
     text_start = @input.offset()
   }
 
+  spec unfinished = stretch
   if edit stretch.last() is some(last) {
     last.suffix = text
     @trailing_mark = @trailing_mark else @mark_at(item_start)
+    proof finish_stretch(
+      @source,
+      (old self).at(),
+      label_end,
+      text_start,
+      @at(),
+      separator,
+      unfinished,
+      stretch,
+    )
   } else if not text.is_blank() {
     @refuse_mark(@trailing_mark)
     stretch.push(Part { separator, label: "", content: :fixed(text), suffix: "" })
@@ -164,6 +222,7 @@ fn Parser.bare_separator(self, start: Size, end: Size) -> Separator {
 // of it, or they'd be left over when it's dropped.
 fn Parser.read_separator(edit self) -> Separator {
   proved require char_at(@source, after_spaces(@source, @at())) == '<'
+  claim if succeeds { @next_char() != ' ' }
   claim if succeeds { is_angled_separator(@source, (old self).at(), @at(), result) }
   claim if succeeds { @input.remaining() < old @input.remaining() }
 
@@ -198,6 +257,7 @@ fn Parser.read_separator(edit self) -> Separator {
 // Reads a field, a group, a run of spaces or one character of text.
 fn Parser.read_item(edit self, follows_part: Bool) -> Item {
   proved require not is_end_of_stretch(@source, @at())
+  claim if succeeds { is_item(@source, (old self).at(), @at(), result) }
   claim if succeeds { @input.remaining() < old @input.remaining() }
 
   proof peek_is_char_at(self)
@@ -233,6 +293,7 @@ fn Parser.read_field(edit self) -> Text {
 
 fn Parser.read_braces(edit self, follows_part: Bool) -> Content {
   proved require @next_char() == '{'
+  claim if succeeds { is_content(@source, (old self).at(), @at(), result) }
 
   if @is_at_field() { return :field(@read_field()) }
 
@@ -247,6 +308,7 @@ fn Parser.read_braces(edit self, follows_part: Bool) -> Content {
 // just text.
 fn Parser.read_brackets(edit self, closer: Char) -> Item {
   proved require @next_char() is some(opener) and partner_of(opener) == closer
+  claim if succeeds { is_item(@source, (old self).at(), @at(), result) }
   claim if succeeds { @input.remaining() < old @input.remaining() }
 
   // The marks on one side of a bracket have nothing to do with the parts on the other.
@@ -255,6 +317,7 @@ fn Parser.read_brackets(edit self, closer: Char) -> Item {
   @trailing_mark = outer_mark
 
   if group.choices.is_empty() and group.brackets is some(pair) and group.default is some(text) {
+    proof group_is_aside(@source, (old self).at(), @at(), group, pair, text)
     return :text("{pair.opening}{text}{pair.closing}")
   }
 
@@ -265,6 +328,9 @@ fn Parser.read_brackets(edit self, closer: Char) -> Item {
 fn Parser.read_group(edit self, closer: Char, follows_part: Bool) -> Group {
   proved require @next_char() is some(opener)
     and if closer == '}' { opener == '{' } else { partner_of(opener) == closer }
+  claim if succeeds { is_group(@source, (old self).at(), @at(), result) }
+  claim if succeeds { (result.brackets is none) == (closer == '}') }
+  claim if succeeds { result.choices.size > 0 or result.default is not none }
   claim if succeeds { @input.remaining() < old @input.remaining() }
 
   // Deeper groups could overflow a browser's stack. The advice for :too_deep names this number.
@@ -276,7 +342,11 @@ fn Parser.read_group(edit self, closer: Char, follows_part: Bool) -> Group {
   opening = @input.text_since(start)
   var group = Group { brackets: none, choices: [], default: none }
   var trailing_mark: Size? = none
+  spec left = @at()
   loop {
+    invariant left <= @at() and @next_char() != ' ' and group.brackets is none
+    invariant if group.default is none { are_earlier_choices(@source, left, @at(), group.choices) }
+
     choice_start = @input.offset()
 
     // A choice doesn't follow the one before it, but what follows the group follows them all.
@@ -295,13 +365,27 @@ fn Parser.read_group(edit self, closer: Char, follows_part: Bool) -> Group {
     if row.is_empty() { fail @error(:empty_choice, choice_start) }
     if group.default is not none { fail @error(:unreachable, choice_start) }
 
+    spec earlier = group.choices
     if row.all(part => part.content is :fixed(_)) {
       // allow(slow-guard): it runs once for each default, and stops at its first visible character.
       group.default = fixed_text(row)
+      prove are_fallbacks(@source, left, choice_end, group.choices, group.default) by {
+        with_default(
+          @source,
+          left,
+          choice_start,
+          choice_end,
+          earlier,
+          row,
+          group.default else never,
+        )
+      }
     } else {
+      proof with_choice(@source, left, choice_start, choice_end, earlier, Choice { row })
       group.choices.push(Choice { row })
     }
 
+    prove are_fallbacks(@source, left, choice_end, group.choices, group.default)
     if ender == closer {
       if closer != '}' {
         proof ends_are_partners(
@@ -316,16 +400,23 @@ fn Parser.read_group(edit self, closer: Char, follows_part: Bool) -> Group {
         group.brackets = Brackets.new(opening, @input.text_since(choice_end))
       }
 
+      prove are_ends(@source, start, left, choice_end, @at(), group.brackets)
+      proof group_of(@source, start, left, choice_end, @at(), group)
       @trailing_mark = trailing_mark
       return group
     }
 
     _ = @eat_spaces()
+    proof if group.default is none {
+      with_bar(@source, left, choice_end, ender_start, @at(), group.choices)
+    }
   }
 }
 
 // Joins a row that has no fields, and so is always printed in full.
 fn fixed_text(row: [Part]) -> Text {
+  claim result.bytes == joined(row)
+
   var text = ""
   for part in row {
     :fixed(words) = part.content else panic("the row has only fixed text")
