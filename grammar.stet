@@ -3,6 +3,8 @@
 //
 // Most of these say that the bytes of `source` from `start` to `end` are a way to write something.
 
+part proofs/grammar
+
 import ./parts { Brackets, Choice, Content, Group, Part, Separator }
 
 // Every byte of a template is accounted for, in order. One that's blank has no parts.

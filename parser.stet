@@ -1,14 +1,13 @@
 // Reads a template's text, and decides which field each piece of fixed text belongs to.
 
-part proofs/parser
-
 import scan { Scanner }
 import ./grammar {
-  after_spaces, is_template, is_row_or_blank, is_blank, is_row, is_stretch, are_contents,
-  is_content, is_group, are_ends, are_fallbacks, are_earlier_choices, is_bar, is_choice,
-  is_plain_row, is_aside, prints_separator, is_all_fixed, is_text, is_text_item, are_all,
-  is_end_of_stretch, are_characters, are_partners, are_spaces, char_at, is_angled_separator,
-  is_bare_separator, is_character, is_closing_bracket, is_field, is_mark, needs_escape, partner_of,
+  after_spaces, ends_are_partners, group_is_aside, is_stretch_so_far, joined, is_template,
+  is_row_or_blank, is_blank, is_row, is_stretch, are_contents, is_content, is_group, are_ends,
+  are_fallbacks, are_earlier_choices, is_bar, is_choice, is_plain_row, is_aside, prints_separator,
+  is_all_fixed, is_text, is_text_item, are_all, is_end_of_stretch, are_characters, are_partners,
+  are_spaces, char_at, is_angled_separator, is_bare_separator, is_character, is_closing_bracket,
+  is_field, is_mark, needs_escape, partner_of,
 }
 import ./mistakes { Mistake, TemplateError }
 import ./parts { Brackets, Choice, Content, Group, Part, Separator, no_separator }
@@ -73,7 +72,7 @@ pub fn parse(source: Str) -> List<Part> {
   }
 
   _ = parser.eat_spaces()
-  if parser.input.peek() == '|' { fail parser.error(:stray_bar, parser.input.offset()) }
+  if parser.peek() == '|' { fail parser.error(:stray_bar, parser.input.offset()) }
   if not parser.input.is_at_end() { fail parser.error(:unopened, parser.input.offset()) }
   if parser.refused_mark is some(at) { fail parser.error(:ambiguous_mark, at) }
 
@@ -94,10 +93,8 @@ fn Parser.read_row(edit self, follows_part: Bool) -> List<Part> {
 
     start = @input.offset()
     separator = @read_separator()
-    spec right = @at()
     stretch = @read_stretch(separator, follows_part: true)
     if row.is_empty() or stretch.is_empty() { fail @error(:lone_separator, start) }
-    proof one_more_stretch(@source, (old self).at(), start, right, @at(), row, stretch)
     row.append(stretch)
   }
 
@@ -133,14 +130,13 @@ fn Parser.read_stretch(edit self, separator: Separator, follows_part: Bool) -> L
     content = match @read_item(follows_part or not stretch.is_empty()) {
       :content(found) => found
       :text(more) => {
-        proof one_more_item(@source, text_start, item_start, @at(), text, more)
         text.add(more)
         continue
       }
     }
 
     @refuse_mark(mark_before)
-    spec earlier = stretch
+    spec label_end = if stretch.size == 0 { item_start } else { label_end }
     stretch.push(
       if stretch.is_empty() {
         Part { separator, label: text, content, suffix: "" }
@@ -149,41 +145,13 @@ fn Parser.read_stretch(edit self, separator: Separator, follows_part: Bool) -> L
       }
     )
 
-    proof if earlier.size == 0 {
-      first_part(@source, text_start, item_start, @at(), stretch)
-    } else {
-      one_more_part(
-        @source,
-        (old self).at(),
-        label_end,
-        text_start,
-        item_start,
-        @at(),
-        separator,
-        earlier,
-        stretch[earlier.size],
-      )
-    }
-
-    spec label_end = if earlier.size == 0 { item_start } else { label_end }
     text = ""
     text_start = @input.offset()
   }
 
-  spec unfinished = stretch
   if edit stretch.last() is some(last) {
     last.suffix = text
     @trailing_mark = @trailing_mark else @mark_at(item_start)
-    proof finish_stretch(
-      @source,
-      (old self).at(),
-      label_end,
-      text_start,
-      @at(),
-      separator,
-      unfinished,
-      stretch,
-    )
   } else if not text.is_blank() {
     @refuse_mark(@trailing_mark)
     stretch.push(Part { separator, label: "", content: :fixed(text), suffix: "" })
@@ -230,28 +198,20 @@ fn Parser.read_separator(edit self) -> Separator {
   start = @input.offset()
   strength = @input.eat_while("<").size
   var text = ""
-  while @input.peek() is some(c) and c != '>' {
+  while @peek() is some(c) and c != '>' {
     invariant @input.remaining() + min(text.size, 1) <= old @input.remaining()
     invariant are_characters(@source, start + strength, @at(), text)
 
-    proof peek_is_char_at(self)
     if c is '<' | '{' | '}' or is_bracket(c) { fail @error(:inside_separator, @input.offset()) }
-    spec earlier = text
-    spec cut = @at()
-    character = @read_character()
-    text.push_char(character)
-    proof one_more_character(@source, start + strength, cut, @at(), earlier, character)
+    text.push_char(@read_character())
   }
 
   if not @input.eat(">".repeat(strength)) { fail @error(:unclosed, start) }
   if text.is_empty() { fail @error(:empty_separator, start) }
-  if @input.peek() == '>' { fail @error(:unopened, @input.offset()) }
+  if @peek() == '>' { fail @error(:unopened, @input.offset()) }
 
-  spec right = @at()
   after = @eat_spaces()
-  separator = Separator { text: "{before}{text}{after}", strength }
-  proof angled_separator_of(@source, (old self).at(), start, right, @at(), text, separator)
-  separator
+  Separator { text: "{before}{text}{after}", strength }
 }
 
 // Reads a field, a group, a run of spaces or one character of text.
@@ -260,8 +220,7 @@ fn Parser.read_item(edit self, follows_part: Bool) -> Item {
   claim if succeeds { is_item(@source, (old self).at(), @at(), result) }
   claim if succeeds { @input.remaining() < old @input.remaining() }
 
-  proof peek_is_char_at(self)
-  next = @input.peek() else panic("the stretch hasn't ended")
+  next = @peek() else panic("the stretch hasn't ended")
   if next == '{' { return :content(@read_braces(follows_part)) }
   if closer_of(next) is some(closer) { return @read_brackets(closer) }
 
@@ -365,23 +324,10 @@ fn Parser.read_group(edit self, closer: Char, follows_part: Bool) -> Group {
     if row.is_empty() { fail @error(:empty_choice, choice_start) }
     if group.default is not none { fail @error(:unreachable, choice_start) }
 
-    spec earlier = group.choices
     if row.all(part => part.content is :fixed(_)) {
       // allow(slow-guard): it runs once for each default, and stops at its first visible character.
       group.default = fixed_text(row)
-      prove are_fallbacks(@source, left, choice_end, group.choices, group.default) by {
-        with_default(
-          @source,
-          left,
-          choice_start,
-          choice_end,
-          earlier,
-          row,
-          group.default else never,
-        )
-      }
     } else {
-      proof with_choice(@source, left, choice_start, choice_end, earlier, Choice { row })
       group.choices.push(Choice { row })
     }
 
@@ -401,15 +347,11 @@ fn Parser.read_group(edit self, closer: Char, follows_part: Bool) -> Group {
       }
 
       prove are_ends(@source, start, left, choice_end, @at(), group.brackets)
-      proof group_of(@source, start, left, choice_end, @at(), group)
       @trailing_mark = trailing_mark
       return group
     }
 
     _ = @eat_spaces()
-    proof if group.default is none {
-      with_bar(@source, left, choice_end, ender_start, @at(), group.choices)
-    }
   }
 }
 
@@ -439,6 +381,12 @@ fn Parser.read_character(edit self) -> Char {
   if escaped is 'a'..='z' | 'A'..='Z' | '0'..='9' { fail @error(:bad_escape, start) }
 
   escaped
+}
+
+fn Parser.peek(self) -> Char? {
+  claim result == @next_char()
+
+  @input.peek()
 }
 
 fn Parser.eat_char(edit self) -> Char? {

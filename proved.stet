@@ -132,10 +132,7 @@ proof fn row_closes_its_own(before: [Piece], row: [Part], count: Int, values: Ma
     separated = earlier + gap_pieces(row, count - 1, values)
     labeled = separated + [Piece.label(part.label)]
     prove still_open(separated) == still_open(earlier)
-    prove still_open(labeled) == still_open(separated)
     content_closes_its_own(labeled, part.content, values)
-    prove still_open(labeled + content_pieces(part.content, values) + [Piece.suffix(part.suffix)])
-      == still_open(labeled)
   }
 }
 
@@ -272,8 +269,6 @@ pub proof fn values_keep_their_order(row: [Part], count: Int, values: Map<Text, 
   if count > 0 {
     values_keep_their_order(row, count - 1, values)
     content_keeps_order(row[count - 1].content, values)
-    prove places_in_row(row[..count], values)
-      == places_in_row(row[..count - 1], values) + places_in(row[count - 1].content, values)
   }
 }
 

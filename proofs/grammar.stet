@@ -1,12 +1,9 @@
-// The lemmas that parser.stet's proofs use.
+// The lemmas that parser.stet's proofs use. Most say that what has been read so far, with one more
+// thing after it, still fits the grammar.
 
-part of parser
+part of grammar
 
-proof fn peek_is_char_at(parser: Parser) {
-  claim parser.input.peek() == char_at(parser.source, parser.input.offset())
-}
-
-proof fn ends_are_partners(
+pub proof fn ends_are_partners(
   source: [u8],
   start: Int,
   left: Int,
@@ -22,44 +19,36 @@ proof fn ends_are_partners(
   claim 0 <= start <= left <= source.size
     and 0 <= right <= end <= source.size
     and are_partners(source[start..left], source[right..end])
-
-  char_appears(source, start, opener)
-  char_appears(source, end - closer.utf8_size(), closer)
-  prove appears_at(source[start..left], "{opener}", 0)
-  prove are_spaces(source[start..left], opener.utf8_size(), left - start)
-  prove are_spaces(source[right..end], 0, end - right - closer.utf8_size())
-  prove appears_at(source[right..end], "{closer}", end - right - closer.utf8_size())
-}
-
-proof fn char_appears(source: [u8], at: Int, c: Char) {
-  require char_at(source, at) == c
-  claim appears_at(source, "{c}", at)
 }
 
 proof fn one_more_character(source: [u8], start: Int, cut: Int, end: Int, text: [u8], c: Char) {
+  about are_characters(source, start, cut, text), is_character(source, cut, end, c)
+
   require start <= cut < end
   require are_characters(source, start, cut, text) and is_character(source, cut, end, c)
-  claim are_characters(source, start, end, text + "{c}")
 
-  prove (text + "{c}")[..text.size] == text
-  prove appears_at(text + "{c}", "{c}", text.size)
+  claim are_characters(source, start, end, text + "{c}")
 }
 
 proof fn angled_separator_of(
   source: [u8],
   start: Int,
-  left: Int,
-  right: Int,
+  first: Int,
+  last: Int,
   end: Int,
   text: Text,
   separator: Separator,
 ) {
+  about is_angled_separator(source, start, end, separator),
+    are_characters(source, first, last, text)
   spec count = separator.strength
+  spec left = first - count
+  spec right = last + count
 
   require count > 0 and left <= right and text.size > 0
   require are_spaces(source, start, left), are_spaces(source, right, end)
   require are_all('<', source, left, left + count), are_all('>', source, right - count, right)
-  require are_characters(source, left + count, right - count, text)
+  require are_characters(source, first, last, text)
   require separator.text.bytes == source[start..left] + text.bytes + source[right..end]
 
   claim is_angled_separator(source, start, end, separator)
@@ -74,20 +63,17 @@ proof fn one_more_stretch(
   row: [Part],
   stretch: [Part],
 ) {
+  about is_row(source, start, left, row), is_stretch(source, right, end, stretch)
+
   require start <= left < right <= end, row.size > 0, stretch.size > 0
   require is_row(source, start, left, row), is_stretch(source, right, end, stretch)
   require is_angled_separator(source, left, right, stretch[0].separator)
+
   claim is_row(source, start, end, row + stretch)
-
-  prove (row + stretch)[..row.size] == row
-  prove (row + stretch)[row.size..] == stretch
-  prove (row + stretch)[row.size] == stretch[0]
-
-  unfold is_row(source, start, end, row + stretch)
 }
 
 // A stretch as far as its last field or group, which has no suffix yet.
-spec fn is_stretch_so_far(
+pub spec fn is_stretch_so_far(
   source: [u8],
   start: Int,
   label_end: Int,
@@ -108,15 +94,6 @@ spec fn is_stretch_so_far(
     and every at, part in parts { part.suffix == "" and (at == 0 or part.label == "") }
 }
 
-proof fn first_part(source: [u8], start: Int, label_end: Int, end: Int, parts: [Part]) {
-  require start <= label_end <= end, parts.size == 1, parts[0].suffix == ""
-  require is_text(source, start, label_end, parts[0].label)
-  require is_content(source, label_end, end, parts[0].content)
-  claim is_stretch_so_far(source, start, label_end, end, parts[0].separator, parts)
-
-  unfold are_contents(source, label_end, end, parts, 1)
-}
-
 proof fn one_more_part(
   source: [u8],
   start: Int,
@@ -125,20 +102,27 @@ proof fn one_more_part(
   right: Int,
   end: Int,
   separator: Separator,
+  gap: Separator,
   parts: [Part],
-  part: Part,
+  longer: [Part],
 ) {
-  require left <= right < end, parts.size > 0, part.label == "", part.suffix == ""
-  require is_stretch_so_far(source, start, label_end, left, separator, parts)
-  require is_bare_separator(source, left, right, part.separator)
-  require is_content(source, right, end, part.content)
-  claim is_stretch_so_far(source, start, label_end, end, separator, parts + [part])
+  about is_stretch_so_far(source, start, label_end, left, separator, parts),
+    is_bare_separator(source, left, right, gap),
+    is_stretch_so_far(source, start, label_end, end, separator, longer)
+  spec part = longer[parts.size]
 
-  unfold is_stretch_so_far(source, start, label_end, left, separator, parts)
-  same_contents(source, label_end, left, parts, parts + [part], parts.size)
-  prove are_contents(source, label_end, end, parts + [part], parts.size + 1) by {
-    unfold are_contents(source, label_end, end, parts + [part], parts.size + 1)
-  }
+  require left <= right < end,
+    parts.size > 0,
+    longer.size == parts.size + 1,
+    longer[..parts.size] == parts
+  require part.separator == gap, part.label == "", part.suffix == ""
+  require is_stretch_so_far(source, start, label_end, left, separator, parts)
+  require is_bare_separator(source, left, right, gap)
+  require is_content(source, right, end, part.content)
+
+  claim is_stretch_so_far(source, start, label_end, end, separator, longer)
+
+  same_contents(source, label_end, left, parts, longer, parts.size)
 }
 
 proof fn finish_stretch(
@@ -151,6 +135,8 @@ proof fn finish_stretch(
   parts: [Part],
   finished: [Part],
 ) {
+  about is_stretch_so_far(source, start, label_end, right, separator, parts),
+    is_stretch(source, start, end, finished)
   spec last = parts.size - 1
 
   require right <= end, parts.size > 0, finished.size == parts.size, char_at(source, start) != ' '
@@ -161,9 +147,7 @@ proof fn finish_stretch(
 
   claim is_stretch(source, start, end, finished) and finished[0].separator == separator
 
-  unfold is_stretch_so_far(source, start, label_end, right, separator, parts)
   same_contents(source, label_end, right, parts, finished, parts.size)
-  unfold is_stretch(source, start, end, finished)
 }
 
 proof fn same_contents(
@@ -193,14 +177,14 @@ proof fn same_contents(
       same_contents(source, start, left, parts, others, count - 1)
     }
   }
-
-  unfold are_contents(source, start, end, parts, count)
-  unfold are_contents(source, start, end, others, count)
 }
 
 proof fn one_more_item(source: [u8], start: Int, cut: Int, end: Int, text: [u8], item: [u8]) {
+  about is_text(source, start, cut, text), is_text_item(source, cut, end, item)
+
   require start <= cut < end, not is_end_of_stretch(source, cut)
   require is_text(source, start, cut, text), is_text_item(source, cut, end, item)
+
   claim is_text(source, start, end, text + item)
 
   prove (text + item)[..text.size] == text
@@ -209,69 +193,20 @@ proof fn one_more_item(source: [u8], start: Int, cut: Int, end: Int, text: [u8],
   unfold is_text(source, start, end, text + item)
 }
 
-proof fn with_default(
-  source: [u8],
-  start: Int,
-  cut: Int,
-  end: Int,
-  choices: [Choice],
-  row: [Part],
-  text: Text,
-) {
-  require start <= cut <= end, are_earlier_choices(source, start, cut, choices)
-  require is_row(source, cut, end, row), is_all_fixed(row), text.bytes == joined(row)
-  claim are_fallbacks(source, start, end, choices, text)
-
-  fixed_row_is_plain(source, cut, end, row)
-}
-
-proof fn with_choice(
-  source: [u8],
-  start: Int,
-  cut: Int,
-  end: Int,
-  choices: [Choice],
-  choice: Choice,
-) {
-  require start <= cut <= end, are_earlier_choices(source, start, cut, choices)
-  require is_choice(source, cut, end, choice)
-  claim are_fallbacks(source, start, end, choices + [choice], none)
-
-  prove (choices + [choice])[..choices.size] == choices
-
-  unfold are_fallbacks(source, start, end, choices + [choice], none)
-}
-
-proof fn with_bar(source: [u8], start: Int, cut: Int, bar: Int, end: Int, choices: [Choice]) {
-  require start <= cut, choices.size > 0, are_fallbacks(source, start, cut, choices, none)
-  require are_spaces(source, cut, bar),
-    char_at(source, bar) == '|',
-    are_spaces(source, bar + 1, end)
-  require char_at(source, end) != ' '
-  claim are_earlier_choices(source, start, end, choices)
-
-  prove is_bar(source, cut, end)
-
-  unfold are_earlier_choices(source, start, end, choices)
-}
-
-proof fn group_of(source: [u8], start: Int, left: Int, right: Int, end: Int, group: Group) {
-  require start < left <= right < end, are_ends(source, start, left, right, end, group.brackets)
-  require are_fallbacks(source, left, right, group.choices, group.default)
-  claim is_group(source, start, end, group)
-}
-
-spec fn joined(row: [Part]) -> [u8] {
+pub spec fn joined(row: [Part]) -> [u8] {
   row.flat_map(part => part.separator.text.bytes + words_of(part))
 }
 
-spec fn words_of(part: Part) -> [u8] {
+pub spec fn words_of(part: Part) -> [u8] {
   if part.content is :fixed(words) { words.bytes } else { [] }
 }
 
 proof fn fixed_row_is_plain(source: [u8], start: Int, end: Int, row: [Part]) {
+  about is_row(source, start, end, row), joined(row)
+
   require is_row(source, start, end, row), is_all_fixed(row)
   decreases row.size
+
   claim is_plain_row(source, start, end, joined(row))
 
   prove every at in 1..row.size {
@@ -286,9 +221,6 @@ proof fn fixed_row_is_plain(source: [u8], start: Int, end: Int, row: [Part]) {
     }
   } by {
     fixed_row_is_plain(source, start, left, row[..at])
-    unfold is_stretch(source, right, end, row[at..])
-    prove at == row.size - 1
-    prove joined(row) == joined(row[..at]) + row[at].separator.text.bytes + words_of(row[at])
     more_plain_text(
       source,
       start,
@@ -301,13 +233,9 @@ proof fn fixed_row_is_plain(source: [u8], start: Int, end: Int, row: [Part]) {
     )
   }
 
-  unfold is_row(source, start, end, row)
-  unfold is_stretch(source, start, end, row)
   prove if row.size == 1 {
     joined(row) == words_of(row[0]) and is_text(source, start, end, joined(row))
   }
-
-  unfold is_plain_row(source, start, end, joined(row))
 }
 
 proof fn more_plain_text(
@@ -331,11 +259,9 @@ proof fn more_plain_text(
   prove all[..text.size] == text
     and all[text.size..after] == separator.text.bytes
     and all[after..] == more
-  prove prints_separator(source, left, right, all[text.size..after])
-  unfold is_plain_row(source, start, end, all)
 }
 
-proof fn group_is_aside(
+pub proof fn group_is_aside(
   source: [u8],
   start: Int,
   end: Int,
@@ -349,9 +275,6 @@ proof fn group_is_aside(
   spec text = pair.opening.bytes + inside.bytes + pair.closing.bytes
   claim is_aside(source, start, end, text)
 
-  after = text.size - pair.closing.size
-  prove text[..pair.opening.size] == pair.opening.bytes and text[after..] == pair.closing.bytes
-  prove text[pair.opening.size..after] == inside.bytes
   prove every left in start + 1..end {
     every right in left..end {
       if are_ends(source, start, left, right, end, group.brackets)
@@ -359,11 +282,5 @@ proof fn group_is_aside(
         is_aside(source, start, end, text)
       }
     }
-  } by {
-    unfold are_ends(source, start, left, right, end, group.brackets)
-    prove is_plain_row(source, left, right, inside)
-    unfold is_aside(source, start, end, text)
   }
-
-  unfold is_group(source, start, end, group)
 }
