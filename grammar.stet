@@ -7,19 +7,34 @@ part proofs/grammar
 
 import ./parts { Brackets, Choice, Content, Group, Part, Separator }
 
+// Whether there's another part before and after something, in the same brackets and fallbacks.
+pub spec data Neighbors { before: Bool, after: Bool }
+
+pub spec fn alone() -> Neighbors { Neighbors { before: false, after: false } }
+
+pub spec fn Neighbors.and_before(self) -> Neighbors { Neighbors { ..self, before: true } }
+
+pub spec fn Neighbors.and_after(self) -> Neighbors { Neighbors { ..self, after: true } }
+
 // Every byte of a template is accounted for, in order. One that's blank has no parts.
 pub spec fn is_template(source: [u8], row: [Part]) -> Bool {
   any start in 0..=source.size {
     any end in start..=source.size {
       are_spaces(source, 0, start)
         and are_spaces(source, end, source.size)
-        and is_row_or_blank(source, start, end, row)
+        and is_row_or_blank(source, start, end, row, alone())
     }
   }
 }
 
-pub spec fn is_row_or_blank(source: [u8], start: Int, end: Int, row: [Part]) -> Bool {
-  if row.size == 0 { is_blank(source, start, end) } else { is_row(source, start, end, row) }
+pub spec fn is_row_or_blank(
+  source: [u8],
+  start: Int,
+  end: Int,
+  row: [Part],
+  around: Neighbors,
+) -> Bool {
+  if row.size == 0 { is_blank(source, start, end) } else { is_row(source, start, end, row, around) }
 }
 
 pub spec fn is_blank(source: [u8], start: Int, end: Int) -> Bool {
@@ -27,23 +42,23 @@ pub spec fn is_blank(source: [u8], start: Int, end: Int) -> Bool {
 }
 
 // A row is one or more stretches, with a separator in < > between each and the next.
-pub spec fn is_row(source: [u8], start: Int, end: Int, row: [Part]) -> Bool {
+pub spec fn is_row(source: [u8], start: Int, end: Int, row: [Part], around: Neighbors) -> Bool {
   opaque
 
   decreases (max(end - start, 0), 5)
 
   if row.size == 0 { return false }
   if row[0].separator == Separator { text: "", strength: -1 }
-      and is_stretch(source, start, end, row) {
+      and is_stretch(source, start, end, row, around) {
     return true
   }
 
   any at in 1..row.size {
     any left in start..end {
       any right in left..=end {
-        is_row(source, start, left, row[..at])
+        is_row(source, start, left, row[..at], around.and_after())
           and is_angled_separator(source, left, right, row[at].separator)
-          and is_stretch(source, right, end, row[at..])
+          and is_stretch(source, right, end, row[at..], around.and_before())
       }
     }
   }
@@ -51,7 +66,14 @@ pub spec fn is_row(source: [u8], start: Int, end: Int, row: [Part]) -> Bool {
 
 // A stretch with nothing but text is one fixed part. In any other, the text before the first field
 // or group is that one's label, the text after the last is that one's suffix, and there's no other.
-pub spec fn is_stretch(source: [u8], start: Int, end: Int, parts: [Part]) -> Bool {
+// Neither has an unescaped mark at an outer end that faces another part.
+pub spec fn is_stretch(
+  source: [u8],
+  start: Int,
+  end: Int,
+  parts: [Part],
+  around: Neighbors,
+) -> Bool {
   opaque
 
   decreases (max(end - start, 0), 4)
@@ -69,51 +91,67 @@ pub spec fn is_stretch(source: [u8], start: Int, end: Int, parts: [Part]) -> Boo
     and any left in start..=end {
       any right in left..=end {
         is_text(source, start, left, first.label)
-          and are_contents(source, left, right, parts, parts.size)
+          and are_contents(source, left, right, parts, parts.size, around)
           and is_text(source, right, end, last.suffix)
+          and not (around.before and has_mark_at(source, start))
+          and (not around.after or ends_without_mark(source, right, end, last.suffix))
       }
     }
 }
 
 // The fields and groups of the first `count` parts, with bare separators between them.
-pub spec fn are_contents(source: [u8], start: Int, end: Int, parts: [Part], count: Int) -> Bool {
+pub spec fn are_contents(
+  source: [u8],
+  start: Int,
+  end: Int,
+  parts: [Part],
+  count: Int,
+  around: Neighbors,
+) -> Bool {
   opaque
 
   decreases (max(end - start, 0), 3)
 
   if not (0 < count <= parts.size) { return false }
   last = parts[count - 1]
-  if count == 1 { return is_content(source, start, end, last.content) }
+  if count == 1 { return is_content(source, start, end, last.content, around) }
 
   any left in start..end {
     any right in left..end {
-      are_contents(source, start, left, parts, count - 1)
+      are_contents(source, start, left, parts, count - 1, around.and_after())
         and is_bare_separator(source, left, right, last.separator)
-        and is_content(source, right, end, last.content)
+        and is_content(source, right, end, last.content, around.and_before())
     }
   }
 }
 
 // A field, or a group that has a field in it.
-pub spec fn is_content(source: [u8], start: Int, end: Int, content: Content) -> Bool {
+pub spec fn is_content(
+  source: [u8],
+  start: Int,
+  end: Int,
+  content: Content,
+  around: Neighbors,
+) -> Bool {
   decreases (max(end - start, 0), 2)
 
   match content {
     :fixed(_) => false
     :field(name) => is_field(source, start, end, name)
-    :group(group) => group.choices.size > 0 and is_group(source, start, end, group)
+    :group(group) => group.choices.size > 0 and is_group(source, start, end, group, around)
   }
 }
 
-pub spec fn is_group(source: [u8], start: Int, end: Int, group: Group) -> Bool {
+pub spec fn is_group(source: [u8], start: Int, end: Int, group: Group, around: Neighbors) -> Bool {
   opaque
 
   decreases (max(end - start, 0), 1)
 
+  inside = if group.brackets is none { around } else { alone() }
   any left in start + 1..end {
     any right in left..end {
       are_ends(source, start, left, right, end, group.brackets)
-        and are_fallbacks(source, left, right, group.choices, group.default)
+        and are_fallbacks(source, left, right, group.choices, group.default, inside)
     }
   }
 }
@@ -147,6 +185,7 @@ pub spec fn are_fallbacks(
   end: Int,
   choices: [Choice],
   default: Text?,
+  around: Neighbors,
 ) -> Bool {
   opaque
 
@@ -154,24 +193,31 @@ pub spec fn are_fallbacks(
 
   any cut in start..=end {
     if default is some(text) {
-      are_earlier_choices(source, start, cut, choices) and is_plain_row(source, cut, end, text)
+      are_earlier_choices(source, start, cut, choices, around)
+        and is_plain_row(source, cut, end, text)
     } else {
       choices.size > 0
-        and are_earlier_choices(source, start, cut, choices[..choices.size - 1])
-        and is_choice(source, cut, end, choices[choices.size - 1])
+        and are_earlier_choices(source, start, cut, choices[..choices.size - 1], around)
+        and is_choice(source, cut, end, choices[choices.size - 1], around)
     }
   }
 }
 
 // No choices, or some that are followed by a bar.
-pub spec fn are_earlier_choices(source: [u8], start: Int, end: Int, choices: [Choice]) -> Bool {
+pub spec fn are_earlier_choices(
+  source: [u8],
+  start: Int,
+  end: Int,
+  choices: [Choice],
+  around: Neighbors,
+) -> Bool {
   opaque
 
   decreases (max(end - start, 0), 7)
 
   if choices.size == 0 { return start == end }
   any cut in start..end {
-    are_fallbacks(source, start, cut, choices, none) and is_bar(source, cut, end)
+    are_fallbacks(source, start, cut, choices, none, around) and is_bar(source, cut, end)
   }
 }
 
@@ -184,10 +230,16 @@ pub spec fn is_bar(source: [u8], start: Int, end: Int) -> Bool {
   }
 }
 
-pub spec fn is_choice(source: [u8], start: Int, end: Int, choice: Choice) -> Bool {
+pub spec fn is_choice(
+  source: [u8],
+  start: Int,
+  end: Int,
+  choice: Choice,
+  around: Neighbors,
+) -> Bool {
   decreases (max(end - start, 0), 6)
 
-  is_row(source, start, end, choice.row) and not is_all_fixed(choice.row)
+  is_row(source, start, end, choice.row, around) and not is_all_fixed(choice.row)
 }
 
 pub spec fn is_all_fixed(row: [Part]) -> Bool {
@@ -232,6 +284,22 @@ pub spec fn is_text(source: [u8], start: Int, end: Int, text: [u8]) -> Bool {
         and is_text_item(source, cut, end, text[size..])
     }
   }
+}
+
+pub spec fn ends_without_mark(source: [u8], start: Int, end: Int, text: [u8]) -> Bool {
+  opaque
+
+  start == end or any cut in start..end {
+    any size in 0..=text.size {
+      is_text(source, start, cut, text[..size])
+        and is_text_item(source, cut, end, text[size..])
+        and not has_mark_at(source, cut)
+    }
+  }
+}
+
+pub spec fn has_mark_at(source: [u8], at: Int) -> Bool {
+  char_at(source, at) is some(c) and is_mark(c)
 }
 
 // Some spaces, one character, or brackets with no field in them.

@@ -2,12 +2,13 @@
 
 import scan { Scanner }
 import ./grammar {
-  after_spaces, ends_are_partners, group_is_aside, is_stretch_so_far, joined, is_template,
-  is_row_or_blank, is_blank, is_row, is_stretch, are_contents, is_content, is_group, are_ends,
-  are_fallbacks, are_earlier_choices, is_bar, is_choice, is_plain_row, is_aside, prints_separator,
-  is_all_fixed, is_text, is_text_item, are_all, is_end_of_stretch, are_characters, are_partners,
-  are_spaces, char_at, is_angled_separator, is_bare_separator, is_character, is_closing_bracket,
-  is_field, is_mark, needs_escape, partner_of,
+  Neighbors, alone, ends_without_mark, has_mark_at, one_more_stretch, one_more_part, after_spaces,
+  ends_are_partners, group_is_aside, is_stretch_so_far, joined, is_template, is_row_or_blank,
+  is_blank, is_row, is_stretch, are_contents, is_content, is_group, are_ends, are_fallbacks,
+  are_earlier_choices, is_bar, is_choice, is_plain_row, is_aside, prints_separator, is_all_fixed,
+  is_text, is_text_item, are_all, is_end_of_stretch, are_characters, are_partners, are_spaces,
+  char_at, is_angled_separator, is_bare_separator, is_character, is_closing_bracket, is_field,
+  is_mark, needs_escape, partner_of,
 }
 import ./mistakes { Mistake, TemplateError }
 import ./parts { Brackets, Choice, Content, Group, Part, Separator, no_separator }
@@ -33,13 +34,6 @@ const bracket_pairs = [
 // Text is read a little at a time, and only later known to be a label, a separator or a part.
 type Item = text(Text) | content(Content)
 
-spec fn is_item(source: [u8], start: Int, end: Int, item: Item) -> Bool {
-  match item {
-    :text(text) => is_text_item(source, start, end, text)
-    :content(content) => is_content(source, start, end, content)
-  }
-}
-
 type Parser {
   source: Str,
   input: Scanner,
@@ -56,6 +50,13 @@ type Parser {
 spec fn Parser.at(self) -> Int { @input.offset() }
 
 spec fn Parser.next_char(self) -> Char? { char_at(@source, @at()) }
+
+// Whether what has just been read could have these neighbors, with none of its marks refused.
+spec fn Parser.allows(self, around: Neighbors, follows_part: Bool) -> Bool {
+  @refused_mark is none
+    and around.before == follows_part
+    and (not around.after or @trailing_mark is none)
+}
 
 pub fn parse(source: Str) -> List<Part> {
   claim terminates
@@ -83,18 +84,32 @@ pub fn parse(source: Str) -> List<Part> {
 // says whether another part comes before them, in the same brackets and the same fallbacks.
 fn Parser.read_row(edit self, follows_part: Bool) -> List<Part> {
   proved require @next_char() != ' '
-  claim if succeeds { is_row_or_blank(@source, (old self).at(), @at(), result) }
+  claim every around: Neighbors {
+    if succeeds and @allows(around, follows_part) {
+      is_row_or_blank(@source, (old self).at(), @at(), result, around)
+    }
+  }
+
+  claim if succeeds and @refused_mark is none { old @refused_mark is none }
   claim if succeeds { @input.remaining() <= old @input.remaining() }
 
   var row = @read_stretch(no_separator, follows_part)
   while @next_after_spaces() == '<' {
     decreases @input.remaining()
-    invariant (old self).at() <= @at() and is_row_or_blank(@source, (old self).at(), @at(), row)
+    invariant (old self).at() <= @at()
+    invariant if @refused_mark is none { old @refused_mark is none }
+    invariant every around: Neighbors {
+      if @allows(around, follows_part) {
+        is_row_or_blank(@source, (old self).at(), @at(), row, around)
+      }
+    }
 
     start = @input.offset()
     separator = @read_separator()
+    spec right = @at()
     stretch = @read_stretch(separator, follows_part: true)
     if row.is_empty() or stretch.is_empty() { fail @error(:lone_separator, start) }
+    proof one_more_stretch(@source, (old self).at(), start, right, @at(), row, stretch)
     row.append(stretch)
   }
 
@@ -105,14 +120,19 @@ fn Parser.read_row(edit self, follows_part: Bool) -> List<Part> {
 // text after the last is that one's suffix, and text between two has to be a separator.
 fn Parser.read_stretch(edit self, separator: Separator, follows_part: Bool) -> List<Part> {
   proved require @next_char() != ' '
-  claim if succeeds {
-    if result.size == 0 {
-      is_blank(@source, (old self).at(), @at())
-    } else {
-      result[0].separator == separator and is_stretch(@source, (old self).at(), @at(), result)
+  claim if succeeds and result.size > 0 { result[0].separator == separator }
+  claim if succeeds and @refused_mark is none and result.size == 0 {
+    is_blank(@source, (old self).at(), @at())
+  }
+
+  claim every around: Neighbors {
+    if succeeds and @allows(around, follows_part) {
+      result.size == 0 or is_stretch(@source, (old self).at(), @at(), result, around)
     }
   }
 
+  claim if succeeds and @refused_mark is none { old @refused_mark is none }
+  claim if succeeds and @refused_mark is none and result.size > 0 { old @trailing_mark is none }
   claim if succeeds { @input.remaining() <= old @input.remaining() }
 
   var stretch = List<Part>(), text = "", text_start = @input.offset()
@@ -122,8 +142,36 @@ fn Parser.read_stretch(edit self, separator: Separator, follows_part: Bool) -> L
   // Unescaped spaces are never read at either end of a stretch, so they can't hide a mark.
   leading_mark = if follows_part { @mark_at(text_start) } else { none }
   while not @is_at_end_of_stretch() {
-    invariant (old self).at() <= text_start <= @at() and is_text(@source, text_start, @at(), text)
-    invariant is_stretch_so_far(@source, (old self).at(), label_end, text_start, separator, stretch)
+    invariant (old self).at() <= label_end <= text_start <= @at()
+    invariant if @refused_mark is none { is_text(@source, text_start, @at(), text) }
+    invariant if @refused_mark is none and not has_mark_at(@source, item_start) {
+      ends_without_mark(@source, text_start, @at(), text)
+    }
+
+    invariant if stretch.size == 0 {
+      text_start == (old self).at() and @trailing_mark == old @trailing_mark
+    } else {
+      stretch[0].separator == separator
+    }
+
+    invariant if @refused_mark is none { old @refused_mark is none }
+    invariant if @refused_mark is none and stretch.size > 0 {
+      old @trailing_mark is none and leading_mark is none
+    }
+
+    invariant every around: Neighbors {
+      if @allows(around, follows_part) {
+        is_stretch_so_far(
+          @source,
+          (old self).at(),
+          label_end,
+          text_start,
+          separator,
+          stretch,
+          around,
+        )
+      }
+    }
 
     item_start = @input.offset()
     mark_before = @trailing_mark else leading_mark
@@ -136,6 +184,7 @@ fn Parser.read_stretch(edit self, separator: Separator, follows_part: Bool) -> L
     }
 
     @refuse_mark(mark_before)
+    spec earlier = stretch
     spec label_end = if stretch.size == 0 { item_start } else { label_end }
     stretch.push(
       if stretch.is_empty() {
@@ -144,6 +193,33 @@ fn Parser.read_stretch(edit self, separator: Separator, follows_part: Bool) -> L
         Part { separator: @bare_separator(text_start, item_start), label: "", content, suffix: "" }
       }
     )
+
+    proof if earlier.size > 0 {
+      followed = Neighbors { before: follows_part, after: true }
+      prove if @refused_mark is none {
+        is_stretch_so_far(
+          @source,
+          (old self).at(),
+          label_end,
+          text_start,
+          separator,
+          earlier,
+          followed,
+        )
+      }
+
+      prove if @refused_mark is none {
+        are_contents(@source, label_end, text_start, earlier, earlier.size, followed)
+      }
+
+      prove every around: Neighbors {
+        if @allows(around, follows_part) {
+          is_content(@source, item_start, @at(), stretch[earlier.size].content, around.and_before())
+        }
+      }
+
+      one_more_part(@source, label_end, text_start, item_start, @at(), earlier, stretch)
+    }
 
     text = ""
     text_start = @input.offset()
@@ -162,6 +238,8 @@ fn Parser.read_stretch(edit self, separator: Separator, follows_part: Bool) -> L
 
 // Returns an item's offset if it's a mark. An escaped one starts with \, and so doesn't count.
 fn Parser.mark_at(self, at: Size) -> Size? {
+  claim (result is not none) == has_mark_at(@source, at)
+
   if is_separating_mark(try scan.new(@source[at..]).peek()) { at } else { none }
 }
 
@@ -217,7 +295,18 @@ fn Parser.read_separator(edit self) -> Separator {
 // Reads a field, a group, a run of spaces or one character of text.
 fn Parser.read_item(edit self, follows_part: Bool) -> Item {
   proved require not is_end_of_stretch(@source, @at())
-  claim if succeeds { is_item(@source, (old self).at(), @at(), result) }
+  claim if succeeds and @refused_mark is none and result is :text(text) {
+    is_text_item(@source, (old self).at(), @at(), text)
+  }
+
+  claim every around: Neighbors {
+    if succeeds and @allows(around, follows_part) and result is :content(content) {
+      is_content(@source, (old self).at(), @at(), content, around)
+    }
+  }
+
+  claim if succeeds and @refused_mark is none { old @refused_mark is none }
+  claim if succeeds and result is :text(_) { @trailing_mark == old @trailing_mark }
   claim if succeeds { @input.remaining() < old @input.remaining() }
 
   next = @peek() else panic("the stretch hasn't ended")
@@ -252,7 +341,14 @@ fn Parser.read_field(edit self) -> Text {
 
 fn Parser.read_braces(edit self, follows_part: Bool) -> Content {
   proved require @next_char() == '{'
-  claim if succeeds { is_content(@source, (old self).at(), @at(), result) }
+  claim every around: Neighbors {
+    if succeeds and @allows(around, follows_part) {
+      is_content(@source, (old self).at(), @at(), result, around)
+    }
+  }
+
+  claim if succeeds and @refused_mark is none { old @refused_mark is none }
+  claim if succeeds { @input.remaining() < old @input.remaining() }
 
   if @is_at_field() { return :field(@read_field()) }
 
@@ -267,7 +363,18 @@ fn Parser.read_braces(edit self, follows_part: Bool) -> Content {
 // just text.
 fn Parser.read_brackets(edit self, closer: Char) -> Item {
   proved require @next_char() is some(opener) and partner_of(opener) == closer
-  claim if succeeds { is_item(@source, (old self).at(), @at(), result) }
+  claim if succeeds and @refused_mark is none and result is :text(text) {
+    is_text_item(@source, (old self).at(), @at(), text)
+  }
+
+  claim every around: Neighbors {
+    if succeeds and @refused_mark is none and result is :content(content) {
+      is_content(@source, (old self).at(), @at(), content, around)
+    }
+  }
+
+  claim if succeeds and @refused_mark is none { old @refused_mark is none }
+  claim if succeeds { @trailing_mark == old @trailing_mark }
   claim if succeeds { @input.remaining() < old @input.remaining() }
 
   // The marks on one side of a bracket have nothing to do with the parts on the other.
@@ -276,7 +383,10 @@ fn Parser.read_brackets(edit self, closer: Char) -> Item {
   @trailing_mark = outer_mark
 
   if group.choices.is_empty() and group.brackets is some(pair) and group.default is some(text) {
-    proof group_is_aside(@source, (old self).at(), @at(), group, pair, text)
+    proof if @refused_mark is none {
+      group_is_aside(@source, (old self).at(), @at(), group, pair, text)
+    }
+
     return :text("{pair.opening}{text}{pair.closing}")
   }
 
@@ -287,7 +397,14 @@ fn Parser.read_brackets(edit self, closer: Char) -> Item {
 fn Parser.read_group(edit self, closer: Char, follows_part: Bool) -> Group {
   proved require @next_char() is some(opener)
     and if closer == '}' { opener == '{' } else { partner_of(opener) == closer }
-  claim if succeeds { is_group(@source, (old self).at(), @at(), result) }
+  proved require closer == '}' or not follows_part
+  claim every around: Neighbors {
+    if succeeds and @allows(around, follows_part) {
+      is_group(@source, (old self).at(), @at(), result, around)
+    }
+  }
+
+  claim if succeeds and @refused_mark is none { old @refused_mark is none }
   claim if succeeds { (result.brackets is none) == (closer == '}') }
   claim if succeeds { result.choices.size > 0 or result.default is not none }
   claim if succeeds { @input.remaining() < old @input.remaining() }
@@ -304,7 +421,12 @@ fn Parser.read_group(edit self, closer: Char, follows_part: Bool) -> Group {
   spec left = @at()
   loop {
     invariant left <= @at() and @next_char() != ' ' and group.brackets is none
-    invariant if group.default is none { are_earlier_choices(@source, left, @at(), group.choices) }
+    invariant if @refused_mark is none { old @refused_mark is none }
+    invariant every around: Neighbors {
+      if group.default is none and Parser { ..self, trailing_mark }.allows(around, follows_part) {
+        are_earlier_choices(@source, left, @at(), group.choices, around)
+      }
+    }
 
     choice_start = @input.offset()
 
@@ -331,7 +453,12 @@ fn Parser.read_group(edit self, closer: Char, follows_part: Bool) -> Group {
       group.choices.push(Choice { row })
     }
 
-    prove are_fallbacks(@source, left, choice_end, group.choices, group.default)
+    prove every around: Neighbors {
+      if Parser { ..self, trailing_mark }.allows(around, follows_part) {
+        are_fallbacks(@source, left, choice_end, group.choices, group.default, around)
+      }
+    }
+
     if ender == closer {
       if closer != '}' {
         proof ends_are_partners(

@@ -54,7 +54,7 @@ proof fn angled_separator_of(
   claim is_angled_separator(source, start, end, separator)
 }
 
-proof fn one_more_stretch(
+pub proof fn one_more_stretch(
   source: [u8],
   start: Int,
   left: Int,
@@ -63,13 +63,14 @@ proof fn one_more_stretch(
   row: [Part],
   stretch: [Part],
 ) {
-  about is_row(source, start, left, row), is_stretch(source, right, end, stretch)
-
   require start <= left < right <= end, row.size > 0, stretch.size > 0
-  require is_row(source, start, left, row), is_stretch(source, right, end, stretch)
   require is_angled_separator(source, left, right, stretch[0].separator)
-
-  claim is_row(source, start, end, row + stretch)
+  claim every around: Neighbors {
+    if is_row(source, start, left, row, around.and_after())
+        and is_stretch(source, right, end, stretch, around.and_before()) {
+      is_row(source, start, end, row + stretch, around)
+    }
+  }
 }
 
 // A stretch as far as its last field or group, which has no suffix yet.
@@ -80,6 +81,7 @@ pub spec fn is_stretch_so_far(
   end: Int,
   separator: Separator,
   parts: [Part],
+  around: Neighbors,
 ) -> Bool {
   opaque
 
@@ -90,39 +92,33 @@ pub spec fn is_stretch_so_far(
     and parts[0].separator == separator
     and parts[0].content is not :fixed(_)
     and is_text(source, start, label_end, parts[0].label)
-    and are_contents(source, label_end, end, parts, parts.size)
+    and are_contents(source, label_end, end, parts, parts.size, around)
     and every at, part in parts { part.suffix == "" and (at == 0 or part.label == "") }
 }
 
-proof fn one_more_part(
+pub proof fn one_more_part(
   source: [u8],
   start: Int,
-  label_end: Int,
   left: Int,
   right: Int,
   end: Int,
-  separator: Separator,
-  gap: Separator,
   parts: [Part],
   longer: [Part],
 ) {
-  about is_stretch_so_far(source, start, label_end, left, separator, parts),
-    is_bare_separator(source, left, right, gap),
-    is_stretch_so_far(source, start, label_end, end, separator, longer)
   spec part = longer[parts.size]
 
-  require left <= right < end,
-    parts.size > 0,
-    longer.size == parts.size + 1,
-    longer[..parts.size] == parts
-  require part.separator == gap, part.label == "", part.suffix == ""
-  require is_stretch_so_far(source, start, label_end, left, separator, parts)
-  require is_bare_separator(source, left, right, gap)
-  require is_content(source, right, end, part.content)
+  require start <= left <= right < end, parts.size > 0
+  require longer.size == parts.size + 1, longer[..parts.size] == parts
+  require is_bare_separator(source, left, right, part.separator)
 
-  claim is_stretch_so_far(source, start, label_end, end, separator, longer)
-
-  same_contents(source, label_end, left, parts, longer, parts.size)
+  claim every around: Neighbors {
+    if are_contents(source, start, left, parts, parts.size, around.and_after())
+        and is_content(source, right, end, part.content, around.and_before()) {
+      are_contents(source, start, end, longer, longer.size, around)
+    }
+  } by {
+    same_contents(source, start, left, parts, longer, parts.size, around.and_after())
+  }
 }
 
 proof fn finish_stretch(
@@ -134,20 +130,23 @@ proof fn finish_stretch(
   separator: Separator,
   parts: [Part],
   finished: [Part],
+  around: Neighbors,
 ) {
-  about is_stretch_so_far(source, start, label_end, right, separator, parts),
-    is_stretch(source, start, end, finished)
+  about is_stretch_so_far(source, start, label_end, right, separator, parts, around),
+    is_stretch(source, start, end, finished, around)
   spec last = parts.size - 1
 
   require right <= end, parts.size > 0, finished.size == parts.size, char_at(source, start) != ' '
-  require is_stretch_so_far(source, start, label_end, right, separator, parts)
+  require is_stretch_so_far(source, start, label_end, right, separator, parts, around)
   require finished
     == parts.with_item_at(last, Part { ..parts[last], suffix: finished[last].suffix })
+  require not (around.before and has_mark_at(source, start))
+  require not around.after or ends_without_mark(source, right, end, finished[last].suffix)
   require is_text(source, right, end, finished[last].suffix)
 
-  claim is_stretch(source, start, end, finished) and finished[0].separator == separator
+  claim is_stretch(source, start, end, finished, around) and finished[0].separator == separator
 
-  same_contents(source, label_end, right, parts, finished, parts.size)
+  same_contents(source, label_end, right, parts, finished, parts.size, around)
 }
 
 proof fn same_contents(
@@ -157,6 +156,7 @@ proof fn same_contents(
   parts: [Part],
   others: [Part],
   count: Int,
+  around: Neighbors,
 ) {
   require 0 < count <= parts.size, count <= others.size
   require every at in 0..count {
@@ -164,17 +164,17 @@ proof fn same_contents(
   }
 
   decreases count
-  claim if are_contents(source, start, end, parts, count) {
-    are_contents(source, start, end, others, count)
+  claim if are_contents(source, start, end, parts, count, around) {
+    are_contents(source, start, end, others, count, around)
   }
 
   if count > 1 {
     prove every left in start..end {
-      if are_contents(source, start, left, parts, count - 1) {
-        are_contents(source, start, left, others, count - 1)
+      if are_contents(source, start, left, parts, count - 1, around.and_after()) {
+        are_contents(source, start, left, others, count - 1, around.and_after())
       }
     } by {
-      same_contents(source, start, left, parts, others, count - 1)
+      same_contents(source, start, left, parts, others, count - 1, around.and_after())
     }
   }
 }
@@ -186,6 +186,7 @@ proof fn one_more_item(source: [u8], start: Int, cut: Int, end: Int, text: [u8],
   require is_text(source, start, cut, text), is_text_item(source, cut, end, item)
 
   claim is_text(source, start, end, text + item)
+  claim has_mark_at(source, cut) or ends_without_mark(source, start, end, text + item)
 
   prove (text + item)[..text.size] == text
   prove (text + item)[text.size..] == item
@@ -201,10 +202,10 @@ pub spec fn words_of(part: Part) -> [u8] {
   if part.content is :fixed(words) { words.bytes } else { [] }
 }
 
-proof fn fixed_row_is_plain(source: [u8], start: Int, end: Int, row: [Part]) {
-  about is_row(source, start, end, row), joined(row)
+proof fn fixed_row_is_plain(source: [u8], start: Int, end: Int, row: [Part], around: Neighbors) {
+  about is_row(source, start, end, row, around), joined(row)
 
-  require is_row(source, start, end, row), is_all_fixed(row)
+  require is_row(source, start, end, row, around), is_all_fixed(row)
   decreases row.size
 
   claim is_plain_row(source, start, end, joined(row))
@@ -212,15 +213,15 @@ proof fn fixed_row_is_plain(source: [u8], start: Int, end: Int, row: [Part]) {
   prove every at in 1..row.size {
     every left in start..end {
       every right in left..=end {
-        if is_row(source, start, left, row[..at])
+        if is_row(source, start, left, row[..at], around.and_after())
             and is_angled_separator(source, left, right, row[at].separator)
-            and is_stretch(source, right, end, row[at..]) {
+            and is_stretch(source, right, end, row[at..], around.and_before()) {
           is_plain_row(source, start, end, joined(row))
         }
       }
     }
   } by {
-    fixed_row_is_plain(source, start, left, row[..at])
+    fixed_row_is_plain(source, start, left, row[..at], around.and_after())
     more_plain_text(
       source,
       start,
@@ -269,7 +270,7 @@ pub proof fn group_is_aside(
   pair: Brackets,
   inside: Text,
 ) {
-  require is_group(source, start, end, group), group.choices.size == 0
+  require is_group(source, start, end, group, alone()), group.choices.size == 0
   require group.brackets == pair, group.default == inside
 
   spec text = pair.opening.bytes + inside.bytes + pair.closing.bytes
@@ -278,7 +279,7 @@ pub proof fn group_is_aside(
   prove every left in start + 1..end {
     every right in left..end {
       if are_ends(source, start, left, right, end, group.brackets)
-          and are_fallbacks(source, left, right, group.choices, group.default) {
+          and are_fallbacks(source, left, right, group.choices, group.default, alone()) {
         is_aside(source, start, end, text)
       }
     }
