@@ -42,6 +42,8 @@ pub fn Template.fill(self, values: Map<Text, Text>) -> Text {
 
 // Returns the name of each field once, in the order in which they're first written.
 pub fn Template.fields(self) -> List<Text> {
+  claim result == rules.with_new_names([], rules.written_names(@row))
+
   var names = Set<Text>()
   add_field_names(edit names, @row)
   names.keys()
@@ -49,7 +51,17 @@ pub fn Template.fields(self) -> List<Text> {
 
 // Shows the line without these fields. Each of the others stands for itself, as in "{name}".
 pub fn Template.preview(self, without: [Str] = []) -> Text fails UnknownField {
-  @preview_with(Map.of(@fields(), name => (name, "\{{name}}")), without)
+  claim if succeeds { result == @fill(leave_out(stand_ins(@fields()), without)) }
+  claim succeeds == every name in without { @fields().has(name) }
+
+  @preview_with(stand_ins(@fields()), without)
+}
+
+fn stand_ins(names: [Text]) -> Map<Text, Text> {
+  claim every name: Text { result.has(name) == names.has(name) }
+  claim every name, value in result { value == "\{{name}}" }
+
+  Map.of(names, name => (name, "\{{name}}"))
 }
 
 // Shows the line that these values would give if the named fields were missing too. Each name has
@@ -58,6 +70,7 @@ pub fn Template.preview_with(self, values: Map<Text, Text>, without: [Str]) -> T
     fails UnknownField {
   claim if succeeds { result == @fill(leave_out(values, without)) }
   claim if without.all(name => values.has(name)) { succeeds }
+  claim succeeds == every name in without { values.has(name) or @fields().has(name) }
 
   fields = Set.of(@fields())
   if without.first_where(name => not fields.has(name) and not values.has(name)) is some(name) {

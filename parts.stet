@@ -1,6 +1,7 @@
 // The shape of a template once it has been read: a row of parts, with separators between them.
 
 import ./grammar
+import ./rules { names_add_in_turn, names_in, with_new_names, written_names }
 
 pub data Separator { text: Text, strength: Int }
 
@@ -33,11 +34,30 @@ pub data Choice { row: List<Part> }
 
 // Adds the name of each field, in the order in which they're written.
 pub fn add_field_names(edit names: Set<Text>, row: [Part]) {
-  for part in row {
+  claim names.keys() == with_new_names((old names).keys(), written_names(row))
+
+  for at, part in row {
+    invariant names.keys() == with_new_names((old names).keys(), written_names(row[..at]))
+
+    proof names_add_in_turn((old names).keys(), written_names(row[..at]), names_in(part.content))
     match part.content {
       :fixed(_) => {}
       :field(name) => names.add(name)
-      :group(group) => for choice in group.choices { add_field_names(edit names, choice.row) }
+      :group(group) => add_names_in_choices(edit names, group.choices)
     }
+  }
+}
+
+fn add_names_in_choices(edit names: Set<Text>, choices: [Choice]) {
+  claim names.keys()
+    == with_new_names((old names).keys(), choices.flat_map(choice => written_names(choice.row)))
+
+  for at, choice in choices {
+    spec done = choices[..at].flat_map(earlier => written_names(earlier.row))
+
+    invariant names.keys() == with_new_names((old names).keys(), done)
+
+    proof names_add_in_turn((old names).keys(), done, written_names(choice.row))
+    add_field_names(edit names, choice.row)
   }
 }

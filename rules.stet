@@ -1,4 +1,4 @@
-// Says what a line should be, for the claims in line.stet. Nothing here runs. A line is described
+// Says what a line should be, for the claims on the code. Nothing here runs. A line is described
 // as a list of pieces, so that a claim can tell a separator from a comma inside a value.
 
 import ./parts { Choice, Content, Group, Part }
@@ -98,4 +98,30 @@ pub spec fn choice_pieces(group: Group, values: Map<Text, Text>) -> [Piece] {
   }
 
   if group.default is some(text) { [:fixed(text)] } else { [] }
+}
+
+// The name at each place where a field is written, from left to right.
+pub spec fn written_names(row: [Part]) -> [Text] { row.flat_map(part => names_in(part.content)) }
+
+pub spec fn names_in(content: Content) -> [Text] {
+  match content {
+    :fixed(_) => []
+    :field(name) => [name]
+    :group(group) => group.choices.flat_map(choice => written_names(choice.row))
+  }
+}
+
+// The known names, and then each of the others where it first appears.
+pub spec fn with_new_names(known: [Text], names: [Text]) -> [Text] {
+  last = names.last() else return known
+  earlier = with_new_names(known, names[..names.size - 1])
+  if earlier.has(last) { earlier } else { earlier + [last] }
+}
+
+pub proof fn names_add_in_turn(known: [Text], first: [Text], second: [Text]) {
+  about with_new_names(with_new_names(known, first), second)
+  claim with_new_names(with_new_names(known, first), second)
+    == with_new_names(known, first + second)
+
+  if second.size > 0 { names_add_in_turn(known, first, second[..second.size - 1]) }
 }
