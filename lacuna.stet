@@ -26,6 +26,7 @@ pub type Template { row: List<Part> }
 // Reads a template. All of its mistakes are found here, so filling it can't fail.
 pub fn parse(text: Str) -> Template fails TemplateError {
   claim if succeeds { grammar.is_template(text, result.row) }
+  claim never panics except ["deep recursion"]
 
   Template { row: parser.parse(text) }
 }
@@ -34,6 +35,8 @@ pub fn parse(text: Str) -> Template fails TemplateError {
 // all whitespace. Values that the template doesn't ask for are ignored.
 pub fn Template.fill(self, values: Map<Text, Text>) -> Text {
   claim result.bytes == rules.text_of(rules.row_pieces(@row, @row.size, values))
+  claim never panics except ["deep recursion"]
+  claim terminates
 
   var filled = ""
   line.write_row(edit filled, @row, values)

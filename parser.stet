@@ -46,6 +46,9 @@ type Parser {
   refused_mark: Size? = none,
 }
   claim @input.text == @source and @input.rest.bytes == @source.bytes[@input.offset()..]
+  claim @source.is_boundary(@input.offset())
+  claim if @trailing_mark is some(at) { @source.is_boundary(at) }
+  claim if @refused_mark is some(at) { @source.is_boundary(at) }
 
 spec fn Parser.at(self) -> Int { @input.offset() }
 
@@ -238,7 +241,8 @@ fn Parser.read_stretch(edit self, separator: Separator, follows_part: Bool) -> L
 
 // Returns an item's offset if it's a mark. An escaped one starts with \, and so doesn't count.
 fn Parser.mark_at(self, at: Size) -> Size? {
-  claim (result is not none) == has_mark_at(@source, at)
+  proved require @source.is_boundary(at)
+  claim result == if has_mark_at(@source, at) { at } else { none }
 
   if is_separating_mark(try scan.new(@source[at..]).peek()) { at } else { none }
 }
@@ -247,11 +251,14 @@ fn Parser.mark_at(self, at: Size) -> Size? {
 // in {a}{, {b}}, or be a sign, as in {x} {-{y}}. As a label it would dangle, and as a separator it
 // would be lost.
 fn Parser.refuse_mark(edit self, mark: Size?) {
+  proved require if mark is some(at) { @source.is_boundary(at) }
+
   if mark is some(at) { @refused_mark = min(at, @refused_mark else at) }
 }
 
 // This looks at the source, so that an escaped mark is never taken for a separator.
 fn Parser.bare_separator(self, start: Size, end: Size) -> Separator {
+  proved require start <= end and @source.is_boundary(start) and @source.is_boundary(end)
   claim if succeeds { is_bare_separator(@source, start, end, result) }
 
   text = @source[start..end]
@@ -484,6 +491,7 @@ fn Parser.read_group(edit self, closer: Char, follows_part: Bool) -> Group {
 
 // Joins a row that has no fields, and so is always printed in full.
 fn fixed_text(row: [Part]) -> Text {
+  proved require is_all_fixed(row)
   claim result.bytes == joined(row)
 
   var text = ""
@@ -547,6 +555,8 @@ fn Parser.next_after_spaces(self) -> Char? {
 
 // Only the first mistake is reported, and that may be a mark that has already been refused.
 fn Parser.error(self, mistake: Mistake, at: Size) -> TemplateError {
+  proved require @source.is_boundary(at)
+
   if @refused_mark is some(mark) and mark < at {
     return TemplateError { mistake: :ambiguous_mark, column: @column_of(mark) }
   }
