@@ -1,0 +1,92 @@
+// The proofs say how a template is read if it's accepted. They'd hold for a parser that refused too
+// much, or for the wrong reason, so these look for that.
+
+import lacuna
+
+fn filled(template: Str) -> Text {
+  lacuna.parse(template).fill(Map.of_pairs([("a", "A"), ("b", "B")]))
+}
+
+fn mistake_in(template: Str) -> (lacuna.Mistake, Int)? {
+  _ = lacuna.parse(template) catch error { return (error.mistake, error.column) }
+  none
+}
+
+const line_breaks = "\n\u{b}\u{c}\r\u{85}\u{2028}\u{2029}"
+const brackets = "()[]⟨⟩（）［］【】〔〕\u{3008}\u{3009}《》「」『』"
+
+fn expect_text_or_refused(c: Char) {
+  (name, label, separator) = ("\{x{c}x}", "x{c}x\{a}", "\{a}<x{c}x>\{b}")
+  escaped = "\\{c}\{a}<\\{c}>\{b}"
+  if line_breaks.chars.has(c) {
+    expect [name, label, separator, escaped].map(template => mistake_in(template))
+      == [3, 2, 6, 2].map(column => some((lacuna.Mistake.line_break, column)))
+    return
+  }
+
+  if c is 'a'..='z' | 'A'..='Z' | '0'..='9' {
+    expect mistake_in(escaped) == (:bad_escape, 1)
+  } else {
+    expect filled(escaped) == "{c}A{c}B"
+  }
+
+  if `{}<>|\`.chars.has(c) {
+    expect mistake_in(name) is not none
+  } else {
+    expect lacuna.parse(name).fields() == ["x{c}x"]
+  }
+
+  if `{}<>\`.chars.has(c) or brackets.chars.has(c) {
+    expect mistake_in(label) is not none and mistake_in(separator) is not none
+  } else {
+    expect filled(separator) == "Ax{c}xB"
+    expect c == '|' or filled(label) == "x{c}xA"
+  }
+}
+
+test "every character that has no meaning can be in a name, a label and a separator" {
+  // These are all the characters of up to three bytes, and some of four.
+  for code in 0..0x1_0100 {
+    if Char.of(u32(code)) is some(c) { expect_text_or_refused(c) }
+  }
+}
+
+test "a bracket is closed by its own partner and no other" {
+  all = brackets.char_list()
+  (left, right) = (each(0..11), each(0..11))
+  (opener, closer) = (all[2 * left], all[2 * right + 1])
+  template = "{opener}\{a}{closer}"
+  if left == right {
+    expect filled(template) == "{opener}A{closer}"
+  } else {
+    expect mistake_in(template) == (:unopened, 5)
+  }
+}
+
+test "brackets with no field aren't a part, so a mark beside them is kept" {
+  expect filled(`{{a},}(x)`) == "A,(x)"
+  expect filled(`(x){,{a}}`) == "(x),A"
+}
+
+test "a name with a backslash is refused where its field starts" {
+  expect mistake_in(`é {a\,}`) == (:bad_name, 3)
+}
+
+test "a mistake inside a part is found before one about where that part stands" {
+  expect mistake_in(`{a} kg {{b} x {c}}`) == (:ambiguous_text, 12)
+  expect mistake_in(`<,>{a|b}`) == (:bad_name, 4)
+  expect mistake_in(`{{a}|x|{b|c}}`) == (:bad_name, 8)
+  expect mistake_in(`({a|b}`) == (:bad_name, 2)
+}
+
+test "a template of nothing but whitespace is empty, even if that's escaped" {
+  expect filled(each(`\ `, "\t", "\u{a0}")) == ""
+}
+
+test "a long template is read and filled in full" {
+  count = 20_000
+  expect filled(`{a}` + `, {c} <<;>> {Tel. {b}} ({c})`.repeat(count))
+    == "A" + " ; Tel. B".repeat(count)
+  expect filled(`{a}` + `, {c}`.repeat(count) + `<<;>>{b}`) == "A;B"
+  expect filled(`{` + `{c}|`.repeat(count) + `{b}}`) == "B"
+}
