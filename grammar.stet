@@ -1,7 +1,8 @@
-// Says how a template is written, for the claims in parser.stet. Nothing here runs, and nothing is
-// shared with the parser, so that a slip in one of them can't hide itself in the other.
+// Says how a template is written, for the claims in parser.stet. Nothing here runs. It calls none
+// of the parser's helpers, so that a slip in one can't change both.
 //
 // Most of these say that the bytes of `source` from `start` to `end` are a way to write something.
+// The second number in a `decreases` orders the rules that may be about the very same bytes.
 
 part proofs/grammar
 

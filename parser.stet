@@ -2,13 +2,12 @@
 
 import scan { Scanner }
 import ./grammar {
-  Neighbors, alone, ends_without_mark, has_mark_at, one_more_stretch, one_more_part, after_spaces,
-  ends_are_partners, group_is_aside, is_stretch_so_far, joined, is_template, is_row_or_blank,
-  is_blank, is_row, is_stretch, are_contents, is_content, is_group, are_ends, are_fallbacks,
-  are_earlier_choices, is_bar, is_choice, is_plain_row, is_aside, prints_separator, is_all_fixed,
-  is_text, is_text_item, are_all, is_end_of_stretch, are_characters, are_partners, are_spaces,
-  char_at, is_angled_separator, is_bare_separator, is_character, is_closing_bracket, is_field,
-  is_mark, needs_escape, partner_of,
+  Neighbors, after_spaces, are_characters, are_earlier_choices, are_ends, are_fallbacks, are_spaces,
+  char_at, ends_are_partners, ends_without_mark, group_is_aside, has_mark_at, is_all_fixed,
+  is_angled_separator, is_bare_separator, is_blank, is_character, is_closing_bracket, is_content,
+  is_end_of_stretch, is_field, is_group, is_mark, is_row_or_blank, is_stretch, is_stretch_so_far,
+  is_template, is_text, is_text_item, joined, needs_escape, one_more_part, one_more_stretch,
+  partner_of,
 }
 import ./mistakes { Mistake, TemplateError }
 import ./parts { Brackets, Choice, Content, Group, Part, Separator, no_separator }
@@ -100,7 +99,8 @@ fn Parser.read_row(edit self, follows_part: Bool) -> List<Part> {
   while @next_after_spaces() == '<' {
     decreases @input.remaining()
     invariant (old self).at() <= @at()
-    invariant if @refused_mark is none { old @refused_mark is none }
+
+    // What has been read so far is a row in its own right.
     invariant every around: Neighbors {
       if @allows(around, follows_part) {
         is_row_or_blank(@source, (old self).at(), @at(), row, around)
@@ -157,7 +157,6 @@ fn Parser.read_stretch(edit self, separator: Separator, follows_part: Bool) -> L
       stretch[0].separator == separator
     }
 
-    invariant if @refused_mark is none { old @refused_mark is none }
     invariant if @refused_mark is none and stretch.size > 0 {
       old @trailing_mark is none and leading_mark is none
     }
@@ -197,6 +196,7 @@ fn Parser.read_stretch(edit self, separator: Separator, follows_part: Bool) -> L
       }
     )
 
+    // No mark was refused, so the earlier parts can have one after them, and this one can follow.
     proof if earlier.size > 0 {
       followed = Neighbors { before: follows_part, after: true }
       prove if @refused_mark is none {
@@ -209,10 +209,6 @@ fn Parser.read_stretch(edit self, separator: Separator, follows_part: Bool) -> L
           earlier,
           followed,
         )
-      }
-
-      prove if @refused_mark is none {
-        are_contents(@source, label_end, text_start, earlier, earlier.size, followed)
       }
 
       prove every around: Neighbors {

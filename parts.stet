@@ -57,7 +57,6 @@ fn add_names_in_choices(edit names: Set<Text>, choices: [Choice]) {
 
     invariant names.keys() == with_new_names((old names).keys(), done)
 
-    proof names_add_in_turn((old names).keys(), done, written_names(choice.row))
     add_field_names(edit names, choice.row)
   }
 }

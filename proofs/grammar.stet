@@ -188,10 +188,7 @@ proof fn one_more_item(source: [u8], start: Int, cut: Int, end: Int, text: [u8],
   claim is_text(source, start, end, text + item)
   claim has_mark_at(source, cut) or ends_without_mark(source, start, end, text + item)
 
-  prove (text + item)[..text.size] == text
   prove (text + item)[text.size..] == item
-
-  unfold is_text(source, start, end, text + item)
 }
 
 pub spec fn joined(row: [Part]) -> [u8] {
