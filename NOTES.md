@@ -6,19 +6,21 @@
 - **Which of two equally strong separators wins?** Here the first one does.
 - **Whose label is a word between two fields,** as in `{weight} kg {height}`? A wrong guess would put it on the wrong value, so the template is refused until its author says.
 - **Does an escaped space, a tab or a no-break space hide a label's mark?** Here it does, since those are ordinary text everywhere else in a template. So `{a}{\ , {b}}` is accepted, and its comma stays with `b`.
+- **Which of two mistakes is the first?** Here it's the first that reading is sure of, which isn't always the leftmost. A part is read to its end before its place is judged, so `{a} kg {{b} x {c}}` reports the `x`, and the `kg` only once that's mended.
 
 ## Rules that must always hold
 1. A separator appears only between two parts that are both present.
 2. When several separators meet, just one is printed, and none of the others is stronger.
-3. Brackets never surround nothing, and never lose their partner.
-4. My values come out exactly as I gave them, and none is dropped unless an earlier fallback was used in its place.
+3. Brackets never surround nothing, and never lose their partner. Each is closed by its own kind, the inner ones first.
+4. My values come out exactly as I gave them, in the order written and once for each place, and none is dropped unless an earlier fallback was used in its place.
 5. A label is printed with its field or group, and never without it.
 6. A preview shows what I'd really get if those fields were missing.
 7. An unescaped comma or other mark that joins two parts is never printed with one of them missing.
+8. Reading my template keeps every field and all of its text, in order, and puts each label with the field or group that I wrote it beside.
 
 ## Other rules
-- A template with no fields is allowed, and so is an empty one.
-- Spaces around a field's name are ignored. Spaces just inside brackets are printed with the brackets.
+- A template with no fields is allowed, and so is an empty one. One of nothing but whitespace is empty, even if that's escaped.
+- Spaces and tabs around a field's name are ignored. Spaces just inside brackets are printed with the brackets.
 - Two fields may touch, as in `{a}{b}`. That gap gives way to any separator that it meets.
 - A separator in `< >` needs some text, and a part on each side within its own group. Braces and brackets in it have to be escaped.
 - A backslash before an ASCII letter or digit is refused, so that `\n` or `C:\Users` never loses its backslash unnoticed.

@@ -78,18 +78,38 @@ So `- {item}`, `{name} (-{discount})` and `{name}, {Tel: {phone}}` are all fine.
 **A backslash** makes the next punctuation mark or space ordinary text, as in `1\) {item}`. Unescaped spaces are ignored at the ends of a template, just inside braces, and around `|`. A template can't hold a line break.
 
 ## What's proved
-These hold for any template that has been read, and any values, whenever the call returns. The line is proved to be exactly the pieces that rules.stet lists, and proved.stet has the laws about those pieces.
+**Reading.** If `parse` accepts a text, the template is proved to match that text by the grammar in grammar.stet, which accounts for every byte.
+
+- Every field and all of the text is kept, in order, and nothing is added. All that's left out is the syntax, the spaces that are said above to be ignored, ASCII whitespace around a name, and a template of nothing but whitespace.
+- Text before a field or a group is that one's label, and so is text after it. Text with none beside it is a part of its own, and text between two is only ever a separator.
+- Each separator has the text and the strength that it was written with.
+- Brackets are partners from the list above, and have something in them, even where they're just text.
+- No label has an unescaped mark at an outer end that has another part beyond it.
+
+**Filling.** For any template and any values, the line is proved to be exactly the pieces that rules.stet lists, and proved.stet has the laws about those pieces.
 
 - A separator never starts or ends a line, follows another, or touches the inside of a bracket. It always has a value or fixed text on each side, and neither is blank.
 - Between two neighboring parts that are present, exactly one separator is printed. It's the first of the strongest that were written between them.
-- Brackets always have a value or fixed text in them that isn't blank, and as many are closed as opened.
+- Brackets always have a value or fixed text in them that isn't blank. Each is closed by its own kind, the inner ones first, and none is closed before it's opened.
 - A label is printed exactly when its field or group is.
-- A value that isn't blank is printed byte for byte, unless its field is in a fallback that comes after the one that was used.
-- `preview_with` gives the same line as `fill` does when those values are removed.
+- The values that aren't blank are printed byte for byte, in the order written, and once for each place where their field is written. The only places left out are in a fallback that comes after the one that was used.
 
 Those are about the template's own separators and brackets. A value, a label or plain text can look like anything.
 
-It's also proved that `parse` never loops forever, whatever text it's given.
+**Previews and fields.**
+
+- `fields` lists every field once, in the order in which they're first written.
+- `preview_with` gives the same line as `fill` does when those values are removed. So does `preview`, with `{name}` as each field's value.
+- A preview fails exactly when you leave out a name that's in neither the template nor the values.
+
+`parse` and `fill` are also proved to end, and never to panic, unless they run out of memory or stack. The other proofs are about the calls that return.
 
 ## What's only tested
-Reading a template is only tested: that is, which text counts as a label, a separator or a bracket, how strong each separator is, and which mistakes are refused, such as a mark in a label that could be left dangling. So are `fields`, the stand-ins that `preview` shows, when a preview refuses a name, and that no call panics. The tests compare generated templates with plain models, type a mark at every position in them, and try every template of up to five tokens. That a fixed part isn't blank is checked as each template is read.
+- **That a valid template is accepted.** The proofs would hold for a `parse` that refused too much.
+- Which mistake and which column a refusal gives, and which name a preview refuses.
+- That line breaks and nesting more than 64 deep are refused, and that 64 levels fit on the stack.
+- That `fields` and the previews end and don't panic.
+
+The tests compare generated templates with plain models, and type a mark at every position in them. They also bring every two kinds of separator together, try about 64,000 characters in a name, a label, a separator and an escape, and try every template of up to five tokens.
+
+That a fixed part isn't blank is also checked at run time, as each template is read.
