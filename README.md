@@ -81,9 +81,9 @@ So `- {item}`, `{name} (-{discount})` and `{name}, {Tel: {phone}}` are all fine.
 **Reading.** If `parse` accepts a text, the template is proved to match that text by the grammar in grammar.stet, which accounts for every byte.
 
 - Every field and all of the text is kept, in order, and nothing is added. All that's left out is the syntax, the spaces that are said above to be ignored, ASCII whitespace around a name, and a template of nothing but whitespace.
-- Text before a field or a group is that one's label, and so is text after it. Text with none beside it is a part of its own, and text between two is only ever a separator.
+- Text just before or after a field or a group is that one's label. Text with none beside it is a part of its own, and text that touches two of them is only ever a separator.
 - Each separator has the text and the strength that it was written with.
-- Brackets are partners from the list above, and have something in them, even where they're just text.
+- Brackets are partners from the list above, and have something in them, even in a label such as `Author(s)`. That leaves out those that are escaped or in a field's name.
 - No label has an unescaped mark at an outer end that has another part beyond it.
 
 **Filling.** For any template and any values, the line is proved to be exactly the pieces that rules.stet lists, and proved.stet has the laws about those pieces.
