@@ -260,10 +260,17 @@ test "a refused mark comes with both ways to mend it" {
     == `column 8: move the mark between the parts, or put \ before it to keep it with its field`
 }
 
-test "only an unescaped, ordinary space is skipped on the way to a mark" {
-  expect mistake_in(`{a}{  , {b}}`) == (:ambiguous_mark, 7)
+test "no kind of unescaped space hides a mark" {
+  space = each(" ", "\t", "\u{a0}", "\u{202f}", "\u{3000}", "\u{200b}")
+  expect mistake_in(`{a}{_: {b}}`.replace("_", space)) == (:ambiguous_mark, 6)
+  expect mistake_in(`{a}{_ , {b}}`.replace("_", space)) == (:ambiguous_mark, 7)
+  expect mistake_in(`{{a},_}{b}`.replace("_", space)) == (:ambiguous_mark, 5)
+  expect mistake_in(`{a}, _<at> {b}`.replace("_", space)) == (:ambiguous_mark, 4)
+}
+
+test "an escaped space keeps the mark beside it in its label" {
   expect filled(`{a}{\ , {b}}`, "b") == " , B"
-  expect filled("\{a}\{\u{a0}: \{b}}", "b") == "\u{a0}: B"
+  expect filled(`{{a},\_}{b}`.replace("_", "\u{a0}"), "a") == "A,\u{a0}"
 }
 
 test "an escaped mark stays with its field" {
