@@ -67,7 +67,7 @@ pub spec fn is_row(source: [u8], start: Int, end: Int, row: [Part], around: Neig
 
 // A stretch with nothing but text is one fixed part. In any other, the text before the first field
 // or group is that one's label, the text after the last is that one's suffix, and there's no other.
-// Neither has an unescaped mark at an outer end that faces another part.
+// Neither has an unescaped mark at an outer end that faces another part, even behind whitespace.
 pub spec fn is_stretch(
   source: [u8],
   start: Int,
@@ -94,7 +94,7 @@ pub spec fn is_stretch(
         is_text(source, start, left, first.label)
           and are_contents(source, left, right, parts, parts.size, around)
           and is_text(source, right, end, last.suffix)
-          and not (around.before and has_mark_at(source, start))
+          and not (around.before and starts_with_mark(source, start))
           and (not around.after or ends_without_mark(source, right, end, last.suffix))
       }
     }
@@ -287,20 +287,33 @@ pub spec fn is_text(source: [u8], start: Int, end: Int, text: [u8]) -> Bool {
   }
 }
 
+pub spec fn starts_with_mark(source: [u8], start: Int) -> Bool {
+  has_mark_at(source, after_whitespace(source, start))
+}
+
+// The last item that isn't unescaped whitespace, if there is one, isn't an unescaped mark.
 pub spec fn ends_without_mark(source: [u8], start: Int, end: Int, text: [u8]) -> Bool {
   opaque
+
+  decreases max(end - start, 0)
 
   start == end or any cut in start..end {
     any size in 0..=text.size {
       is_text(source, start, cut, text[..size])
         and is_text_item(source, cut, end, text[size..])
         and not has_mark_at(source, cut)
+        and (not has_whitespace_at(source, cut)
+          or ends_without_mark(source, start, cut, text[..size]))
     }
   }
 }
 
 pub spec fn has_mark_at(source: [u8], at: Int) -> Bool {
   char_at(source, at) is some(c) and is_mark(c)
+}
+
+pub spec fn has_whitespace_at(source: [u8], at: Int) -> Bool {
+  char_at(source, at) is some(c) and is_blank_char(Int(c))
 }
 
 // Some spaces, one character, or brackets with no field in them.
@@ -461,6 +474,13 @@ pub spec fn after_spaces(source: [u8], at: Int) -> Int {
   claim if 0 <= at <= source.size { are_spaces(source, at, result) and source.get(result) != ' ' }
 
   if source.get(at) == ' ' { after_spaces(source, at + 1) } else { at }
+}
+
+pub spec fn after_whitespace(source: [u8], at: Int) -> Int {
+  decreases max(source.size - at, 0)
+
+  c = char_at(source, at) else return at
+  if is_blank_char(Int(c)) { after_whitespace(source, at + c.utf8_size()) } else { at }
 }
 
 pub spec fn are_all(byte: u8, source: [u8], start: Int, end: Int) -> Bool {

@@ -140,7 +140,7 @@ proof fn finish_stretch(
   require is_stretch_so_far(source, start, label_end, right, separator, parts, around)
   require finished
     == parts.with_item_at(last, Part { ..parts[last], suffix: finished[last].suffix })
-  require not (around.before and has_mark_at(source, start))
+  require not (around.before and starts_with_mark(source, start))
   require not around.after or ends_without_mark(source, right, end, finished[last].suffix)
   require is_text(source, right, end, finished[last].suffix)
 
@@ -186,7 +186,9 @@ proof fn one_more_item(source: [u8], start: Int, cut: Int, end: Int, text: [u8],
   require is_text(source, start, cut, text), is_text_item(source, cut, end, item)
 
   claim is_text(source, start, end, text + item)
-  claim has_mark_at(source, cut) or ends_without_mark(source, start, end, text + item)
+  claim if not has_whitespace_at(source, cut) or ends_without_mark(source, start, cut, text) {
+    has_mark_at(source, cut) or ends_without_mark(source, start, end, text + item)
+  }
 
   prove (text + item)[text.size..] == item
 }

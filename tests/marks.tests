@@ -8,13 +8,21 @@ type Mark = Int where 0 <= it < 9
 const marks = [",", ";", ":", "/", "-", "–", "—", "·", "•"]
 
 // What labels and plain text are made of.
-type Bit = mark(Mark) | escaped_mark(Mark) | word | escaped_space | escaped_backslash | aside
+type Bit =
+  | mark(Mark)
+  | escaped_mark(Mark)
+  | word
+  | no_break_space
+  | escaped_space
+  | escaped_backslash
+  | aside
 
 fn written(bit: Bit) -> Text {
   match bit {
     :mark(mark) => marks[mark]
     :escaped_mark(mark) => `\` + marks[mark]
     :word => "é"
+    :no_break_space => "\u{a0}"
     :escaped_space => `\ `
     :escaped_backslash => `\\`
     :aside => "(-x<;>y,)"
@@ -25,6 +33,7 @@ fn printed(bit: Bit) -> Text {
   match bit {
     :mark(mark) | :escaped_mark(mark) => marks[mark]
     :word => "é"
+    :no_break_space => "\u{a0}"
     :escaped_space => " "
     :escaped_backslash => `\`
     :aside => "(-x;y,)"
@@ -77,7 +86,7 @@ fn Draft.add_row(edit self, row: Row, has_before: Bool, has_after: Bool) {
 }
 
 fn Draft.add_labeled(edit self, labeled: Labeled, has_before: Bool, has_after: Bool) {
-  for at, bit in labeled.label { @add_bit(bit, has_before and at == 0) }
+  for at, bit in labeled.label { @add_bit(bit, has_before and is_spaces(labeled.label[..at])) }
 
   match labeled.node {
     :field(name) => @source.add("\{{name.name}}")
@@ -94,8 +103,12 @@ fn Draft.add_labeled(edit self, labeled: Labeled, has_before: Bool, has_after: B
     }
   }
 
-  for at, bit in labeled.suffix { @add_bit(bit, has_after and at == labeled.suffix.size - 1) }
+  for at, bit in labeled.suffix {
+    @add_bit(bit, has_after and is_spaces(labeled.suffix[at + 1..]))
+  }
 }
+
+fn is_spaces(bits: [Bit]) -> Bool { bits.all(bit => bit is :no_break_space) }
 
 fn Draft.add_bit(edit self, bit: Bit, faces_a_part: Bool) {
   if faces_a_part and bit is :mark(_) { @columns.push(@source.char_count() + 1) }

@@ -63,6 +63,17 @@ test "a bracket is closed by its own partner and no other" {
   }
 }
 
+test "a mark that faces another part is refused behind any whitespace" {
+  for code in 0..0x1_0100 {
+    c = Char.of(u32(code)) else continue
+    if not "{c}".is_blank() or line_breaks.chars.has(c) { continue }
+    for mark in ",;:/-–—·•".chars {
+      expect mistake_in("\{a}\{{c} {c}{mark}\{b}}") == (:ambiguous_mark, 8)
+      expect mistake_in("\{\{a}{mark}{c} {c}}\{b}") == (:ambiguous_mark, 5)
+    }
+  }
+}
+
 test "brackets with no field aren't a part, so a mark beside them is kept" {
   expect filled(`{{a},}(x)`) == "A,(x)"
   expect filled(`(x){,{a}}`) == "(x),A"
