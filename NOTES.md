@@ -5,7 +5,7 @@
 - **What if a value holds a line break?** The result is meant to be one line, and values are meant to come out exactly as given. Here the value wins, and its line break is kept.
 - **Which of two equally strong separators wins?** Here the first one does.
 - **Whose label is a word between two fields,** as in `{weight} kg {height}`? A wrong guess would put it on the wrong value, so the template is refused until its author says.
-- **Does an escaped space, a tab or a no-break space hide a label's mark?** Here it does, since those are ordinary text everywhere else in a template. So `{a}{\ , {b}}` is accepted, and its comma stays with `b`.
+- **Does an escaped space hide a label's mark?** Here it does, since the rule is only that unescaped spaces don't. So `{a}{\ - {b}}` is accepted, and gives ` - B` without `a`. It could be refused until the mark itself is escaped.
 - **Which of two mistakes is the first?** Here it's the first that reading is sure of, which isn't always the leftmost. A part is read to its end before its place is judged, so `{a} kg {{b} x {c}}` reports the `x`, and the `kg` only once that's mended.
 
 ## Rules that must always hold

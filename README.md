@@ -59,7 +59,7 @@ In these examples, each field that exists has its name in capitals as its value.
 
 Text that could belong to either of two fields, as in `{weight} kg {height}`, is refused. Write `{{weight} kg} {height}`. The same goes for a label next to a bare comma: write `{name}, {Tel. {phone}}` or `{name}<, >Tel. {phone}`.
 
-**A mark at the outer end of a label** is refused if there's another part beyond it, since it could be a separator or a sign. The marks are the nine in the table above. A label before a field or a group can't begin with one if another part comes before it, and a label after one can't end with one if another part comes after it. Unescaped spaces don't hide the mark. The other part may be outside any number of braces, but doesn't count if it's outside the nearest brackets, or in another fallback of the same group. The error gives the column of the first such mark. Move the mark between the parts, or put a backslash before it to keep it with its field.
+**A mark at the outer end of a label** is refused if there's another part beyond it, since it could be a separator or a sign. The marks are the nine in the table above. A label before a field or a group can't begin with one if another part comes before it, and a label after one can't end with one if another part comes after it. Unescaped whitespace of any kind, such as a no-break space or a tab, doesn't hide the mark. The other part may be outside any number of braces, but doesn't count if it's outside the nearest brackets, or in another fallback of the same group. The error gives the column of the first such mark. Move the mark between the parts, or put a backslash before it to keep it with its field.
 
 | Refused | Write | Fields that exist | Line |
 |-|-|-|-|
@@ -84,7 +84,7 @@ So `- {item}`, `{name} (-{discount})` and `{name}, {Tel: {phone}}` are all fine.
 - Text just before or after a field or a group is that one's label. Text with none beside it is a part of its own, and text that touches two of them is only ever a separator.
 - Each separator has the text and the strength that it was written with.
 - Brackets are partners from the list above, and have something in them, even in a label such as `Author(s)`. That leaves out those that are escaped or in a field's name.
-- No label has an unescaped mark at an outer end that has another part beyond it.
+- No label has an unescaped mark at an outer end that has another part beyond it, even behind unescaped whitespace.
 
 **Filling.** For any template and any values, the line is proved to be exactly the pieces that rules.stet lists, and proved.stet has the laws about those pieces.
 

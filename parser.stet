@@ -2,12 +2,12 @@
 
 import scan { Scanner }
 import ./grammar {
-  Neighbors, after_spaces, are_characters, are_earlier_choices, are_ends, are_fallbacks, are_spaces,
-  char_at, ends_are_partners, ends_without_mark, group_is_aside, has_mark_at, is_all_fixed,
-  is_angled_separator, is_bare_separator, is_blank, is_character, is_closing_bracket, is_content,
-  is_end_of_stretch, is_field, is_group, is_mark, is_row_or_blank, is_stretch, is_stretch_so_far,
-  is_template, is_text, is_text_item, joined, needs_escape, one_more_part, one_more_stretch,
-  partner_of,
+  Neighbors, after_spaces, after_whitespace, are_characters, are_earlier_choices, are_ends,
+  are_fallbacks, are_spaces, char_at, ends_are_partners, ends_without_mark, group_is_aside,
+  has_mark_at, has_whitespace_at, is_all_fixed, is_angled_separator, is_bare_separator, is_blank,
+  is_character, is_closing_bracket, is_content, is_end_of_stretch, is_field, is_group, is_mark,
+  is_row_or_blank, is_stretch, is_stretch_so_far, is_template, is_text, is_text_item, joined,
+  needs_escape, one_more_part, one_more_stretch, partner_of,
 }
 import ./mistakes { Mistake, TemplateError }
 import ./parts { Brackets, Choice, Content, Group, Part, Separator, no_separator }
@@ -139,15 +139,14 @@ fn Parser.read_stretch(edit self, separator: Separator, follows_part: Bool) -> L
   claim if succeeds { @input.remaining() <= old @input.remaining() }
 
   var stretch = List<Part>(), text = "", text_start = @input.offset()
-  var item_start = text_start
+  var last_visible = text_start  // This is where the last item that isn't whitespace starts.
   spec var label_end: Int = text_start
 
-  // Unescaped spaces are never read at either end of a stretch, so they can't hide a mark.
-  leading_mark = if follows_part { @mark_at(text_start) } else { none }
+  leading_mark = if follows_part { @mark_at(@next_visible()) } else { none }
   while not @is_at_end_of_stretch() {
     invariant (old self).at() <= label_end <= text_start <= @at()
     invariant if @refused_mark is none { is_text(@source, text_start, @at(), text) }
-    invariant if @refused_mark is none and not has_mark_at(@source, item_start) {
+    invariant if @refused_mark is none and not has_mark_at(@source, last_visible) {
       ends_without_mark(@source, text_start, @at(), text)
     }
 
@@ -176,6 +175,7 @@ fn Parser.read_stretch(edit self, separator: Separator, follows_part: Bool) -> L
     }
 
     item_start = @input.offset()
+    if not @is_at_whitespace() { last_visible = item_start }
     mark_before = @trailing_mark else leading_mark
     content = match @read_item(follows_part or not stretch.is_empty()) {
       :content(found) => found
@@ -226,7 +226,7 @@ fn Parser.read_stretch(edit self, separator: Separator, follows_part: Bool) -> L
 
   if edit stretch.last() is some(last) {
     last.suffix = text
-    @trailing_mark = @trailing_mark else @mark_at(item_start)
+    @trailing_mark = @trailing_mark else @mark_at(last_visible)
   } else if not text.is_blank() {
     @refuse_mark(@trailing_mark)
     stretch.push(Part { separator, label: "", content: :fixed(text), suffix: "" })
@@ -547,6 +547,30 @@ fn Parser.next_after_spaces(self) -> Char? {
   var ahead = @input
   ahead.skip_while(" ")
   ahead.peek()
+}
+
+// A tab or a no-break space is printed like any other text, but it looks like a space, and so it
+// mustn't hide a mark.
+fn Parser.is_at_whitespace(self) -> Bool {
+  claim result == has_whitespace_at(@source, @at())
+
+  @peek() is some(c) and "{c}".is_blank()
+}
+
+// Returns the offset of the next character that isn't whitespace, or of the end.
+fn Parser.next_visible(self) -> Size {
+  claim result == after_whitespace(@source, @at()) and @source.is_boundary(result)
+
+  var ahead = self
+  while ahead.is_at_whitespace() {
+    invariant ahead.source == @source
+    invariant after_whitespace(@source, ahead.at()) == after_whitespace(@source, @at())
+    decreases ahead.input.remaining()
+
+    _ = ahead.eat_char()
+  }
+
+  ahead.input.offset()
 }
 
 // Only the first mistake is reported, and that may be a mark that has already been refused.
