@@ -247,6 +247,15 @@ test "the first mark is reported, even if a later one is deeper" {
   expect mistake_in(`{{a},}({b}{; {c}})`) == (:ambiguous_mark, 5)
 }
 
+test "the first mark is reported, even if its part has another mistake further on" {
+  expect mistake_in(`{a}{, {{b}{; {c}} kg {d}}}`) == (:ambiguous_mark, 5)
+  expect mistake_in(`{{a},}({b}{; {c}} {})`) == (:ambiguous_mark, 5)
+  expect mistake_in(`{{a},}({b}{; {c}}` + "(".repeat(64)) == (:ambiguous_mark, 5)
+
+  // These brackets have no field, so they aren't a part, and the comma is allowed.
+  expect mistake_in(`{{a},|{b}{; {c}}}(\n)`) == (:ambiguous_mark, 11)
+}
+
 test "a mark takes its turn among a template's other mistakes" {
   expect mistake_in(`{a}{, {b}} {c`) == (:ambiguous_mark, 5)
   expect mistake_in(`{a}{, {b}`) == (:unclosed, 4)
