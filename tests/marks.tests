@@ -68,7 +68,14 @@ fn touch(left: Part, right: Part) -> Bool {
 }
 
 // A template's source, with the columns of the marks that have to be refused.
-type Draft { padding: Text, source: Text = "", columns: List<Int> = [] }
+type Draft {
+  padding: Text,
+  source: Text = "",
+  columns: List<Int> = [],
+
+  // The offset just after the last field, or the last plain text that's a part of its own.
+  last_part_end: Size = 0,
+}
 
 // The flags say whether the template has another part before and after the row.
 fn Draft.add_row(edit self, row: Row, has_before: Bool, has_after: Bool) {
@@ -76,7 +83,7 @@ fn Draft.add_row(edit self, row: Row, has_before: Bool, has_after: Bool) {
   @source.add(@padding)
   for at, part in parts {
     if at > 0 and not touch(parts[at - 1], part) { @source.add("{@padding}<_>{@padding}") }
-    if part is :plain(mark) { @source.add(marks[mark]) }
+    if part is :plain(mark) { @add_part(marks[mark]) }
     if labeled_of(part) is some(labeled) {
       @add_labeled(labeled, has_before or at > 0, has_after or at < parts.size - 1)
     }
@@ -89,7 +96,7 @@ fn Draft.add_labeled(edit self, labeled: Labeled, has_before: Bool, has_after: B
   for at, bit in labeled.label { @add_bit(bit, has_before and is_spaces(labeled.label[..at])) }
 
   match labeled.node {
-    :field(name) => @source.add("\{{name.name}}")
+    :field(name) => @add_part("\{{name.name}}")
     :group(group) => {
       is_open = not group.is_bracketed
       @source.add(if is_open { `{` } else { "[" })
@@ -106,6 +113,11 @@ fn Draft.add_labeled(edit self, labeled: Labeled, has_before: Bool, has_after: B
   for at, bit in labeled.suffix {
     @add_bit(bit, has_after and is_spaces(labeled.suffix[at + 1..]))
   }
+}
+
+fn Draft.add_part(edit self, text: Str) {
+  @source.add(text)
+  @last_part_end = @source.size
 }
 
 fn is_spaces(bits: [Bit]) -> Bool { bits.all(bit => bit is :no_break_space) }
@@ -155,8 +167,8 @@ fn expected_inside(node: Node, names: [Name], padding: Str) -> Text? {
   }
 }
 
-fn refused_at(source: Str) -> Int? {
-  _ = lacuna.parse(source) catch error { return error.column }
+fn error_in(source: Str) -> lacuna.TemplateError? {
+  _ = lacuna.parse(source) catch error { return error }
   none
 }
 
@@ -170,11 +182,41 @@ test "each mark that faces another part is refused in turn, and a backslash keep
 
   var source = copy draft.source
   for escaped_so_far, column in draft.columns {
-    expect (source, refused_at(source)) == (source, column + escaped_so_far)
+    expected = lacuna.TemplateError { mistake: :ambiguous_mark, column: column + escaped_so_far }
+    expect (source, error_in(source)) == (source, some(expected))
     offset = source.char_list()[..column + escaped_so_far - 1].sum(c => c.utf8_size())
     source.insert(offset, `\`)
   }
 
   values = Map.of(names, name => (Text(name.name), name.name.upper_ascii()))
   expect lacuna.parse(source).fill(values) == expected_line(row, names, draft.padding)
+}
+
+// Generated rows seldom have marks at several depths, so these are put around one.
+type Layer { before: Part, mark: Mark?, is_bracketed: Bool }
+type Layers = List<Layer> where it.size <= 4
+
+fn inside_layers(row: Row, layers: [Layer]) -> Row {
+  Layer { before, mark, is_bracketed } = layers.first() else return row
+  label: Label = if mark is some(leading) { [:mark(leading)] } else { [] }
+  first = inside_layers(row, layers[1..])
+  group = Group { is_bracketed, first, fallbacks: [], default: none }
+  Row { before: [before], middle: Labeled { label, node: :group(group), suffix: [] }, after: [] }
+}
+
+// By the end of the last part, it's settled which of the earlier marks face another part.
+test "a later mistake never hides the first mark, however deep it is" (row: Row, layers: Layers) {
+  var draft = Draft { padding: "" }
+  draft.add_row(inside_layers(row, layers), has_before: false, has_after: false)
+
+  (before, after) = (draft.source[..draft.last_part_end], draft.source[draft.last_part_end..])
+  column = before.char_count() + 1
+  expected = if draft.columns.first() is some(first) and first < column {
+    lacuna.TemplateError { mistake: :ambiguous_mark, column: first }
+  } else {
+    lacuna.TemplateError { mistake: :empty_separator, column }
+  }
+
+  source = "{before}<>{after}"
+  expect (source, error_in(source)) == (source, some(expected))
 }
