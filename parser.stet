@@ -43,6 +43,8 @@ type Parser {
   // The first mark that's refused. Those inside a group are found before those that lead up to it,
   // so reading goes on after one is found.
   refused_mark: Size? = none,
+
+  last_field_end: Size = 0,
 }
   claim @input.text == @source and @input.rest.bytes == @source.bytes[@input.offset()..]
   claim @source.is_boundary(@input.offset())
@@ -69,15 +71,21 @@ pub fn parse(source: Str) -> List<Part> {
   if not parser.input.is_at_end() { fail parser.error(:line_break, parser.input.offset()) }
 
   parser.input = scan.new(source)
-  _ = parser.eat_spaces()
-  row = parser.read_row(follows_part: false) catch TooDeep(_) {
-    fail parser.error(:too_deep, parser.input.offset())
-  }
-
-  _ = parser.eat_spaces()
-  if parser.peek() == '|' { fail parser.error(:stray_bar, parser.input.offset()) }
-  if not parser.input.is_at_end() { fail parser.error(:unopened, parser.input.offset()) }
+  row = parser.read_template() catch error { fail parser.first_error(error) }
   if parser.refused_mark is some(at) { fail parser.error(:ambiguous_mark, at) }
+
+  row
+}
+
+fn Parser.read_template(edit self) -> List<Part> {
+  proved require @at() == 0
+  claim if succeeds and @refused_mark is none { is_template(@source, result) }
+
+  _ = @eat_spaces()
+  row = @read_row(follows_part: false) catch TooDeep(_) { fail @error(:too_deep, @input.offset()) }
+  _ = @eat_spaces()
+  if @peek() == '|' { fail @error(:stray_bar, @input.offset()) }
+  if not @input.is_at_end() { fail @error(:unopened, @input.offset()) }
 
   row
 }
@@ -177,7 +185,13 @@ fn Parser.read_stretch(edit self, separator: Separator, follows_part: Bool) -> L
     item_start = @input.offset()
     if not @is_at_whitespace() { last_visible = item_start }
     mark_before = @trailing_mark else leading_mark
-    content = match @read_item(follows_part or not stretch.is_empty()) {
+    item = @read_item(follows_part or not stretch.is_empty()) catch error {
+      // An item with a field in it is a part, even if it has a mistake further on.
+      if @last_field_end > item_start { @refuse_mark(mark_before) }
+      fail error
+    }
+
+    content = match take item {
       :content(found) => found
       :text(more) => {
         text.add(more)
@@ -339,6 +353,7 @@ fn Parser.read_field(edit self) -> Text {
   _ = @input.eat(`}`)
   if name.is_blank() or name.find_in(ascii_set("<>|")) is not none { fail @error(:bad_name, start) }
 
+  @last_field_end = @input.offset()
   name
 }
 
@@ -573,18 +588,18 @@ fn Parser.next_visible(self) -> Size {
   ahead.input.offset()
 }
 
-// Only the first mistake is reported, and that may be a mark that has already been refused.
 fn Parser.error(self, mistake: Mistake, at: Size) -> TemplateError {
   proved require @source.is_boundary(at)
 
-  if @refused_mark is some(mark) and mark < at {
-    return TemplateError { mistake: :ambiguous_mark, column: @column_of(mark) }
-  }
-
-  TemplateError { mistake, column: @column_of(at) }
+  TemplateError { mistake, column: @source[..at].char_count() + 1 }
 }
 
-fn Parser.column_of(self, at: Size) -> Int { @source[..at].char_count() + 1 }
+// Only the first mistake is reported, and that may be a mark that has already been refused.
+fn Parser.first_error(self, last: TemplateError) -> TemplateError {
+  at = @refused_mark else return last
+  mark = @error(:ambiguous_mark, at)
+  if mark.column < last.column { mark } else { last }
+}
 
 fn closer_of(c: Char) -> Char? {
   claim result == partner_of(c)
