@@ -209,6 +209,8 @@ expect mistake_in(`{a}{<, >{b}}`) == (:lone_separator, 5)
 expect mistake_in("a\nb") == (:line_break, 2)
 expect mistake_in("a\u{2028}") == (:line_break, 2)
 expect mistake_in(`C:\Users`) == (:bad_escape, 3)
+expect mistake_in(`C:\Élèves`) == (:bad_escape, 3)
+expect mistake_in(`C:\用户`) == (:bad_escape, 3)
 expect mistake_in(`a\`) == (:bad_escape, 2)
 expect mistake_in(`é {a`) == (:unclosed, 3)
 expect mistake_in(`{a}<<,>{b}`) == (:unclosed, 4)
