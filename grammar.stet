@@ -6,6 +6,7 @@
 
 part proofs/grammar
 
+import unicode
 import ./parts { Brackets, Choice, Content, Group, Part, Separator }
 
 // Whether there's another part before and after something, in the same brackets and fallbacks.
@@ -405,11 +406,13 @@ pub spec fn are_characters(source: [u8], start: Int, end: Int, text: [u8]) -> Bo
 }
 
 // A character that means something in a template is only text if there's a backslash before it.
+// A backslash is never dropped before anything but punctuation, a symbol or whitespace.
 pub spec fn is_character(source: [u8], start: Int, end: Int, c: Char) -> Bool {
   opaque
 
   if char_at(source, start) == '\\' {
-    is_just(c, source, start + 1, end) and c is not 'a'..='z' | 'A'..='Z' | '0'..='9'
+    is_just(c, source, start + 1, end)
+      and (unicode.is_punctuation_or_symbol(c) or is_blank_char(Int(c)))
   } else {
     is_just(c, source, start, end) and not needs_escape(c)
   }

@@ -2,6 +2,7 @@
 // much, or for the wrong reason, so these look for that.
 
 import lacuna
+import unicode
 
 fn filled(template: Str) -> Text {
   lacuna.parse(template).fill(Map.of_pairs([("a", "A"), ("b", "B")]))
@@ -24,10 +25,10 @@ fn expect_text_or_refused(c: Char) {
     return
   }
 
-  if c is 'a'..='z' | 'A'..='Z' | '0'..='9' {
-    expect mistake_in(escaped) == (:bad_escape, 1)
-  } else {
+  if unicode.category(c).label[0] is 'P' | 'S' or "{c}".is_blank() {
     expect filled(escaped) == "{c}A{c}B"
+  } else {
+    expect mistake_in(escaped) == (:bad_escape, 1)
   }
 
   if `{}<>|\`.chars.has(c) {
