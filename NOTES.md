@@ -23,7 +23,7 @@
 - Spaces and tabs around a field's name are ignored. Spaces just inside brackets are printed with the brackets.
 - Two fields may touch, as in `{a}{b}`. That gap gives way to any separator that it meets.
 - A separator in `< >` needs some text, and a part on each side within its own group. Braces and brackets in it have to be escaped.
-- A backslash before an ASCII letter or digit is refused, so that `\n` or `C:\Users` never loses its backslash unnoticed.
+- A backslash before anything but punctuation, a symbol or whitespace is refused, so that `\n`, `C:\Users` or `C:\Élèves` never loses its backslash unnoticed.
 - Of several marks in a row, only the one at a label's outer end is refused, so escaping that one keeps them all.
 - An empty fallback is refused, and so is one that comes after plain text.
 - A plain-text fallback counts as present, so it keeps the labels, brackets and groups around it.

@@ -1,6 +1,7 @@
 // Reads a template's text, and decides which field each piece of fixed text belongs to.
 
 import scan { Scanner }
+import unicode
 import ./grammar {
   Neighbors, after_spaces, after_whitespace, are_characters, are_earlier_choices, are_ends,
   are_fallbacks, are_spaces, char_at, ends_are_partners, ends_without_mark, group_is_aside,
@@ -514,7 +515,7 @@ fn fixed_text(row: [Part]) -> Text {
   text
 }
 
-// An escaped letter or digit is refused, since \n or C:\Users would silently lose its backslash.
+// Only punctuation and spaces can be escaped, or \n and C:\Users would silently lose a backslash.
 fn Parser.read_character(edit self) -> Char {
   proved require @next_char() is some(c) and not needs_escape(c)
   claim if succeeds { is_character(@source, (old self).at(), @at(), result) }
@@ -524,7 +525,9 @@ fn Parser.read_character(edit self) -> Char {
   if first != '\\' { return first }
 
   escaped = @eat_char() else fail @error(:bad_escape, start)
-  if escaped is 'a'..='z' | 'A'..='Z' | '0'..='9' { fail @error(:bad_escape, start) }
+  if not (unicode.is_punctuation_or_symbol(escaped) or is_whitespace(escaped)) {
+    fail @error(:bad_escape, start)
+  }
 
   escaped
 }
@@ -569,7 +572,7 @@ fn Parser.next_after_spaces(self) -> Char? {
 fn Parser.is_at_whitespace(self) -> Bool {
   claim result == has_whitespace_at(@source, @at())
 
-  @peek() is some(c) and "{c}".is_blank()
+  @peek() is some(c) and is_whitespace(c)
 }
 
 // Returns the offset of the next character that isn't whitespace, or of the end.
@@ -620,5 +623,11 @@ fn is_separating_mark(c: Char) -> Bool {
 }
 
 fn is_bracket(c: Char) -> Bool { closer_of(c) is not none or is_closer(c) }
+
+fn is_whitespace(c: Char) -> Bool {
+  claim result == is_blank_char(Int(c))
+
+  "{c}".is_blank()
+}
 
 fn is_line_break(c: Char) -> Bool { Int(c) is 0x0a..=0x0d | 0x85 | 0x2028 | 0x2029 }
