@@ -102,13 +102,12 @@ Those are about the template's own separators and brackets. A value, a label or 
 - `preview_with` gives the same line as `fill` does when those values are removed. So does `preview`, with `{name}` as each field's value.
 - A preview fails exactly when you leave out a name that's in neither the template nor the values.
 
-`parse` and `fill` are also proved to end, and never to panic, unless they run out of memory or stack. The other proofs are about the calls that return.
+All five calls are also proved to end, and never to panic, unless they run out of memory or stack. The other proofs are about the calls that return.
 
 ## What's only tested
 - **That a valid template is accepted.** The proofs would hold for a `parse` that refused too much.
 - Which mistake and which column a refusal gives, and which name a preview refuses.
 - That line breaks and nesting more than 64 deep are refused, and that 64 levels fit on the stack.
-- That `fields` and the previews end and don't panic.
 
 The tests compare generated templates with plain models, and type a mark at every position in them. They also bring every two kinds of separator together, try about 64,000 characters in a name, a label, a separator and an escape, and try every template of up to five tokens.
 

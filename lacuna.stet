@@ -27,6 +27,7 @@ pub type Template { row: List<Part> }
 pub fn parse(text: Str) -> Template fails TemplateError {
   claim if succeeds { grammar.is_template(text, result.row) }
   claim never panics except ["deep recursion"]
+  claim terminates
 
   Template { row: parser.parse(text) }
 }
@@ -46,6 +47,8 @@ pub fn Template.fill(self, values: Map<Text, Text>) -> Text {
 // Returns the name of each field once, in the order in which they're first written.
 pub fn Template.fields(self) -> List<Text> {
   claim result == rules.with_new_names([], rules.written_names(@row))
+  claim never panics except ["deep recursion"]
+  claim terminates
 
   var names = Set<Text>()
   add_field_names(edit names, @row)
@@ -56,6 +59,8 @@ pub fn Template.fields(self) -> List<Text> {
 pub fn Template.preview(self, without: [Str] = []) -> Text fails UnknownField {
   claim if succeeds { result == @fill(leave_out(stand_ins(@fields()), without)) }
   claim succeeds == every name in without { @fields().has(name) }
+  claim never panics except ["deep recursion"]
+  claim terminates
 
   @preview_with(stand_ins(@fields()), without)
 }
@@ -74,6 +79,8 @@ pub fn Template.preview_with(self, values: Map<Text, Text>, without: [Str]) -> T
   claim if succeeds { result == @fill(leave_out(values, without)) }
   claim if without.all(name => values.has(name)) { succeeds }
   claim succeeds == every name in without { values.has(name) or @fields().has(name) }
+  claim never panics except ["deep recursion"]
+  claim terminates
 
   fields = Set.of(@fields())
   if without.first_where(name => not fields.has(name) and not values.has(name)) is some(name) {
