@@ -1,12 +1,17 @@
 # Notes
 
 ## Open questions
-- **Is a value of nothing but whitespace missing?** SPEC.md says that fields "may be empty". Here a blank value is missing too, since `( )` would look like brackets around nothing. Any other value keeps its whitespace.
+- **Is a value of nothing but whitespace missing?** SPEC.md says that fields "may be empty". Here a blank value is missing too, since `( )` would look like brackets around nothing. Any other value keeps its whitespace. One of nothing but a direction mark or a soft hyphen counts as present, though it can't be seen either.
 - **What if a value holds a line break?** The result is meant to be one line, and values are meant to come out exactly as given. Here the value wins, and its line break is kept.
 - **Which of two equally strong separators wins?** Here the first one does.
+- **Do the separators in a group meet those outside it?** SPEC.md says that the strongest wins when several meet. Here they never meet, so `{a}, {{b}<<; >>{c}}` gives `A, C` without `b`, and `{a}{{b}, {c}}` gives `AC`. If they met, those would be `A; C` and `A, C`.
 - **Whose label is a word between two fields,** as in `{weight} kg {height}`? A wrong guess would put it on the wrong value, so the template is refused until its author says.
 - **Does an escaped space hide a label's mark?** Here it does, since the rule is only that unescaped spaces don't. So `{a}{\ - {b}}` is accepted, and gives ` - B` without `a`. It could be refused until the mark itself is escaped.
-- **Which of two mistakes is the first?** Here it's the first that reading is sure of, which isn't always the leftmost. A part is read to its end before its place is judged, so `{a} kg {{b} x {c}}` reports the `x`, and the `kg` only once that's mended.
+- **Should other marks be refused in labels too?** Only the nine in README.md are, so `{a}{，{b}}` gives `，B` without `a`, and the same goes for `、`, `،` and a period. Rule 7 below holds only as far as README.md's rule about marks goes.
+- **Should other pairs count as brackets?** Those that README.md doesn't list are labels, so `〖{a} {b}〗` and `«{a} {b}»` lose their closing half without `b`.
+- **Does a no-break space beside `< >` go with the separator?** Here it's a label, so it's still printed when the separator is dropped. It could go with the separator, as an ordinary space does.
+- **Should a fallback that can never be used always be refused?** `{{a}|x|{b}}` is. But `{{{a}|x}|{b}}` is accepted and never prints `b`, since the inner `x` counts as present.
+- **Which of two mistakes is the first?** Here it's the first that reading is sure of, which isn't always the leftmost. Nothing after a mistake is read, and a part is read to its end before the text that leads up to it is judged, apart from its marks. So `{a} kg {{b} x {c}}` reports the `x`, and the `kg` only once that's mended.
 
 ## Rules that must always hold
 1. A separator appears only between two parts that are both present.

@@ -75,7 +75,7 @@ So `- {item}`, `{name} (-{discount})` and `{name}, {Tel: {phone}}` are all fine.
 
 **Fallbacks** are divided by `|`, inside a group or brackets. The first that has a field or a group present is printed. The last may be plain text, which is printed if none of the others is.
 
-**A backslash** makes the next punctuation mark or space ordinary text, as in `1\) {item}`. Unescaped spaces are ignored at the ends of a template, just inside braces, and around `|`. A template can't hold a line break.
+**A backslash** makes the next punctuation mark or space ordinary text, as in `1\) {item}`. Unescaped spaces are ignored at the ends of a template, just inside braces, and around `|`. Only ordinary spaces are ignored, or go with a separator. A tab or a no-break space is text, so put it inside the `< >`. A template can't hold a line break.
 
 ## What's proved
 **Reading.** If `parse` accepts a text, the template is proved to match that text by the grammar in grammar.stet, which accounts for every byte.
@@ -89,7 +89,7 @@ So `- {item}`, `{name} (-{discount})` and `{name}, {Tel: {phone}}` are all fine.
 **Filling.** For any template and any values, the line is proved to be exactly the pieces that rules.stet lists, and proved.stet has the laws about those pieces.
 
 - A separator never starts or ends a line, follows another, or touches the inside of a bracket. It always has a value or fixed text on each side, and neither is blank.
-- Between two neighboring parts that are present, exactly one separator is printed. It's the first of the strongest that were written between them.
+- Between two neighboring parts that are present, exactly one separator is printed. It's the first of the strongest that were written between them. A group counts as one part, so a separator inside it has no say, however strong.
 - Brackets always have a value or fixed text in them that isn't blank. Each is closed by its own kind, the inner ones first, and none is closed before it's opened.
 - A label is printed exactly when its field or group is.
 - The values that aren't blank are printed byte for byte, in the order written, and once for each place where their field is written. The only places left out are in a fallback that comes after the one that was used.
