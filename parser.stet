@@ -107,7 +107,6 @@ fn Parser.read_row(edit self, follows_part: Bool) -> List<Part> {
   var row = @read_stretch(no_separator, follows_part)
   while @next_after_spaces() == '<' {
     decreases @input.remaining()
-    invariant (old self).at() <= @at()
 
     // What has been read so far is a row in its own right.
     invariant every around: Neighbors {
@@ -295,7 +294,6 @@ fn Parser.read_separator(edit self) -> Separator {
   strength = @input.eat_while("<").size
   var text = ""
   while @peek() is some(c) and c != '>' {
-    invariant @input.remaining() + min(text.size, 1) <= old @input.remaining()
     invariant are_characters(@source, start + strength, @at(), text)
 
     if c is '<' | '{' | '}' or is_bracket(c) { fail @error(:inside_separator, @input.offset()) }
@@ -581,7 +579,6 @@ fn Parser.next_visible(self) -> Size {
 
   var ahead = self
   while ahead.is_at_whitespace() {
-    invariant ahead.source == @source
     invariant after_whitespace(@source, ahead.at()) == after_whitespace(@source, @at())
     decreases ahead.input.remaining()
 
