@@ -124,6 +124,26 @@ test "a fixed fallback keeps the group around it" {
   expect filled(`{by {{author}|Anonymous}}, {year}`, "year") == "by Anonymous, YEAR"
 }
 
+test "a fallback is refused after one that's always present" {
+  expect mistake_in(`{{title} ({year}|n.d.)|{file}}`) == (:unreachable, 24)
+  expect mistake_in(`{{{a}|x}|{b}}`) == (:unreachable, 10)
+  expect mistake_in(`{{{a}|x}|y}`) == (:unreachable, 10)
+  expect mistake_in(`{{a}|{{{b}|x}}|{c}}`) == (:unreachable, 16)
+  expect mistake_in(`{name} ({{a}|?} | {b})`) == (:unreachable, 19)
+  expect mistake_in(`{{{a}|x}|{b}|{c}}`) == (:unreachable, 10)
+}
+
+test "the last fallback may be always present" {
+  document = `{{file}|{title} ({year}|n.d.)}`
+  expect filled(document, "file") == "FILE"
+  expect filled(document, "title") == "TITLE (n.d.)"
+  expect filled(document, "") == "(n.d.)"
+}
+
+test "other plain text doesn't shut a fallback out, and nor does a repeated field" {
+  expect filled(each(`{Ref<: >{a}|{b}}`, `{{a} (draft)|{b}}`, `{{a} {b}|{b}}`), "b") == "B"
+}
+
 test "brackets go when there's nothing in them" {
   expect filled(`{name} ({title}), {city}`, "name title city") == "NAME (TITLE), CITY"
   expect filled(`{name} ({title}), {city}`, "name city") == "NAME, CITY"
