@@ -8,6 +8,7 @@ part proofs/grammar
 
 import unicode
 import ./parts { Brackets, Choice, Content, Group, Part, Separator }
+import ./rules { usable }
 
 // Whether there's another part before and after something, in the same brackets and fallbacks.
 pub spec data Neighbors { before: Bool, after: Bool }
@@ -205,7 +206,8 @@ pub spec fn are_fallbacks(
   }
 }
 
-// No choices, or some that are followed by a bar.
+// No choices, or some that are followed by a bar. None of them is used when every field is missing,
+// or what's after the bar would never get its turn.
 pub spec fn are_earlier_choices(
   source: [u8],
   start: Int,
@@ -218,7 +220,7 @@ pub spec fn are_earlier_choices(
   decreases (max(end - start, 0), 7)
 
   if choices.size == 0 { return start == end }
-  any cut in start..end {
+  (every choice in choices { not usable(choice, Map()) }) and any cut in start..end {
     are_fallbacks(source, start, cut, choices, none, around) and is_bar(source, cut, end)
   }
 }
