@@ -75,6 +75,8 @@ So `- {item}`, `{name} (-{discount})` and `{name}, {Tel: {phone}}` are all fine.
 
 **Fallbacks** are divided by `|`, inside a group or brackets. The first that has a field or a group present is printed. The last may be plain text, which is printed if none of the others is.
 
+A group or a pair of brackets with a field inside is *always present* if its last fallback is plain text, or if it holds another that's always present, at any depth. A fallback is refused if it comes after one that holds such a group, or after plain text, since it could never be printed. The error gives the column where the first such fallback starts. So `{{a}|x|{b}}` and `{{title} ({year}|n.d.)|{file}}` are refused, but `{{file}|{title} ({year}|n.d.)}` is fine. A fallback that only repeats earlier fields, as in `{{a} {b}|{b}}`, is accepted, though it's never used either.
+
 **A backslash** makes the next punctuation mark or space ordinary text, as in `1\) {item}`. Unescaped spaces are ignored at the ends of a template, just inside braces, and around `|`. Only ordinary spaces are ignored, or go with a separator. A tab or a no-break space is text, so put it inside the `< >`. A template can't hold a line break.
 
 ## What's proved
@@ -85,6 +87,7 @@ So `- {item}`, `{name} (-{discount})` and `{name}, {Tel: {phone}}` are all fine.
 - Each separator has the text and the strength that it was written with.
 - Brackets are partners from the list above, and have something in them, even in a label such as `Author(s)`. That leaves out those that are escaped or in a field's name.
 - No label has an unescaped mark at an outer end that has another part beyond it, even behind unescaped whitespace.
+- No fallback comes after one that would be used with every field missing, so plain text never shuts one out.
 
 **Filling.** For any template and any values, the line is proved to be exactly the pieces that rules.stet lists, and proved.stet has the laws about those pieces.
 

@@ -133,6 +133,12 @@ test "a fallback is refused after one that's always present" {
   expect mistake_in(`{{{a}|x}|{b}|{c}}`) == (:unreachable, 10)
 }
 
+test "the advice for a fallback that's never used fits both kinds" {
+  error = TemplateError { mistake: :unreachable, column: 10 }
+  expect "{error}"
+    == "column 10: this fallback would never be used, since the one before it always has text to print"
+}
+
 test "the last fallback may be always present" {
   document = `{{file}|{title} ({year}|n.d.)}`
   expect filled(document, "file") == "FILE"

@@ -60,7 +60,7 @@ fn is_present(content: Content, values: Values) -> Bool {
 }
 
 // Fixed text can't keep a choice alive, since it's only there for the sake of the fields.
-fn is_usable(choice: Choice, values: Values) -> Bool {
+pub fn is_usable(choice: Choice, values: Values) -> Bool {
   claim result == rules.usable(choice, values)
 
   choice.row.any(part => part.content is not :fixed(_) and is_present(part.content, values))

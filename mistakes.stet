@@ -20,7 +20,7 @@ pub table Mistake  | advice: Str {
   ambiguous_text   | `this text is between two fields, so put it in < >, or in { } with its field`
   empty_choice     | `there's nothing to print here`
   stray_bar        | `a fallback has to be inside { } or brackets. For a separator, write <|>`
-  unreachable      | `this fallback would never be used, since the one before it has no field`
+  unreachable      | `this fallback would never be used, since the one before it always has text to print`
   too_deep         | `groups and brackets can only be nested 64 deep`
   ambiguous_mark   | `move the mark between the parts, or put \ before it to keep it with its field`
 }

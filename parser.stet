@@ -10,8 +10,10 @@ import ./grammar {
   is_row_or_blank, is_stretch, is_stretch_so_far, is_template, is_text, is_text_item, joined,
   needs_escape, one_more_part, one_more_stretch, partner_of,
 }
+import ./line
 import ./mistakes { Mistake, TemplateError }
 import ./parts { Brackets, Choice, Content, Group, Part, Separator, no_separator }
+import ./rules { usable }
 
 // These separate two fields without being put in < >.
 const separating_marks = [',', ';', ':', '/', '-', '–', '—', '·', '•']
@@ -439,8 +441,10 @@ fn Parser.read_group(edit self, closer: Char, follows_part: Bool) -> Group {
   loop {
     invariant left <= @at() and @next_char() != ' ' and group.brackets is none
     invariant if @refused_mark is none { old @refused_mark is none }
+    invariant every at in 1..group.choices.size { not usable(group.choices[at - 1], Map()) }
     invariant every around: Neighbors {
-      if group.default is none and Parser { ..self, trailing_mark }.allows(around, follows_part) {
+      if not is_closed_to_fallbacks(group)
+          and Parser { ..self, trailing_mark }.allows(around, follows_part) {
         are_earlier_choices(@source, left, @at(), group.choices, around)
       }
     }
@@ -461,7 +465,7 @@ fn Parser.read_group(edit self, closer: Char, follows_part: Bool) -> Group {
     }
 
     if row.is_empty() { fail @error(:empty_choice, choice_start) }
-    if group.default is not none { fail @error(:unreachable, choice_start) }
+    if is_closed_to_fallbacks(group) { fail @error(:unreachable, choice_start) }
 
     if row.all(part => part.content is :fixed(_)) {
       // allow(slow-guard): it runs once for each default, and stops at its first visible character.
@@ -497,6 +501,12 @@ fn Parser.read_group(edit self, closer: Char, follows_part: Bool) -> Group {
 
     _ = @eat_spaces()
   }
+}
+
+// Whether the last fallback so far is used even with every field missing, so that another would
+// never get its turn.
+fn is_closed_to_fallbacks(group: Group) -> Bool {
+  group.default is not none or (group.choices.last() is some(last) and line.is_usable(last, Map()))
 }
 
 // Joins a row that has no fields, and so is always printed in full.

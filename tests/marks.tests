@@ -100,12 +100,17 @@ fn Draft.add_labeled(edit self, labeled: Labeled, has_before: Bool, has_after: B
     :group(group) => {
       is_open = not group.is_bracketed
       @source.add(if is_open { `{` } else { "[" })
+
+      // Fallbacks after one that's always present are refused, so they aren't written.
+      var is_closed = false
       for at, row in rows_of(group) {
+        if is_closed { break }
         if at > 0 { @source.add("|") }
         @add_row(row, is_open and has_before, is_open and has_after)
+        is_closed = is_usable(row, names: [])
       }
 
-      if group.default is some(mark) { @source.add("|{marks[mark]}{@padding}") }
+      if not is_closed and group.default is some(mark) { @source.add("|{marks[mark]}{@padding}") }
       @source.add(if is_open { `}` } else { "]" })
     }
   }
@@ -152,10 +157,7 @@ fn expected_inside(node: Node, names: [Name], padding: Str) -> Text? {
   match node {
     :field(name) => if names.has(name) { name.name.upper_ascii() } else { none }
     :group(group) => {
-      used = rows_of(group).first_where(
-        row => parts_of(row)
-          .any(part => part is not :plain(_) and expected_words(part, names, padding) != "")
-      )
+      used = rows_of(group).first_where(row => is_usable(row, names))
       line = if used is some(row) {
         expected_line(row, names, padding)
       } else {
@@ -165,6 +167,10 @@ fn expected_inside(node: Node, names: [Name], padding: Str) -> Text? {
       if group.is_bracketed { "[{padding}{line}{padding}]" } else { line }
     }
   }
+}
+
+fn is_usable(row: Row, names: [Name]) -> Bool {
+  parts_of(row).any(part => part is not :plain(_) and expected_words(part, names, "") != "")
 }
 
 fn error_in(source: Str) -> lacuna.TemplateError? {

@@ -115,9 +115,16 @@ fn node_source(node: Node) -> Text {
   match node {
     :field(name) => "\{{name.name}}"
     :group(group) => {
-      var choices: List<Text> = [source_of(group.first)]
-      for row in group.fallbacks { choices.push(source_of(row)) }
+      rows = [group.first] + group.fallbacks
+      var choices = rows.map(row => source_of(row))
       if group.has_default { choices.push("none") }
+
+      // Fallbacks after one that's always present are refused, so they aren't written. The expected
+      // line still takes them into account, which shows that they'd never be printed.
+      if rows.find_where(row => has_more_than_fixed_text(row, Map())) is some(at) {
+        choices.truncate(at + 1)
+      }
+
       "{group.ends.opener}{choices.join("|")}{group.ends.closer}"
     }
   }

@@ -44,6 +44,14 @@ expect filled(`{name}, {title}, {city}`, ["title", "city"]) == "TITLE, CITY"
 expect filled(`{name}<, at >{firm}`, ["name"]) == "NAME"
 expect filled(`{host}{\:{port}}`, ["port"]) == ":PORT"
 
+test "a fallback that plain text shuts out is refused" {
+  template = each(`{{a}|x|{b}}`, `{{title} ({year}|n.d.)|{file}}`)
+  expect lacuna.parse(template) fails lacuna.TemplateError { mistake: :unreachable, .. }
+}
+
+expect filled(`{{file}|{title} ({year}|n.d.)}`, ["file"]) == "FILE"
+expect filled(`{{a} {b}|{b}}`, ["b"]) == "B"
+
 test "each bare mark that's listed is a separator" {
   mark = each(",", ";", ":", "/", "-", "–", "—", "·", "•")
   expect filled("\{a} \{b}{mark}\{c}", ["a", "c"]) == "A{mark}C"

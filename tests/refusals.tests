@@ -88,6 +88,8 @@ test "a mistake inside a part is found before one about where that part stands" 
   expect mistake_in(`{a} kg {{b} x {c}}`) == (:ambiguous_text, 12)
   expect mistake_in(`<,>{a|b}`) == (:bad_name, 4)
   expect mistake_in(`{{a}|x|{b|c}}`) == (:bad_name, 8)
+  expect mistake_in(`{{{a}|x}|{b|c}}`) == (:bad_name, 10)
+  expect mistake_in(`{{{a}|x}|{{{b}|y}|{c}}}`) == (:unreachable, 19)
   expect mistake_in(`({a|b}`) == (:bad_name, 2)
 }
 
