@@ -44,6 +44,43 @@ test "the spaces around a separator go with it" {
   expect filled(`{a} <at> {b}`, "b") == "B"
 }
 
+// In these, ⍽ stands for a no-break space and ⇥ for a tab.
+fn spaced(template: Str) -> Text { template.replace("⍽", "\u{a0}").replace("⇥", "\t") }
+
+fn filled_spaced(template: Str, names: Str) -> Text {
+  filled(spaced(template), names).replace("\u{a0}", "⍽").replace("\t", "⇥")
+}
+
+test "a no-break space goes with the separator beside it" {
+  expect filled_spaced(`{role}⍽<:> {name}`, "role name") == "ROLE⍽: NAME"
+  expect filled_spaced(`{role}⍽<:> {name}`, "role") == "ROLE"
+  expect filled_spaced(`{role}⍽<:> {name}`, "name") == "NAME"
+  expect filled_spaced(`Contact⍽<:> {name}`, "") == "Contact"
+}
+
+test "tabs are printed only if their separator wins" {
+  expect filled_spaced(`{a}⇥<->⇥{b}<<; >>{c}`, "a b c") == "A⇥-⇥B; C"
+  expect filled_spaced(`{a}⇥<->⇥{b}<<; >>{c}`, "a c") == "A; C"
+  expect filled_spaced(`{a}⇥<->⇥{b}<<; >>{c}`, "b") == "B"
+  expect filled_spaced(`{a}⇥<->⇥{b}<, >{c}`, "a c") == "A⇥-⇥C"
+}
+
+test "a separator takes the whole run of whitespace, and none from inside a label" {
+  expect filled_spaced(`{a}⍽kg ⍽<;> Tel.⍽{b}`, "a b") == "A⍽kg ⍽; Tel.⍽B"
+  expect filled_spaced(`{a}⍽kg ⍽<;> Tel.⍽{b}`, "a") == "A⍽kg"
+  expect filled_spaced(`{a}⍽kg ⍽<;> Tel.⍽{b}`, "b") == "Tel.⍽B"
+}
+
+test "a backslash or a brace keeps whitespace from a separator" {
+  expect filled_spaced(each(`{a}\⍽⇥<:> {b}`, `{{a}⍽}<:> {b}`), "a") == "A⍽"
+}
+
+test "away from a separator in < >, a no-break space or a tab is text" {
+  expect mistake_in(spaced(`{a}⍽{b}`)) == (:ambiguous_text, 4)
+  expect mistake_in(spaced(`{a},⍽<at> {b}`)) == (:ambiguous_mark, 4)
+  expect filled_spaced(` ⍽ { ⇥ {a} ⍽ | {b} } ⇥ `, "a") == "⍽ ⇥ A ⍽ ⇥"
+}
+
 test "spaces at the ends of a template are ignored, unless they're escaped" {
   expect filled(`  { a }  `, "a") == "A"
   expect filled(`\ {a}\ `, "a") == " A "
