@@ -362,7 +362,8 @@ pub spec fn is_field(source: [u8], start: Int, end: Int, name: Text) -> Bool {
     and every byte in name.bytes { byte is not '{' | '}' | '<' | '>' | '|' | '\\' }
 }
 
-// A separator in < > is as strong as the number of those, and prints the spaces on each side too.
+// A separator in < > is as strong as the number of those, and prints the whitespace on each side
+// too. It has the whole run after it, and `is_text` leaves it the whole run before.
 pub spec fn is_angled_separator(source: [u8], start: Int, end: Int, separator: Separator) -> Bool {
   opaque
 
@@ -370,11 +371,11 @@ pub spec fn is_angled_separator(source: [u8], start: Int, end: Int, separator: S
   0 <= start and end <= source.size and count > 0 and any left in start..=end {
     any right in left..=end {
       any text: Text {
-        are_spaces(source, start, left)
+        after_whitespace(source, start) == left
           and are_all('<', source, left, left + count)
           and are_characters(source, left + count, right - count, text)
           and are_all('>', source, right - count, right)
-          and are_spaces(source, right, end)
+          and after_whitespace(source, right) == end
           and text.size > 0
           and separator.text.bytes == source[start..left] + text.bytes + source[right..end]
       }
@@ -420,10 +421,15 @@ pub spec fn is_character(source: [u8], start: Int, end: Int, c: Char) -> Bool {
   }
 }
 
-// Whether only spaces come before the next separator in < >, the next fallback or the group's end.
+// Whether only whitespace comes before the next separator in < >, or only spaces before the next
+// fallback or the group's end.
 pub spec fn is_end_of_stretch(source: [u8], at: Int) -> Bool {
   next = char_at(source, after_spaces(source, at)) else return true
-  next is '<' | '>' | '}' | '|' or is_closing_bracket(next)
+  next is '>' | '}' | '|' or is_closing_bracket(next) or starts_separator(source, at)
+}
+
+pub spec fn starts_separator(source: [u8], at: Int) -> Bool {
+  char_at(source, after_whitespace(source, at)) == '<'
 }
 
 pub spec fn needs_escape(c: Char) -> Bool {

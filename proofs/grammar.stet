@@ -46,7 +46,8 @@ proof fn angled_separator_of(
   spec right = last + count
 
   require count > 0 and left <= right and text.size > 0
-  require are_spaces(source, start, left), are_spaces(source, right, end)
+  require 0 <= start <= left, right <= end <= source.size
+  require after_whitespace(source, start) == left, after_whitespace(source, right) == end
   require are_all('<', source, left, left + count), are_all('>', source, right - count, right)
   require are_characters(source, first, last, text)
   require separator.text.bytes == source[start..left] + text.bytes + source[right..end]

@@ -136,14 +136,35 @@ fn expected_line(row: Row, names: [Name], padding: Str) -> Text {
   parts = parts_of(row)
   var line = "", gap = ""
   for at, part in parts {
-    if at > 0 and not touch(parts[at - 1], part) { gap = "{padding}_{padding}" }
-    words = expected_words(part, names, padding)
+    if at > 0 and gap.is_empty() and not touch(parts[at - 1], part) {
+      before = spaces_at_start((labeled_of(parts[at - 1])?.suffix else []).reversed())
+      after = spaces_at_start(labeled_of(part)?.label else [])
+      gap = "{before}{padding}_{padding}{after}"
+    }
+
+    // Between two parts, the no-break spaces at a label's outer end are the separator's.
+    var trimmed = copy part
+    if edit trimmed is :labeled(labeled) {
+      while at > 0 and labeled.label.first() is some(:no_break_space) {
+        _ = labeled.label.remove(0)
+      }
+
+      while at < parts.size - 1 and labeled.suffix.last() is some(:no_break_space) {
+        _ = labeled.suffix.pop()
+      }
+    }
+
+    words = expected_words(trimmed, names, padding)
     if words.is_empty() { continue }
     line = if line.is_empty() { words } else { line + gap + words }
     gap = ""
   }
 
   line
+}
+
+fn spaces_at_start(bits: [Bit]) -> Text {
+  "\u{a0}".repeat(bits.find_where(bit => bit is not :no_break_space) else bits.size)
 }
 
 fn expected_words(part: Part, names: [Name], padding: Str) -> Text {

@@ -75,6 +75,23 @@ test "a mark that faces another part is refused behind any whitespace" {
   }
 }
 
+test "any whitespace comes and goes with its separator, as far as the first that's escaped" {
+  for code in 0..0x1_0100 {
+    c = Char.of(u32(code)) else continue
+    if not "{c}".is_blank() or line_breaks.chars.has(c) { continue }
+    for run in ["{c}", " {c}", "{c} ", "{c} {c}\t"] {
+      for (written, kept) in [("", ""), ("x", "x"), ("{c}\\{c}", "{c}{c}")] {
+        expect filled("\{a}{written}{run}<:>{run}\{b}") == "A{kept}{run}:{run}B"
+        expect filled("\{a}{written}{run}<:>{run}\{c}") == "A{kept}"
+        expect filled("\{a}{written}{run}<:>{run}\{c}<<;>>\{b}") == "A{kept};B"
+      }
+
+      expect filled("\{c}{run}<:>{run}\{b}") == "B"
+      expect filled("\{c}{run}<:>{run}\\{c}{run}\{b}") == "{c}{run}B"
+    }
+  }
+}
+
 test "brackets with no field aren't a part, so a mark beside them is kept" {
   expect filled(`{{a},}(x)`) == "A,(x)"
   expect filled(`(x){,{a}}`) == "(x),A"
