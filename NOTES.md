@@ -9,7 +9,6 @@
 - **Does an escaped space hide a label's mark?** Here it does, since the rule is only that unescaped spaces don't. So `{a}{\ - {b}}` is accepted, and gives ` - B` without `a`. It could be refused until the mark itself is escaped.
 - **Should other marks be refused in labels too?** Only the nine in README.md are, so `{a}{，{b}}` gives `，B` without `a`, and the same goes for `、`, `،` and a period. Rule 7 below holds only as far as README.md's rule about marks goes.
 - **Should other pairs count as brackets?** Those that README.md doesn't list are labels, so `〖{a} {b}〗` and `«{a} {b}»` lose their closing half without `b`.
-- **Does a no-break space beside `< >` go with the separator?** Here it's a label, so it's still printed when the separator is dropped. It could go with the separator, as an ordinary space does.
 - **Which of two mistakes is the first?** Here it's the first that reading is sure of, which isn't always the leftmost. Nothing after a mistake is read, and a part is read to its end before the text that leads up to it is judged, apart from its marks. So `{a} kg {{b} x {c}}` reports the `x`, and the `kg` only once that's mended.
 
 ## Rules that must always hold
@@ -22,12 +21,13 @@
 7. An unescaped comma or other mark that joins two parts is never printed with one of them missing.
 8. Reading my template keeps every field and all of its text, in order, and puts each label with the field or group that I wrote it beside.
 9. No fallback of an accepted template is shut out by plain text in an earlier one.
+10. Unescaped whitespace beside a separator in `< >` is printed with that separator, and never without it. With every field present, the line has that whitespace just where I wrote it.
 
 ## Other rules
 - A template with no fields is allowed, and so is an empty one. One of nothing but whitespace is empty, even if that's escaped.
 - Spaces and tabs around a field's name are ignored. Spaces just inside brackets are printed with the brackets.
 - Two fields may touch, as in `{a}{b}`. That gap gives way to any separator that it meets.
-- A separator in `< >` needs some text, and a part on each side within its own group. Braces and brackets in it have to be escaped.
+- A separator in `< >` needs some text, and a part on each side within its own group. If it lacks a part, the error's column is where the whitespace that it takes starts. Braces and brackets in it have to be escaped.
 - A backslash before anything but punctuation, a symbol or whitespace is refused, so that `\n`, `C:\Users` or `C:\Élèves` never loses its backslash unnoticed.
 - Of several marks in a row, only the one at a label's outer end is refused, so escaping that one keeps them all.
 - An empty fallback is refused.

@@ -49,6 +49,8 @@ In these examples, each field that exists has its name in capitals as its value.
 
 **Separators** are printed only between two parts that are both present. When missing parts bring several together, the strongest is printed, and the first wins a tie. The spaces around a separator go with it.
 
+A separator in `< >` takes unescaped whitespace of any kind, such as a tab or a no-break space. It takes the whole run on each side, up to the first character that's escaped or isn't whitespace, and that's printed as written, exactly when the separator is. So with a no-break space for `⍽`, `{role}⍽<:> {name}` gives `ROLE⍽: NAME`, or just `ROLE`.
+
 | Strength | How it's written |
 |-|-|
 | 0 | Spaces between two fields or groups |
@@ -77,14 +79,14 @@ So `- {item}`, `{name} (-{discount})` and `{name}, {Tel: {phone}}` are all fine.
 
 A group or a pair of brackets with a field inside is *always present* if its last fallback is plain text, or if it holds another that's always present, at any depth. A fallback is refused if it comes after one that holds such a group, or after plain text, since it could never be printed. The error gives the column where the first such fallback starts. So `{{a}|x|{b}}` and `{{title} ({year}|n.d.)|{file}}` are refused, but `{{file}|{title} ({year}|n.d.)}` is fine. A fallback that only repeats earlier fields, as in `{{a} {b}|{b}}`, is accepted, though it's never used either.
 
-**A backslash** makes the next punctuation mark or space ordinary text, as in `1\) {item}`. Unescaped spaces are ignored at the ends of a template, just inside braces, and around `|`. Only ordinary spaces are ignored, or go with a separator. A tab or a no-break space is text, so put it inside the `< >`. A template can't hold a line break.
+**A backslash** makes the next punctuation mark or space ordinary text, as in `1\) {item}`. Unescaped spaces are ignored at the ends of a template, just inside braces, and around `|`. Only ordinary spaces are ignored, or can be in a separator that has no `< >`. A tab or a no-break space is text, unless it's beside a separator in `< >`. A template can't hold a line break.
 
 ## What's proved
 **Reading.** If `parse` accepts a text, the template is proved to match that text by the grammar in grammar.stet, which accounts for every byte.
 
 - Every field and all of the text is kept, in order, and nothing is added. All that's left out is the syntax, the spaces that are said above to be ignored, ASCII whitespace around a name, and a template of nothing but whitespace.
 - Text just before or after a field or a group is that one's label. Text with none beside it is a part of its own, and text that touches two of them is only ever a separator.
-- Each separator has the text and the strength that it was written with.
+- Each separator has the text and the strength that it was written with. The text of one in `< >` includes all the unescaped whitespace on each side, so none of that is left in a label or another part.
 - Brackets are partners from the list above, and have something in them, even in a label such as `Author(s)`. That leaves out those that are escaped or in a field's name.
 - No label has an unescaped mark at an outer end that has another part beyond it, even behind unescaped whitespace.
 - No fallback comes after one that would be used with every field missing, so plain text never shuts one out.

@@ -319,15 +319,22 @@ pub spec fn has_whitespace_at(source: [u8], at: Int) -> Bool {
   char_at(source, at) is some(c) and is_blank_char(Int(c))
 }
 
-// Some spaces, one character, or brackets with no field in them.
+// Some whitespace, one character, or brackets with no field in them.
 pub spec fn is_text_item(source: [u8], start: Int, end: Int, text: [u8]) -> Bool {
   opaque
 
   decreases (max(end - start, 0), 2)
 
-  (are_spaces(source, start, end) and text == source[start..end])
+  (is_run_of_whitespace(source, start, end) and text == source[start..end])
     or (any c: Char { is_character(source, start, end, c) and text == "{c}" })
     or is_aside(source, start, end, text)
+}
+
+// It only ends in a space if it's all spaces, so it never takes in those that end a stretch.
+pub spec fn is_run_of_whitespace(source: [u8], start: Int, end: Int) -> Bool {
+  0 <= start <= end <= source.size
+    and after_whitespace(source, start) == after_whitespace(source, end)
+    and (are_spaces(source, start, end) or source[end - 1] != ' ')
 }
 
 // Brackets with no field in them, as in "Author(s)", are still partners around something.

@@ -7,8 +7,9 @@ import ./grammar {
   are_fallbacks, are_spaces, char_at, ends_are_partners, ends_without_mark, group_is_aside,
   has_mark_at, has_whitespace_at, is_all_fixed, is_angled_separator, is_bare_separator, is_blank,
   is_character, is_closing_bracket, is_content, is_end_of_stretch, is_field, is_group, is_mark,
-  is_row_or_blank, is_stretch, is_stretch_so_far, is_template, is_text, is_text_item, joined,
-  needs_escape, one_more_part, one_more_stretch, partner_of,
+  is_row_or_blank, is_run_of_whitespace, is_stretch, is_stretch_so_far, is_template, is_text,
+  is_text_item, joined, needs_escape, one_more_part, one_more_stretch, partner_of,
+  spaces_are_whitespace, starts_separator,
 }
 import ./line
 import ./mistakes { Mistake, TemplateError }
@@ -107,7 +108,7 @@ fn Parser.read_row(edit self, follows_part: Bool) -> List<Part> {
   claim if succeeds { @input.remaining() <= old @input.remaining() }
 
   var row = @read_stretch(no_separator, follows_part)
-  while @next_after_spaces() == '<' {
+  while @is_at_separator() {
     decreases @input.remaining()
 
     // What has been read so far is a row in its own right.
@@ -283,15 +284,15 @@ fn Parser.bare_separator(self, start: Size, end: Size) -> Separator {
   fail @error(:ambiguous_text, start)
 }
 
-// Reads a separator in < >, whose strength is the number of those. The spaces on each side are part
-// of it, or they'd be left over when it's dropped.
+// Reads a separator in < >, whose strength is the number of those. The whitespace on each side is
+// part of it, or it would be left over when the separator is dropped.
 fn Parser.read_separator(edit self) -> Separator {
-  proved require char_at(@source, after_spaces(@source, @at())) == '<'
+  proved require starts_separator(@source, @at())
   claim if succeeds { @next_char() != ' ' }
   claim if succeeds { is_angled_separator(@source, (old self).at(), @at(), result) }
   claim if succeeds { @input.remaining() < old @input.remaining() }
 
-  before = @eat_spaces()
+  before = @eat_whitespace()
   start = @input.offset()
   strength = @input.eat_while("<").size
   var text = ""
@@ -306,11 +307,11 @@ fn Parser.read_separator(edit self) -> Separator {
   if text.is_empty() { fail @error(:empty_separator, start) }
   if @peek() == '>' { fail @error(:unopened, @input.offset()) }
 
-  after = @eat_spaces()
+  after = @eat_whitespace()
   Separator { text: "{before}{text}{after}", strength }
 }
 
-// Reads a field, a group, a run of spaces or one character of text.
+// Reads a field, a group, a run of whitespace or one character of text.
 fn Parser.read_item(edit self, follows_part: Bool) -> Item {
   proved require not is_end_of_stretch(@source, @at())
   claim if succeeds and @refused_mark is none and result is :text(text) {
@@ -331,8 +332,26 @@ fn Parser.read_item(edit self, follows_part: Bool) -> Item {
   if next == '{' { return :content(@read_braces(follows_part)) }
   if closer_of(next) is some(closer) { return @read_brackets(closer) }
 
-  spaces = @eat_spaces()
-  :text(if spaces.is_empty() { "{@read_character()}" } else { spaces })
+  :text(if is_whitespace(next) { @read_whitespace() } else { "{@read_character()}" })
+}
+
+// Reads a run at once, since looking past it for a separator from each of its characters would take
+// quadratic time. Spaces that end it are left for the next item, as they may end the stretch too.
+fn Parser.read_whitespace(edit self) -> Str {
+  proved require has_whitespace_at(@source, @at())
+  claim (old self).at() < @at() and is_text_item(@source, (old self).at(), @at(), result)
+
+  start = @input.offset()
+  _ = @eat_spaces()
+  while @next_after_spaces() is some(c) and is_whitespace(c) {
+    invariant is_run_of_whitespace(@source, start, @at())
+    decreases @input.remaining()
+
+    _ = @eat_spaces()
+    _ = @eat_char()
+  }
+
+  @input.text_since(start)
 }
 
 // Braces are a field unless there's another brace in them. A name can't hold a backslash, so
@@ -556,15 +575,40 @@ fn Parser.eat_char(edit self) -> Char? {
 fn Parser.eat_spaces(edit self) -> Str {
   claim are_spaces(@source, (old self).at(), @at()) and @next_char() != ' '
   claim result.bytes == @source.bytes[(old self).at()..@at()]
+  claim after_whitespace(@source, @at()) == after_whitespace(@source, (old self).at())
 
+  proof spaces_are_whitespace(@source, @at(), after_spaces(@source, @at()))
   @input.eat_while(" ")
+}
+
+fn Parser.eat_whitespace(edit self) -> Str {
+  claim @at() == after_whitespace(@source, (old self).at()) and @next_char() != ' '
+  claim result.bytes == @source.bytes[(old self).at()..@at()]
+
+  start = @input.offset()
+  while @is_at_whitespace() {
+    invariant after_whitespace(@source, @at()) == after_whitespace(@source, start)
+    decreases @input.remaining()
+
+    _ = @eat_char()
+  }
+
+  @input.text_since(start)
 }
 
 fn Parser.is_at_end_of_stretch(self) -> Bool {
   claim result == is_end_of_stretch(@source, @at())
 
+  proof spaces_are_whitespace(@source, @at(), after_spaces(@source, @at()))
   next = @next_after_spaces() else return true
+  if is_whitespace(next) { return @is_at_separator() }
   next is '<' | '>' | '}' | '|' or is_closer(next)
+}
+
+fn Parser.is_at_separator(self) -> Bool {
+  claim result == starts_separator(@source, @at())
+
+  @source.get(@next_visible()) == '<'
 }
 
 fn Parser.next_after_spaces(self) -> Char? {
@@ -575,8 +619,8 @@ fn Parser.next_after_spaces(self) -> Char? {
   ahead.peek()
 }
 
-// A tab or a no-break space is printed like any other text, but it looks like a space, and so it
-// mustn't hide a mark.
+// A tab or a no-break space is printed like any other text, but it looks like a space. So it goes
+// with a separator in < >, and mustn't hide a mark.
 fn Parser.is_at_whitespace(self) -> Bool {
   claim result == has_whitespace_at(@source, @at())
 
@@ -588,13 +632,7 @@ fn Parser.next_visible(self) -> Size {
   claim result == after_whitespace(@source, @at()) and @source.is_boundary(result)
 
   var ahead = self
-  while ahead.is_at_whitespace() {
-    invariant after_whitespace(@source, ahead.at()) == after_whitespace(@source, @at())
-    decreases ahead.input.remaining()
-
-    _ = ahead.eat_char()
-  }
-
+  _ = ahead.eat_whitespace()
   ahead.input.offset()
 }
 
@@ -634,7 +672,8 @@ fn is_bracket(c: Char) -> Bool { closer_of(c) is not none or is_closer(c) }
 fn is_whitespace(c: Char) -> Bool {
   claim result == is_blank_char(Int(c))
 
-  "{c}".is_blank()
+  // This is asked of nearly every character, and most are settled without making a text.
+  c is not '!'..='~' and "{c}".is_blank()
 }
 
 fn is_line_break(c: Char) -> Bool { Int(c) is 0x0a..=0x0d | 0x85 | 0x2028 | 0x2029 }

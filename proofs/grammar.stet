@@ -21,6 +21,18 @@ pub proof fn ends_are_partners(
     and are_partners(source[start..left], source[right..end])
 }
 
+pub proof fn spaces_are_whitespace(source: [u8], start: Int, end: Int) {
+  require are_spaces(source, start, end)
+  decreases end - start
+
+  claim after_whitespace(source, start) == after_whitespace(source, end)
+
+  if start < end {
+    prove char_at(source, start) == ' '
+    spaces_are_whitespace(source, start + 1, end)
+  }
+}
+
 proof fn one_more_character(source: [u8], start: Int, cut: Int, end: Int, text: [u8], c: Char) {
   about are_characters(source, start, cut, text), is_character(source, cut, end, c)
 

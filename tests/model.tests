@@ -291,7 +291,9 @@ fn expect_clean_or_refused(source: Str) {
   }
 
   lines = lines_of(template)
-  if source.find('\\') is some(at) { return expect_escape_is_text(source, at, lines) }
+  if source.replace(kept_space, "___").find('\\') is some(at) {
+    return expect_escape_is_text(source, at, lines)
+  }
 
   for line in lines {
     expect line == line.trim()
@@ -311,6 +313,9 @@ fn expect_clean_or_refused(source: Str) {
   }
 }
 
+// This has three bytes. Without its backslash, it would go with a separator beside it.
+const kept_space = "\\\u{a0}"
+
 // An escaped character is printed as it was written, clean or not. So a digit takes its place, and
 // that template has to be clean, and to give the same lines apart from the digit.
 fn expect_escape_is_text(source: Str, backslash: Size, lines: [Text]) {
@@ -319,7 +324,8 @@ fn expect_escape_is_text(source: Str, backslash: Size, lines: [Text]) {
   // Each escape gets its own digit. A space is blank even when it's escaped, so its stand-in is
   // too.
   stand_in: Text = if escaped == " " { "\u{a0}" } else { "{source.count(`\`)}" }
-  plain = source[..backslash] + stand_in + source[backslash + 2..]
+  written: Str = if escaped == " " { kept_space } else { stand_in }
+  plain = source[..backslash] + written + source[backslash + 2..]
   expect_clean_or_refused(plain)
 
   plain_lines = lines_of(lacuna.parse(plain)).map(line => line.replace(stand_in, escaped))

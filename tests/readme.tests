@@ -29,6 +29,8 @@ expect filled(`{name} {\<{email}\>}`, ["name", "email"]) == "NAME <EMAIL>"
 expect filled(`"{{first} {last}}"`, ["last"]) == `"LAST"`
 expect filled(`{{weight} kg} {height}`, ["height"]) == "HEIGHT"
 expect filled(`{name}<, >Tel. {phone}`, ["phone"]) == "Tel. PHONE"
+expect filled("\{role}\u{a0}<:> \{name}", ["role", "name"]) == "ROLE\u{a0}: NAME"
+expect filled("\{role}\u{a0}<:> \{name}", ["role"]) == "ROLE"
 
 expect lacuna.parse(`{name}, Tel. {phone}`) fails lacuna.TemplateError {
   mistake: :ambiguous_text,

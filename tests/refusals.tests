@@ -114,6 +114,15 @@ test "a template of nothing but whitespace is empty, even if that's escaped" {
   expect filled(each(`\ `, "\t", "\u{a0}")) == ""
 }
 
+test "a long run of mixed whitespace is read in good time" {
+  run = " \u{a0}\t".repeat(100_000)
+  expect filled("x{run}\{a}{run}<:>{run}\{c}") == "x{run}A"
+}
+
+test "a lone separator is refused where its whitespace starts" {
+  expect mistake_in(`{a}_<,>_`.replace("_", each(" ", "\t", "\u{a0}"))) == (:lone_separator, 4)
+}
+
 test "a long template is read and filled in full" {
   count = 20_000
   expect filled(`{a}` + `, {c} <<;>> {Tel. {b}} ({c})`.repeat(count))
