@@ -26,7 +26,9 @@ Put a template between backticks, so that Stet leaves its braces alone. demo/mai
 | `preview_with(values, without)` | The same, with real values. |
 | `fields()` | Lists the names of the fields, once each, in the order written. |
 
-A field is missing if it has no value, or its value is empty or all whitespace. Any other value comes out exactly as given. A preview fails with `UnknownField` if you leave out a name that's in neither the template nor the values.
+A field is missing if it has no value, or its value is empty or all whitespace. Any other value comes out exactly as given, so a line break in it is kept. One of only a direction mark or a soft hyphen is present, though it can't be seen. A preview fails with `UnknownField` if you leave out a name that's in neither the template nor the values.
+
+Only one mistake is reported, and it needn't be the leftmost. `{a} kg {{b} x {c}}` is refused for the `x`, and for the `kg` once that's mended.
 
 ## Writing a template
 In these examples, each field that exists has its name in capitals as its value.
@@ -71,9 +73,11 @@ Text that could belong to either of two fields, as in `{weight} kg {height}`, is
 
 So `- {item}`, `{name} (-{discount})` and `{name}, {Tel: {phone}}` are all fine. Plain text that's a part or a fallback of its own isn't a label, so `{name}, {{score}|-}` is fine too.
 
-**Groups** are braces with fields inside them. A group is printed if any field or group in it is. Its separators stay inside it, and never meet those outside.
+The rule about marks has two limits. An escaped space hides a mark, so `{a}{\ - {b}}` is accepted, and gives ` - B` without `a`. And anything but the nine, such as `，`, `、`, `،` or a period, is ordinary text, so `{a}{，{b}}` gives `，B`. Put those in `< >` to make them separators.
 
-**Brackets** are groups that print their own ends. They are `( )`, `[ ]`, `⟨ ⟩` and the East Asian `（） ［］ 【】 〔〕 〈〉 《》 「」 『』`. They have to be paired, and can't be empty. With no field inside, as in `Author(s): {names}`, they're just text. Groups and brackets can be nested 64 deep.
+**Groups** are braces with fields inside them. A group is printed if any field or group in it is. Its separators stay inside it, and never meet those outside. So without `b`, `{a}, {{b}<<; >>{c}}` gives `A, C`, and `{a}{{b}, {c}}` gives `AC`.
+
+**Brackets** are groups that print their own ends. They are `( )`, `[ ]`, `⟨ ⟩` and the East Asian `（） ［］ 【】 〔〕 〈〉 《》 「」 『』`. They have to be paired, and can't be empty. With no field inside, as in `Author(s): {names}`, they're just text. Other pairs are labels, so `«{a} {b}»` loses its closing half without `b`. Write `«{{a} {b}}»`. Groups and brackets can be nested 64 deep.
 
 **Fallbacks** are divided by `|`, inside a group or brackets. The first that has a field or a group present is printed. The last may be plain text, which is printed if none of the others is.
 

@@ -54,6 +54,29 @@ test "a fallback that plain text shuts out is refused" {
 expect filled(`{{file}|{title} ({year}|n.d.)}`, ["file"]) == "FILE"
 expect filled(`{{a} {b}|{b}}`, ["b"]) == "B"
 
+test "a value that can't be seen is present unless it's whitespace, and keeps its line break" {
+  value = each("\u{200e}", "\u{200f}", "\u{ad}", "x\ny")
+  expect lacuna.parse(`({a})`).fill(Map.of_pairs([("a", Text(value))])) == "({value})"
+}
+
+test "the mistake that's reported needn't be the leftmost" {
+  expect lacuna.parse(`{a} kg {{b} x {c}}`) fails lacuna.TemplateError { column: 12, .. }
+  expect lacuna.parse(`{a} kg {{b} {c}}`) fails lacuna.TemplateError { column: 4, .. }
+}
+
+test "only the nine marks are refused, and an escaped space hides one" {
+  expect filled(`{a}{\ - {b}}`, ["b"]) == " - B"
+
+  mark = each("，", "、", "،", ".")
+  expect filled("\{a}\{{mark}\{b}}", ["b"]) == "{mark}B"
+  expect filled("\{a}<{mark}>\{b}", ["b"]) == "B"
+}
+
+expect filled(`{a}, {{b}<<; >>{c}}`, ["a", "c"]) == "A, C"
+expect filled(`{a}{{b}, {c}}`, ["a", "c"]) == "AC"
+expect filled(`«{a} {b}»`, ["a"]) == "«A"
+expect filled(`«{{a} {b}}»`, ["a"]) == "«A»"
+
 test "each bare mark that's listed is a separator" {
   mark = each(",", ";", ":", "/", "-", "–", "—", "·", "•")
   expect filled("\{a} \{b}{mark}\{c}", ["a", "c"]) == "A{mark}C"
