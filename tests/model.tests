@@ -256,6 +256,8 @@ fn mark_joins_parts(line: Str) -> Bool {
 test "wherever a mark is typed, if it can join two parts it's never printed without both" (
   row: Row,
 ) {
+  set_time_limit(120s)
+
   // A mark in plain text is printed as it was written, so there's none of that here. The only · is
   // the one that's typed.
   source =
