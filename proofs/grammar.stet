@@ -27,10 +27,7 @@ pub proof fn spaces_are_whitespace(source: [u8], start: Int, end: Int) {
 
   claim after_whitespace(source, start) == after_whitespace(source, end)
 
-  if start < end {
-    prove char_at(source, start) == ' '
-    spaces_are_whitespace(source, start + 1, end)
-  }
+  if start < end { spaces_are_whitespace(source, start + 1, end) }
 }
 
 proof fn one_more_character(source: [u8], start: Int, cut: Int, end: Int, text: [u8], c: Char) {
