@@ -7,21 +7,24 @@ None.
 1. A separator appears only between two parts that are both present. A blank value is missing, and one of only a direction mark or a soft hyphen is present.
 2. When several separators meet, just one is printed, and none of the others is stronger. The first of two equal ones wins. A group's separators never meet those outside it.
 3. Brackets never surround nothing, and never lose their partner. Each is closed by its own kind, the inner ones first. The brackets are those that README.md lists, and other pairs are labels.
-4. My values come out exactly as I gave them, line breaks too, in the order written and once for each place, and none is dropped unless an earlier fallback was used in its place.
+4. My values come out exactly as I gave them, line breaks too, in the order written and once for each place that's printed. A value of one of the template's fields is left out of the line only because an earlier fallback was used in its place, or for want of a field that `lacking` lists.
 5. A label is printed with its field or group, and never without it. A word between two fields is refused, since it could be either one's label.
 6. A preview shows what I'd really get if those fields were missing.
 7. An unescaped mark that joins two parts is never printed with one of them missing. The marks are the nine, `, ; : / - – — · •`. An escaped space at a label's outer end hides a mark, which then stays with its label.
 8. Reading my template keeps every field and all of its text, in order, and puts each label with the field or group that I wrote it beside.
 9. No fallback of an accepted template is shut out by plain text in an earlier one.
 10. Unescaped whitespace beside a separator in `< >` is printed with that separator, and never without it. With every field present, the line has that whitespace just where I wrote it.
+11. Nothing of a fallback, or of a template, is printed while a field that it needs is missing. The need reaches no further out than the nearest group or brackets.
+12. Needs make no difference to the lines, the mistake or the column of a template in which no field ends in `!`.
 
 ## Other rules
 - A template with no fields is allowed, and so is an empty one. One of nothing but whitespace is empty, even if that's escaped.
 - Spaces and tabs around a field's name are ignored. Spaces just inside brackets are printed with the brackets.
+- Only spaces and tabs are ignored beside a field's `!`. Other whitespace is part of the name, so with a no-break space after the `!`, the `!` is too, and the field isn't needed.
 - Two fields may touch, as in `{a}{b}`. That gap gives way to any separator that it meets.
 - A separator in `< >` needs some text, and a part on each side within its own group. If it lacks a part, the error's column is where the whitespace that it takes starts. Braces and brackets in it have to be escaped.
 - A backslash before anything but punctuation, a symbol or whitespace is refused, so that `\n`, `C:\Users` or `C:\Élèves` never loses its backslash unnoticed.
 - Of several marks in a row, only the one at a label's outer end is refused, so escaping that one keeps them all.
 - An empty fallback is refused.
-- A plain-text fallback counts as present, so it keeps the labels, brackets and groups around it.
+- A plain-text fallback counts as present, so it keeps the labels, brackets and groups around it, as far out as a fallback or a template that lacks a needed field.
 - The mistake that's reported is the first that reading is sure of, and a line break comes before any other. Nothing after a mistake is read. A part is read to its end before the text that leads up to it is judged, apart from its marks, and a fallback is read to its end before it's refused. A column counts characters from 1.
