@@ -7,7 +7,7 @@
 part proofs/grammar
 
 import unicode
-import ./parts { Brackets, Choice, Content, Group, Part, Separator }
+import ./parts { Brackets, Choice, Content, Field, Group, Part, Separator }
 import ./rules { usable }
 
 // Whether there's another part before and after something, in the same brackets and fallbacks.
@@ -140,7 +140,7 @@ pub spec fn is_content(
 
   match content {
     :fixed(_) => false
-    :field(name) => is_field(source, start, end, name)
+    :field(field) => is_field(source, start, end, field)
     :group(group) => group.choices.size > 0 and is_group(source, start, end, group, around)
   }
 }
@@ -357,14 +357,18 @@ pub spec fn is_aside(source: [u8], start: Int, end: Int, text: [u8]) -> Bool {
   }
 }
 
-// A field is its name in braces, without the ASCII whitespace around it.
-pub spec fn is_field(source: [u8], start: Int, end: Int, name: Text) -> Bool {
+// A field is its name in braces, without the ASCII whitespace around it. It's needed if a !
+// follows the name, which can't end in one itself.
+pub spec fn is_field(source: [u8], start: Int, end: Int, field: Field) -> Bool {
   opaque
 
-  0 <= start < end - 1 < source.size
-    and source[start] == '{'
+  if not (0 <= start < end - 1 < source.size) { return false }
+  (name, written) = (field.name, source[start + 1..end - 1].trim())
+  source[start] == '{'
     and source[end - 1] == '}'
-    and name.bytes == source[start + 1..end - 1].trim()
+    and field.is_needed == (written.last() == '!')
+    and name.bytes == (if field.is_needed { written[..written.size - 1].trim() } else { written })
+    and name.bytes.last() != '!'
     and not is_whitespace(name)
     and every byte in name.bytes { byte is not '{' | '}' | '<' | '>' | '|' | '\\' }
 }

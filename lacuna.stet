@@ -33,14 +33,15 @@ pub fn parse(text: Str) -> Template fails TemplateError {
 }
 
 // Returns the line for these values. A field is missing if it has no value, or one that's empty or
-// all whitespace. Values that the template doesn't ask for are ignored.
+// all whitespace. Values that the template doesn't ask for are ignored. The line is empty if a
+// needed field outside all groups and brackets is missing.
 pub fn Template.fill(self, values: Map<Text, Text>) -> Text {
-  claim result.bytes == rules.text_of(rules.row_pieces(@row, @row.size, values))
+  claim result.bytes == rules.text_of(rules.line_pieces(@row, values))
   claim never panics except ["deep recursion"]
   claim terminates
 
   var filled = ""
-  line.write_row(edit filled, @row, values)
+  if line.are_needs_met(@row, values) { line.write_row(edit filled, @row, values) }
   filled
 }
 

@@ -29,7 +29,7 @@ fn write_content(edit line: Text, content: Content, values: Values) {
 
   match content {
     :fixed(text) => line.add(text)
-    :field(name) => if values.get(name) is some(value) { line.add(value) }
+    :field(field) => if values.get(field.name) is some(value) { line.add(value) }
     :group(group) => {
       if group.brackets is some(pair) { line.add(pair.opening) }
       write_choice(edit line, group, values)
@@ -53,7 +53,7 @@ fn is_present(content: Content, values: Values) -> Bool {
 
   match content {
     :fixed(_) => true
-    :field(name) => values.get(name) is some(value) and not value.is_blank()
+    :field(field) => has_value(field.name, values)
     :group(group) =>
       group.default is not none or group.choices.any(choice => is_usable(choice, values))
   }
@@ -64,6 +64,22 @@ pub fn is_usable(choice: Choice, values: Values) -> Bool {
   claim result == rules.usable(choice, values)
 
   choice.row.any(part => part.content is not :fixed(_) and is_present(part.content, values))
+    and are_needs_met(choice.row, values)
+}
+
+// Only the row's own fields count, since a need reaches no further out than its group.
+pub fn are_needs_met(row: [Part], values: Values) -> Bool {
+  claim result == rules.needs_met(row, values)
+
+  not row.any(part => is_unmet_need(part.content, values))
+}
+
+fn is_unmet_need(content: Content, values: Values) -> Bool {
+  content is :field(field) and field.is_needed and not has_value(field.name, values)
+}
+
+fn has_value(name: Str, values: Values) -> Bool {
+  values.get(name) is some(value) and not value.is_blank()
 }
 
 // Chooses among the separators that stand before the parts from `first` to `last`.

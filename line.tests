@@ -1,5 +1,6 @@
 fn field_after(text: Str, strength: Int, name: Str) -> Part {
-  Part { separator: Separator { text, strength }, label: "", content: :field(name), suffix: "" }
+  field = parts.Field { name, is_needed: false }
+  Part { separator: Separator { text, strength }, label: "", content: :field(field), suffix: "" }
 }
 
 // Gives each of these fields its own name as its value.

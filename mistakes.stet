@@ -13,7 +13,7 @@ pub table Mistake  | advice: Str {
   bad_escape       | `a backslash goes before punctuation or a space, so write \\ to print one`
   unclosed         | `this is never closed, so close it or put \ before it`
   unopened         | `this closes nothing, so open it or put \ before it`
-  bad_name         | `a field needs a name, with none of < > | \ in it. A fallback is {{a}|{b}}`
+  bad_name         | `a field needs a name, with none of < > | \ in it, and at most one ! after it. A fallback is {{a}|{b}}`
   empty_separator  | `this separator has no text`
   inside_separator | `a separator holds only text, so put \ before this or before the <`
   lone_separator   | `a separator needs a part on each side`

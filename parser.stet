@@ -13,7 +13,7 @@ import ./grammar {
 }
 import ./line
 import ./mistakes { Mistake, TemplateError }
-import ./parts { Brackets, Choice, Content, Group, Part, Separator, no_separator }
+import ./parts { Brackets, Choice, Content, Field, Group, Part, Separator, no_separator }
 import ./rules { usable }
 
 // These separate two fields without being put in < >.
@@ -363,18 +363,22 @@ fn Parser.is_at_field(self) -> Bool {
   ahead.peek() == '}'
 }
 
-fn Parser.read_field(edit self) -> Text {
+fn Parser.read_field(edit self) -> Field {
   proved require @next_char() == '{' and @is_at_field()
   claim if succeeds { is_field(@source, (old self).at(), @at(), result) }
 
   start = @input.offset()
   _ = @input.eat(`{`)
-  name = @input.eat_until('}').trim()
+  written = @input.eat_until('}').trim()
   _ = @input.eat(`}`)
-  if name.is_blank() or name.find_in(ascii_set("<>|")) is not none { fail @error(:bad_name, start) }
+  is_needed = written.ends_with("!")
+  name = if is_needed { written[..written.size - 1].trim() } else { written }
+  if name.is_blank() or name.ends_with("!") or name.find_in(ascii_set("<>|")) is not none {
+    fail @error(:bad_name, start)
+  }
 
   @last_field_end = @input.offset()
-  name
+  Field { name, is_needed }
 }
 
 fn Parser.read_braces(edit self, follows_part: Bool) -> Content {

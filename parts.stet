@@ -15,9 +15,12 @@ pub data Part { separator: Separator, label: Text, content: Content, suffix: Tex
 // Text that counts as a part can't be blank, or brackets and separators would be kept for nothing.
 pub type Words = Text where not it.is_blank()
 
-pub type Content = fixed(Words) | field(Text) | group(Group)
+pub type Content = fixed(Words) | field(Field) | group(Group)
 
-// A group prints the first of its choices that has a field or a group present, or else its default.
+// Nothing of a row is printed while a needed field that's one of its own parts is missing.
+pub data Field { name: Text, is_needed: Bool }
+
+// A group prints the first of its choices that can be used, or else its default.
 pub data Group { brackets: Brackets?, choices: List<Choice>, default: Words? }
 
 // Each includes any spaces that were written just inside it.
@@ -42,7 +45,7 @@ pub fn add_field_names(edit names: Set<Text>, row: [Part]) {
     proof names_add_in_turn((old names).keys(), written_names(row[..at]), names_in(part.content))
     match part.content {
       :fixed(_) => {}
-      :field(name) => names.add(name)
+      :field(field) => names.add(field.name)
       :group(group) => add_names_in_choices(edit names, group.choices)
     }
   }

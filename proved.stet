@@ -1,12 +1,12 @@
 // The things that must never happen to a line. `Template.fill` is proved to print exactly the
-// pieces that `row_pieces` lists, and these laws are about those pieces, for any template and any
-// values.
+// pieces that `row_pieces` lists, or none if the template lacks a field that it needs. These laws
+// are about those pieces, for any template and any values.
 
 import ./grammar { are_partners }
 import ./parts { Content, Group, Part }
 import ./rules {
-  Piece, choice_pieces, content_pieces, gap_pieces, last_present, part_pieces, present, row_pieces,
-  usable, winner,
+  Piece, choice_pieces, content_pieces, gap_pieces, last_present, needs_met, part_pieces, present,
+  row_pieces, usable, winner,
 }
 
 // No separator, label or bracket is left dangling: nothing that leads up to something is followed
@@ -174,13 +174,15 @@ pub proof fn strongest_wins(row: [Part], left: Int, right: Int, values: Map<Text
       + part_pieces(row[right], values)
 }
 
-// Whether this field is in the content, other than behind a fallback that's used in its place.
+// Whether this field is in the content, other than behind a fallback that's used in its place, or
+// in one that lacks a field that it needs.
 spec fn asks_for(content: Content, name: Text, values: Map<Text, Text>) -> Bool {
   match content {
     :fixed(_) => false
-    :field(own_name) => own_name == name
+    :field(field) => field.name == name
     :group(group) => any at in 0..group.choices.size {
       (every earlier in 0..at { not usable(group.choices[earlier], values) })
+        and needs_met(group.choices[at].row, values)
         and any part in group.choices[at].row { asks_for(part.content, name, values) }
     }
   }
@@ -217,7 +219,7 @@ proof fn content_keeps_value(content: Content, name: Text, value: Text, values: 
   if content is :group(group) {
     prove every choice in group.choices {
       every at in 0..choice.row.size {
-        if asks_for(choice.row[at].content, name, values) {
+        if needs_met(choice.row, values) and asks_for(choice.row[at].content, name, values) {
           usable(choice, values)
             and row_pieces(choice.row, choice.row.size, values).has(:value(value))
         }
@@ -229,7 +231,7 @@ proof fn content_keeps_value(content: Content, name: Text, value: Text, values: 
 }
 
 // The name at each place where a field is written, from left to right, leaving out the fallbacks
-// that come after one that's used.
+// that come after one that's used, and those that lack a field that they need.
 spec fn places_in_row(row: [Part], values: Map<Text, Text>) -> [Text] {
   row.flat_map(part => places_in(part.content, values))
 }
@@ -237,14 +239,15 @@ spec fn places_in_row(row: [Part], values: Map<Text, Text>) -> [Text] {
 spec fn places_in(content: Content, values: Map<Text, Text>) -> [Text] {
   match content {
     :fixed(_) => []
-    :field(name) => [name]
+    :field(field) => [field.name]
     :group(group) => places_from(group, 0, values)
   }
 }
 
 spec fn places_from(group: Group, at: Int, values: Map<Text, Text>) -> [Text] {
   if not (0 <= at < group.choices.size) { return [] }
-  here = places_in_row(group.choices[at].row, values)
+  row = group.choices[at].row
+  here: [Text] = if needs_met(row, values) { places_in_row(row, values) } else { [] }
   if usable(group.choices[at], values) { here } else { here + places_from(group, at + 1, values) }
 }
 
@@ -289,7 +292,7 @@ proof fn choices_keep_order(group: Group, at: Int, values: Map<Text, Text>) {
     row = group.choices[at].row
     values_keep_their_order(row, row.size, values)
     if not usable(group.choices[at], values) {
-      fixed_text_has_no_values(row, row.size, values)
+      if needs_met(row, values) { fixed_text_has_no_values(row, row.size, values) }
       choices_keep_order(group, at + 1, values)
     }
   }

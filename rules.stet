@@ -21,18 +21,28 @@ pub spec fn bytes_of(piece: Piece) -> [u8] {
   }
 }
 
+pub spec fn given(name: Text, values: Map<Text, Text>) -> Bool {
+  values.get(name) is some(value) and not value.is_blank()
+}
+
 pub spec fn present(content: Content, values: Map<Text, Text>) -> Bool {
   match content {
     :fixed(_) => true
-    :field(name) => values.get(name) is some(value) and not value.is_blank()
+    :field(field) => given(field.name, values)
     :group(group) => group.default is not none
       or any choice in group.choices { usable(choice, values) }
   }
 }
 
 pub spec fn usable(choice: Choice, values: Map<Text, Text>) -> Bool {
-  any part in choice.row {
+  needs_met(choice.row, values) and any part in choice.row {
     part.content is not :fixed(_) and present(part.content, values)
+  }
+}
+
+pub spec fn needs_met(row: [Part], values: Map<Text, Text>) -> Bool {
+  every part in row {
+    if part.content is :field(field) and field.is_needed { given(field.name, values) }
   }
 }
 
@@ -68,6 +78,11 @@ pub spec fn gap_pieces(row: [Part], at: Int, values: Map<Text, Text>) -> [Piece]
   [:separator(row[winner(row, previous + 1, at)].separator.text)]
 }
 
+// What a whole template prints.
+pub spec fn line_pieces(row: [Part], values: Map<Text, Text>) -> [Piece] {
+  if needs_met(row, values) { row_pieces(row, row.size, values) } else { [] }
+}
+
 // What the first `count` parts of a row print.
 pub spec fn row_pieces(row: [Part], count: Int, values: Map<Text, Text>) -> [Piece] {
   if not (0 < count <= row.size) { return [] }
@@ -83,7 +98,7 @@ pub spec fn part_pieces(part: Part, values: Map<Text, Text>) -> [Piece] {
 pub spec fn content_pieces(content: Content, values: Map<Text, Text>) -> [Piece] {
   match content {
     :fixed(text) => [:fixed(text)]
-    :field(name) => if values.get(name) is some(value) { [:value(value)] } else { [] }
+    :field(field) => if values.get(field.name) is some(value) { [:value(value)] } else { [] }
     :group(group) => {
       inside = choice_pieces(group, values)
       pair = group.brackets else return inside
@@ -106,7 +121,7 @@ pub spec fn written_names(row: [Part]) -> [Text] { row.flat_map(part => names_in
 pub spec fn names_in(content: Content) -> [Text] {
   match content {
     :fixed(_) => []
-    :field(name) => [name]
+    :field(field) => [field.name]
     :group(group) => group.choices.flat_map(choice => written_names(choice.row))
   }
 }

@@ -1,0 +1,117 @@
+// Fields that a fallback or a template can't do without.
+
+import lacuna
+
+// Each of the named fields has its name in capitals as its value.
+fn values_of(names: Str) -> Map<Text, Text> {
+  Map.of(names.words().list(), name => (Text(name), name.upper_ascii()))
+}
+
+fn filled(template: Str, names: Str) -> Text { lacuna.parse(template).fill(values_of(names)) }
+
+fn mistake_in(template: Str) -> (lacuna.Mistake, Int)? {
+  _ = lacuna.parse(template) catch error { return (error.mistake, error.column) }
+  none
+}
+
+const greeting = `Dear {{title} {last!}|{first}|customer},`
+const life = `{name} ({born!}–{died!}|b. {born}|d. {died})`
+const price_tag = `{item}, {{amount!} {unit}} <<—>> {{currency} {price!}} each`
+const document = `{{title!} ({year}|n.d.)|{file}}`
+const contact = `Contact<: >{name!}, {city}`
+const citation = `{title}, {{journal!} {{volume!}({issue})}, {pages}}`
+
+test "a fallback is passed over without a field that it needs" {
+  expect filled(greeting, "title last first") == "Dear TITLE LAST,"
+  expect filled(greeting, "last") == "Dear LAST,"
+  expect filled(greeting, "title first") == "Dear FIRST,"
+  expect filled(greeting, "title") == "Dear customer,"
+  expect filled(greeting, "first") == "Dear FIRST,"
+}
+
+test "the ! is no part of the name" {
+  template = lacuna.parse(greeting)
+  expect template.fields() == ["title", "last", "first"]
+  expect template.preview() == `Dear {title} {last},`
+  expect template.preview(without: ["last"]) == `Dear {first},`
+  expect template.preview(without: ["last!"]) fails lacuna.UnknownField { name: "last!" }
+  expect template.preview_with(values_of("title last"), without: ["last"]) == "Dear customer,"
+  expect filled(greeting, "title last!") == "Dear customer,"
+}
+
+test "a field is needed only at the place that says so" {
+  expect filled(life, "name born died") == "NAME (BORN–DIED)"
+  expect filled(life, "name born") == "NAME (b. BORN)"
+  expect filled(life, "name died") == "NAME (d. DIED)"
+  expect filled(life, "name") == "NAME"
+  expect lacuna.parse(life).fields() == ["name", "born", "died"]
+}
+
+test "a group that lacks a field goes like any missing part" {
+  expect filled(price_tag, "item unit currency price") == "ITEM — CURRENCY PRICE each"
+  expect filled(price_tag, "item amount currency") == "ITEM, AMOUNT"
+  expect filled(price_tag, "item unit currency") == "ITEM"
+}
+
+test "an inner plain-text fallback is passed over with the rest" {
+  expect filled(document, "title") == "TITLE (n.d.)"
+  expect filled(document, each("file", "year file")) == "FILE"
+  expect filled(document, "") == ""
+  expect filled(`{{{a!} ({b}|x)}|{c}}`, "b c") == "C"
+}
+
+test "a need doesn't save a fallback after one that can be used without it" {
+  expect mistake_in(`{{{a!} {b}|x}|{c}}`) == (:unreachable, 15)
+  expect mistake_in(`{{{a!}} ({b}|x)|{c}}`) == (:unreachable, 17)
+}
+
+test "a template that lacks a field prints nothing, not even its plain text" {
+  expect filled(contact, "name") == "Contact: NAME"
+  expect filled(contact, each("city", "")) == ""
+  expect lacuna.parse(contact).fill(Map.of_pairs([("name", "  "), ("city", "CITY")])) == ""
+  expect lacuna.parse(contact).preview(without: ["name"]) == ""
+}
+
+test "a need reaches no further out than its own group or brackets" {
+  expect filled(citation, "title journal issue pages") == "TITLE, JOURNAL, PAGES"
+  expect filled(citation, "title issue") == "TITLE"
+  expect filled(`{a} ({b!} {c})`, "a c") == "A"
+}
+
+test "a need holds back the groups beside it, at any depth" {
+  expect filled(`{{a!} {{b}|{c!} {d}}}`, each("b d", "d")) == ""
+  expect filled(`{b}, {{a!} {c}}, {{b!} {a!} {c}}`, "c") == ""
+}
+
+test "spaces and tabs on either side of the ! are ignored" {
+  template = `{{_a_!_} {b}}`.replace("_", each(" ", "\t", " \t "))
+  expect filled(template, "b") == ""
+  expect filled(template, "a") == "A"
+}
+
+test "other whitespace beside the ! is part of the name" {
+  expect lacuna.parse("\{a\u{a0}!} \{b!\u{a0}}").fields() == ["a\u{a0}", "b!\u{a0}"]
+}
+
+test "a name can't end in !, or be blank before one" {
+  field = each(`{!}`, `{a!!}`, `{ ! }`, `{a! !}`, `{!!}`, "\{\u{a0}!}", `{a\!}`)
+  expect mistake_in("x {field}") == (:bad_name, 3)
+}
+
+test "the advice for a bad name mentions the !" {
+  error = lacuna.TemplateError { mistake: :bad_name, column: 3 }
+  expect "{error}".contains("at most one ! after it")
+}
+
+test "a ! anywhere else is ordinary text" {
+  expect lacuna.parse(`{a!b}`).fields() == ["a!b"]
+  expect filled(`{a!b} {!c} {d}`, "d") == "D"
+  expect filled(`{{a} {b}!}`, "a") == "A"
+  expect filled(`{{a} {b}!}`, "b") == "B!"
+  expect filled(`{{{a}|{b}}!}<!>{c}`, "c") == "C"
+}
+
+test "words and marks beside a needed field are refused as beside any other" {
+  expect mistake_in(`{a!} of {b!}`) == (:ambiguous_text, 5)
+  expect mistake_in(`{a!}{, {b!}}`) == (:ambiguous_mark, 6)
+}
