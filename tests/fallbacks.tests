@@ -11,18 +11,19 @@ table Extra | before: Str | after: Str {
 }
 
 type Node = field | group(Group)
-type Row { extra: Extra, first: Node, others: List<Node> }
+type Row { extra: Extra, first: Node, others: List<Node>, ends_with_needed_field: Bool }
 type Group { is_bracketed: Bool, first: Row, fallbacks: List<Row>, has_default: Bool }
 
 fn nodes_of(row: Row) -> List<Node> { [row.first] + row.others }
 
 fn rows_of(group: Group) -> List<Row> { [group.first] + group.fallbacks }
 
-fn holds_one_always_present(row: Row) -> Bool {
-  nodes_of(row).any(
-    node => node is :group(group)
-      and (group.has_default or rows_of(group).any(inner => holds_one_always_present(inner)))
-  )
+fn is_usable_with_nothing(row: Row) -> Bool {
+  not row.ends_with_needed_field
+    and nodes_of(row).any(
+      node => node is :group(group)
+        and (group.has_default or rows_of(group).any(inner => is_usable_with_nothing(inner)))
+    )
 }
 
 // Each field and each plain fallback has a word of its own, so a line shows which were printed.
@@ -30,6 +31,9 @@ type Draft {
   bar: Text,
   source: Text = "",
   words: List<Text> = [],
+
+  // For each word, the needed fields of the fallbacks that it's in.
+  needs: Map<Text, List<Text>> = Map(),
 
   // The columns of the fallbacks that have to be refused, in the order in which they end.
   columns: List<Int> = [],
@@ -42,6 +46,7 @@ fn Draft.add_word(edit self) {
 }
 
 fn Draft.add_row(edit self, row: Row) {
+  first_word = @words.size
   @source.add(row.extra.before)
   for at, node in nodes_of(row) {
     if at > 0 { @source.add(", ") }
@@ -55,6 +60,15 @@ fn Draft.add_row(edit self, row: Row) {
     }
   }
 
+  if row.ends_with_needed_field {
+    @source.add(` {`)
+    @add_word()
+    @source.add(`!}`)
+    for word in @words[first_word..] {
+      @needs.get_or_insert(word, []).push(@words[@words.size - 1])
+    }
+  }
+
   @source.add(row.extra.after)
 }
 
@@ -65,7 +79,7 @@ fn Draft.add_group(edit self, group: Group) {
     if at > 0 { @source.add(@bar) }
     column = @source.char_count() + 1
     if rows.get(at) is some(row) { @add_row(row) } else { @add_word() }
-    if rows[..at].any(row => holds_one_always_present(row)) { @columns.push(column) }
+    if rows[..at].any(row => is_usable_with_nothing(row)) { @columns.push(column) }
   }
 
   @source.add(if group.is_bracketed { "」" } else { `}` })
@@ -82,7 +96,7 @@ fn error_in(source: Str) -> lacuna.TemplateError? {
   none
 }
 
-test "a fallback is refused exactly when an earlier one holds a group that's always present" (
+test "a fallback is refused exactly when an earlier one can be used with every field missing" (
   group: Group,
   is_padded: Bool,
 ) {
@@ -97,7 +111,8 @@ test "each field and plain fallback of an accepted template can be printed" (gro
   draft = draft_of(group, is_padded: false)
   template = lacuna.parse(draft.source) catch _ { return }
   for word in draft.words {
-    line = template.fill(Map.of_pairs([(word, word)]))
+    names = [word] + (draft.needs.get(word) else [])
+    line = template.fill(Map.of(names, name => (name, name)))
     expect (draft.source, word, line.contains(word)) == (draft.source, word, true)
   }
 }

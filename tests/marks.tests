@@ -247,3 +247,17 @@ test "a later mistake never hides the first mark, however deep it is" (row: Row,
   source = "{before}<>{after}"
   expect (source, error_in(source)) == (source, some(expected))
 }
+
+// A longer name stands in for the !, so that the columns are the same.
+test "the same mark is refused whichever fields are needed" (row: Row, needed: List<Name>) {
+  var draft = Draft { padding: "" }
+  draft.add_row(row, has_before: false, has_after: false)
+
+  var with_needs = copy draft.source, without_needs = copy draft.source
+  for name in needed {
+    with_needs = with_needs.replace("\{{name.name}}", "\{{name.name}!}")
+    without_needs = without_needs.replace("\{{name.name}}", "\{{name.name}2}")
+  }
+
+  expect (with_needs, error_in(with_needs)) == (with_needs, error_in(without_needs))
+}

@@ -59,7 +59,12 @@ type Row { before: List<(Part, Joint)>, middle: Labeled, after: List<(Joint, Par
 type Part = bare(Node) | labeled(Labeled) | fixed
 type Labeled { labels: Labels?, node: Node }
 type Group { ends: Ends, first: Row, fallbacks: List<Row>, has_default: Bool }
-type Node = field(Name) | group(Group)
+type Node = field(Field) | group(Group)
+
+// Only one field in four is needed, so that most rows are still printed with parts missing.
+type Field { name: Name, draws: (Bool, Bool) = (false, false) }
+
+fn Field.is_needed(self) -> Bool { @draws == (true, true) }
 
 fn parts_of(row: Row) -> List<Part> {
   row.before.map(pair => pair.0) + [Part.labeled(row.middle)] + row.after.map(pair => pair.1)
@@ -99,6 +104,10 @@ fn node_of(part: Part) -> read Node? {
   }
 }
 
+fn nodes_of(row: Row) -> List<Node> { parts_of(row).filter_map(part => copy node_of(part)) }
+
+fn rows_of(group: Group) -> List<Row> { [group.first] + group.fallbacks }
+
 fn source_of(row: Row) -> Text {
   gaps = gaps_of(row)
   var source = ""
@@ -113,26 +122,30 @@ fn source_of(row: Row) -> Text {
 
 fn node_source(node: Node) -> Text {
   match node {
-    :field(name) => "\{{name.name}}"
+    :field(field) => `{` + field.name.name + if field.is_needed() { `!}` } else { `}` }
     :group(group) => {
-      rows = [group.first] + group.fallbacks
+      rows = rows_of(group)
       var choices = rows.map(row => source_of(row))
       if group.has_default { choices.push("none") }
 
       // Fallbacks after one that's always present are refused, so they aren't written. The expected
       // line still takes them into account, which shows that they'd never be printed.
-      if rows.find_where(row => has_more_than_fixed_text(row, Map())) is some(at) {
-        choices.truncate(at + 1)
-      }
+      if rows.find_where(row => can_be_used(row, Map())) is some(at) { choices.truncate(at + 1) }
 
       "{group.ends.opener}{choices.join("|")}{group.ends.closer}"
     }
   }
 }
 
+fn Field.is_wanting(self, values: Map<Text, Text>) -> Bool {
+  @is_needed() and not values.has(@name.name)
+}
+
 type Mark = words(Text) | gap(Gap)
 
 fn expected_line(row: Row, values: Map<Text, Text>) -> Text {
+  if nodes_of(row).any(node => node is :field(field) and field.is_wanting(values)) { return "" }
+
   gaps = gaps_of(row)
   var marks = List<Mark>()
   for at, part in parts_of(row) {
@@ -172,9 +185,9 @@ fn expected_part(part: Part, values: Map<Text, Text>) -> Text {
 
 fn expected_words(node: Node, values: Map<Text, Text>) -> Text {
   match node {
-    :field(name) => values.get(name.name) else ""
+    :field(field) => values.get(field.name.name) else ""
     :group(group) => {
-      var lines = ([group.first] + group.fallbacks)
+      var lines = rows_of(group)
         .filter(row => has_more_than_fixed_text(row, values))
         .map(row => expected_line(row, values))
       if group.has_default { lines.push("none") }
@@ -186,6 +199,10 @@ fn expected_words(node: Node, values: Map<Text, Text>) -> Text {
 
 fn has_more_than_fixed_text(row: Row, values: Map<Text, Text>) -> Bool {
   parts_of(row).any(part => part is not :fixed and expected_part(part, values) != "")
+}
+
+fn can_be_used(row: Row, values: Map<Text, Text>) -> Bool {
+  has_more_than_fixed_text(row, values) and expected_line(row, values) != ""
 }
 
 // These look like the template's own punctuation, so that any tidying of a value would show.
@@ -221,9 +238,13 @@ test "every two kinds of separator meet as in the model, beside every kind of pa
   joints.extend(List.filled_by(9, mark => Joint.bare(mark)))
   joints.extend(Angled.all.map(angled => Joint.angled(angled)))
 
-  ends = [Part.bare(:field(:a)), :labeled(Labeled { labels: :both, node: :field(:c) }), :fixed]
+  ends = [
+    Part.bare(:field(Field { name: :a })),
+    :labeled(Labeled { labels: :both, node: :field(Field { name: :c }) }),
+    :fixed,
+  ]
   (first, last) = (each(ends), each(ends))
-  middle = Labeled { labels: none, node: :field(:b) }
+  middle = Labeled { labels: none, node: :field(Field { name: :b }) }
   for left in joints {
     for right in joints {
       expect_lines_of_model(Row { before: [(first, left)], middle, after: [(right, last)] })
