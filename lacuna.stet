@@ -6,6 +6,7 @@ pub module
 import ./grammar
 import ./line
 import ./mistakes
+import ./needs
 import ./parser
 import ./parts { Part, add_field_names }
 import ./rules
@@ -44,6 +45,11 @@ pub fn Template.fill(self, values: Map<Text, Text>) -> Text {
   if line.are_needs_met(@row, values) { line.write_row(edit filled, @row, values) }
   filled
 }
+
+// Returns the needed fields that held a value back, once each, in the order of the first place
+// where each did. A missing one counts if its fallback, or the template if it belongs to that, has
+// a value that isn't printed anywhere. It doesn't count in a fallback after one that can be used.
+pub fn Template.lacking(self, values: Map<Text, Text>) -> List<Text> { needs.lacking(@row, values) }
 
 // Returns the name of each field once, in the order in which they're first written.
 pub fn Template.fields(self) -> List<Text> {

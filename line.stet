@@ -74,11 +74,11 @@ pub fn are_needs_met(row: [Part], values: Values) -> Bool {
   not row.any(part => is_unmet_need(part.content, values))
 }
 
-fn is_unmet_need(content: Content, values: Values) -> Bool {
+pub fn is_unmet_need(content: Content, values: Values) -> Bool {
   content is :field(field) and field.is_needed and not has_value(field.name, values)
 }
 
-fn has_value(name: Str, values: Values) -> Bool {
+pub fn has_value(name: Str, values: Values) -> Bool {
   values.get(name) is some(value) and not value.is_blank()
 }
 

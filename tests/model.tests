@@ -260,6 +260,84 @@ test "a preview is the model's line for the fields that are left" (row: Row, hid
   expect template.preview_with(values_for(15), without) == expected_line(row, left)
 }
 
+// These leave out the fallbacks that `node_source` does.
+fn written_rows(group: Group) -> List<Row> {
+  var rows = rows_of(group)
+  if rows.find_where(row => can_be_used(row, Map())) is some(at) { rows.truncate(at + 1) }
+  rows
+}
+
+fn holds(row: Row, name: Name) -> Bool {
+  nodes_of(row).any(node => match node {
+    :field(field) => field.name == name
+    :group(group) => written_rows(group).any(inner => holds(inner, name))
+  })
+}
+
+// Returns the name at each place that qualifies, from left to right.
+fn lacking_places(row: Row, values: Map<Text, Text>, left_out: [Name]) -> List<Text> {
+  var places = List<Text>()
+  for node in nodes_of(row) {
+    match node {
+      :field(field) => if field.is_wanting(values) and left_out.any(name => holds(row, name)) {
+        places.push(field.name.name)
+      }
+      :group(group) => {
+        rows = rows_of(group)
+        for at, inner in rows {
+          if rows[..at].any(earlier => can_be_used(earlier, values)) { continue }
+          places.append(lacking_places(inner, values, left_out))
+        }
+      }
+    }
+  }
+
+  places
+}
+
+// Each value is a digit of its own, so the real line shows which were left out.
+fn expect_lacking_of_model(row: Row) {
+  source = source_of(row)
+  template = lacuna.parse(source)
+  for mask in 0..16 {
+    supplied = Name.all.filter(name => values_for(mask).has(name.name))
+    values = Map.of(supplied, name => (Text(name.name), "{Int(name)}"))
+    line = template.fill(values)
+    left_out = supplied.filter(name => not line.contains("{Int(name)}"))
+    expected = Set.of(lacking_places(row, values, left_out)).keys()
+    expect (source, supplied, template.lacking(values)) == (source, supplied, expected)
+  }
+}
+
+test "a template lacks what the model says, whichever fields exist" (row: Row) {
+  expect_lacking_of_model(row)
+}
+
+fn row_of(first: Node, second: Node) -> Row {
+  Row {
+    before: [],
+    middle: Labeled { labels: none, node: first },
+    after: [(:space, :bare(second))],
+  }
+}
+
+fn either(first: Row, second: Row, has_default: Bool) -> Node {
+  :group(Group { ends: :round, first, fallbacks: [second], has_default })
+}
+
+// Generated rows seldom have needs at several depths. This is `(_ (_ _|_ _)|_ _) _`.
+test "needs at three depths give the model's lines and lack the same fields" (
+  places: [(Name, Bool); 8],
+  has_default: Bool,
+) {
+  fields = places.map(((name, is_needed)) => Node.field(Field { name, draws: (is_needed, true) }))
+  inner = either(row_of(fields[1], fields[2]), row_of(fields[3], fields[4]), has_default)
+  outer = either(row_of(fields[0], inner), row_of(fields[5], fields[6]), has_default: false)
+  row = row_of(outer, fields[7])
+  expect_lines_of_model(row)
+  expect_lacking_of_model(row)
+}
+
 // Whether the line's one · has a part on each side, once the separators are taken out. A value is
 // V, and a labeled one starts with T and ends with x.
 fn mark_joins_parts(line: Str) -> Bool {

@@ -9,6 +9,10 @@ fn values_of(names: Str) -> Map<Text, Text> {
 
 fn filled(template: Str, names: Str) -> Text { lacuna.parse(template).fill(values_of(names)) }
 
+fn lacks(template: Str, names: Str) -> List<Text> {
+  lacuna.parse(template).lacking(values_of(names))
+}
+
 fn mistake_in(template: Str) -> (lacuna.Mistake, Int)? {
   _ = lacuna.parse(template) catch error { return (error.mistake, error.column) }
   none
@@ -114,4 +118,53 @@ test "a ! anywhere else is ordinary text" {
 test "words and marks beside a needed field are refused as beside any other" {
   expect mistake_in(`{a!} of {b!}`) == (:ambiguous_text, 5)
   expect mistake_in(`{a!}{, {b!}}`) == (:ambiguous_mark, 6)
+}
+
+test "a needed field is lacking only if it held a value back" {
+  expect lacks(greeting, each("title first", "title")) == ["last"]
+  expect lacks(greeting, each("first", "title last first")) == []
+  expect lacks(price_tag, "item unit currency") == ["amount", "price"]
+}
+
+test "a value that's printed at another place wasn't held back" {
+  expect lacks(life, each("name born died", "name born", "name died", "name")) == []
+  expect lacks(each(`{b}, {{a!} {b}}`, `{{a!} {b}}, {b}`), "b") == []
+}
+
+test "a value was held back even if another field prints the same text" {
+  values = Map<Text, Text>.of_pairs([("title", "Lee"), ("first", "Lee")])
+  expect lacuna.parse(greeting).lacking(values) == ["last"]
+}
+
+test "plain text, a blank value and one that isn't asked for don't count as held back" {
+  expect lacks(document, each("title", "file", "", "other")) == []
+  expect lacks(document, "year file") == ["title"]
+  expect lacuna.parse(document).lacking(Map.of_pairs([("year", " ")])) == []
+}
+
+test "the template's own needed field is lacking if the empty line lost a value" {
+  expect lacks(contact, "city") == ["name"]
+  expect lacuna.parse(contact).lacking(Map.of_pairs([("name", "  "), ("city", "CITY")])) == ["name"]
+  expect lacks(contact, each("", "name")) == []
+}
+
+test "each need around a value is listed, unless it's after a fallback that can be used" {
+  expect lacks(citation, "title issue") == ["journal", "volume"]
+  expect lacks(`{{a!} {{b}|{c!} {d}}}`, "b d") == ["a"]
+  expect lacks(`{{a!} {{b}|{c!} {d}}}`, "d") == ["a", "c"]
+  expect lacks(`{{a}|{b}|({c!} {d})}`, "a d") == []
+}
+
+test "a name is listed once, in the order of the first place that qualifies" {
+  expect lacks(`{b}, {{a!} {c}}, {{b!} {a!} {c}}`, "c") == ["a", "b"]
+  expect lacks(`{{b!} {d}}, {{a!} {b!} {c}}`, "c") == ["a", "b"]
+  expect lacks(`{{b!} {c}} {a!}`, "c") == ["b", "a"]
+}
+
+test "a long list of lacking fields is found in good time, 64 groups deep" {
+  names = List.filled_by(20_000, at => "f{at}")
+  fields = names.map(name => "\{{name}!}").join(" ")
+  template = `{`.repeat(64) + fields + ` {a}` + `}`.repeat(64)
+  expect filled(template, "a") == ""
+  expect lacks(template, "a") == names
 }
