@@ -64,7 +64,7 @@ pub fn is_usable(choice: Choice, values: Values) -> Bool {
   claim result == rules.usable(choice, values)
 
   choice.row.any(part => part.content is not :fixed(_) and is_present(part.content, values))
-    and are_needs_met(choice.row, values)
+    and (not choice.has_needs or are_needs_met(choice.row, values))
 }
 
 // Only the row's own fields count, since a need reaches no further out than its group.

@@ -494,7 +494,7 @@ fn Parser.read_group(edit self, closer: Char, follows_part: Bool) -> Group {
       // allow(slow-guard): it runs once for each default, and stops at its first visible character.
       group.default = fixed_text(row)
     } else {
-      group.choices.push(Choice { row })
+      group.choices.push(Choice.new(row))
     }
 
     prove every around: Neighbors {

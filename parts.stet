@@ -33,7 +33,15 @@ pub fn Brackets.new(opening: Str, closing: Str) -> Brackets {
   Brackets { opening, closing }
 }
 
-pub data Choice { row: List<Part> }
+// Each group around a choice asks whether it can be used, and `has_needs` saves those from
+// searching a row that has no needed field.
+pub type Choice { pub readonly row: List<Part>, pub readonly has_needs: Bool }
+  claim @has_needs == any part in @row { part.content is :field(field) and field.is_needed }
+
+pub fn Choice.new(take row: List<Part>) -> Choice {
+  has_needs = row.any(part => part.content is :field(field) and field.is_needed)
+  Choice { row, has_needs }
+}
 
 // Adds the name of each field, in the order in which they're written.
 pub fn add_field_names(edit names: Set<Text>, row: [Part]) {
