@@ -49,7 +49,14 @@ pub fn Template.fill(self, values: Map<Text, Text>) -> Text {
 // Returns the needed fields that held a value back, once each, in the order of the first place
 // where each did. A missing one counts if its fallback, or the template if it belongs to that, has
 // a value that isn't printed anywhere. It doesn't count in a fallback after one that can be used.
-pub fn Template.lacking(self, values: Map<Text, Text>) -> List<Text> { needs.lacking(@row, values) }
+pub fn Template.lacking(self, values: Map<Text, Text>) -> List<Text> {
+  spec printed = rules.line_places(@row, values)
+  claim result == rules.with_new_names([], rules.lacking_in_row(@row, printed, values))
+  claim never panics except ["deep recursion"]
+  claim terminates
+
+  needs.lacking(@row, values)
+}
 
 // Returns the name of each field once, in the order in which they're first written.
 pub fn Template.fields(self) -> List<Text> {

@@ -373,6 +373,8 @@ fn Parser.read_field(edit self) -> Field {
   _ = @input.eat(`}`)
   is_needed = written.ends_with("!")
   name = if is_needed { written[..written.size - 1].trim() } else { written }
+  prove every byte in written.bytes { byte is not '{' | '}' | '\\' }
+  prove every byte in name.bytes { byte is not '{' | '}' | '\\' }
   if name.is_blank() or name.ends_with("!") or name.find_in(ascii_set("<>|")) is not none {
     fail @error(:bad_name, start)
   }

@@ -5,8 +5,8 @@
 import ./grammar { are_partners }
 import ./parts { Content, Group, Part }
 import ./rules {
-  Piece, choice_pieces, content_pieces, gap_pieces, last_present, needs_met, part_pieces, present,
-  row_pieces, usable, winner,
+  Piece, choice_pieces, content_pieces, gap_pieces, last_present, needs_met, part_pieces,
+  places_from, places_in, places_in_row, present, row_pieces, usable, winner,
 }
 
 // No separator, label or bracket is left dangling: nothing that leads up to something is followed
@@ -228,27 +228,6 @@ proof fn content_keeps_value(content: Content, name: Text, value: Text, values: 
       no_value_is_lost(choice.row, at, choice.row.size, name, value, values)
     }
   }
-}
-
-// The name at each place where a field is written, from left to right, leaving out the fallbacks
-// that come after one that's used, and those that lack a field that they need.
-spec fn places_in_row(row: [Part], values: Map<Text, Text>) -> [Text] {
-  row.flat_map(part => places_in(part.content, values))
-}
-
-spec fn places_in(content: Content, values: Map<Text, Text>) -> [Text] {
-  match content {
-    :fixed(_) => []
-    :field(field) => [field.name]
-    :group(group) => places_from(group, 0, values)
-  }
-}
-
-spec fn places_from(group: Group, at: Int, values: Map<Text, Text>) -> [Text] {
-  if not (0 <= at < group.choices.size) { return [] }
-  row = group.choices[at].row
-  here: [Text] = if needs_met(row, values) { places_in_row(row, values) } else { [] }
-  if usable(group.choices[at], values) { here } else { here + places_from(group, at + 1, values) }
 }
 
 spec fn given_values(names: [Text], values: Map<Text, Text>) -> [Text] {

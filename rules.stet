@@ -126,6 +126,72 @@ pub spec fn names_in(content: Content) -> [Text] {
   }
 }
 
+// The name at each place where a field is written, from left to right, leaving out the fallbacks
+// that come after one that's used, and those that lack a field that they need.
+pub spec fn places_in_row(row: [Part], values: Map<Text, Text>) -> [Text] {
+  row.flat_map(part => places_in(part.content, values))
+}
+
+pub spec fn places_in(content: Content, values: Map<Text, Text>) -> [Text] {
+  match content {
+    :fixed(_) => []
+    :field(field) => [field.name]
+    :group(group) => places_from(group, 0, values)
+  }
+}
+
+pub spec fn places_from(group: Group, at: Int, values: Map<Text, Text>) -> [Text] {
+  if not (0 <= at < group.choices.size) { return [] }
+  row = group.choices[at].row
+  here: [Text] = if needs_met(row, values) { places_in_row(row, values) } else { [] }
+  if usable(group.choices[at], values) { here } else { here + places_from(group, at + 1, values) }
+}
+
+// A field that's present is printed exactly at these places, as `values_keep_their_order` shows.
+pub spec fn line_places(row: [Part], values: Map<Text, Text>) -> [Text] {
+  if needs_met(row, values) { places_in_row(row, values) } else { [] }
+}
+
+// Whether the row holds, at any depth, a field that's present and isn't printed.
+pub spec fn holds_back(row: [Part], printed: [Text], values: Map<Text, Text>) -> Bool {
+  any name in written_names(row) { given(name, values) and not printed.has(name) }
+}
+
+// The name at each place where a needed field is missing and its row holds a value back, from left
+// to right, leaving out the fallbacks that come after one that can be used.
+pub spec fn lacking_in_row(row: [Part], printed: [Text], values: Map<Text, Text>) -> [Text] {
+  row.flat_map(part => lacking_in(part.content, holds_back(row, printed, values), printed, values))
+}
+
+pub spec fn lacking_in(
+  content: Content,
+  row_holds_back: Bool,
+  printed: [Text],
+  values: Map<Text, Text>,
+) -> [Text] {
+  match content {
+    :fixed(_) => []
+    :field(field) => if row_holds_back and field.is_needed and not given(field.name, values) {
+      [field.name]
+    } else {
+      []
+    }
+    :group(group) => lacking_from(group, 0, printed, values)
+  }
+}
+
+pub spec fn lacking_from(
+  group: Group,
+  at: Int,
+  printed: [Text],
+  values: Map<Text, Text>,
+) -> [Text] {
+  if not (0 <= at < group.choices.size) { return [] }
+  here = lacking_in_row(group.choices[at].row, printed, values)
+  if usable(group.choices[at], values) { return here }
+  here + lacking_from(group, at + 1, printed, values)
+}
+
 // The known names, and then each of the others where it first appears.
 pub spec fn with_new_names(known: [Text], names: [Text]) -> [Text] {
   last = names.last() else return known
