@@ -38,6 +38,12 @@ pub fn parse(text: Str) -> Template fails TemplateError {
 // needed field outside all groups and brackets is missing.
 pub fn Template.fill(self, values: Map<Text, Text>) -> Text {
   claim result.bytes == rules.text_of(rules.line_pieces(@row, values))
+  claim every part in @row {
+    if part.content is :field(field) and field.is_needed and result != "" {
+      values.get(field.name) is some(value) and not value.is_blank()
+    }
+  }
+
   claim never panics except ["deep recursion"]
   claim terminates
 

@@ -5,8 +5,10 @@
 import ./grammar { are_partners }
 import ./parts { Content, Group, Part }
 import ./rules {
-  Piece, choice_pieces, content_pieces, gap_pieces, last_present, needs_met, part_pieces,
-  places_from, places_in, places_in_row, present, row_pieces, usable, winner,
+  Piece, choice_pieces, content_pieces, gap_pieces, given, holds_back, lacking_from, lacking_in,
+  lacking_in_row, line_pieces, line_places, names_in, with_new_names, written_names, last_present,
+  needs_met, part_pieces, places_from, places_in, places_in_row, present, row_pieces, usable,
+  winner,
 }
 
 // No separator, label or bracket is left dangling: nothing that leads up to something is followed
@@ -286,4 +288,136 @@ proof fn fixed_text_has_no_values(row: [Part], count: Int, values: Map<Text, Tex
   claim printed_values(row_pieces(row, count, values)).size == 0
 
   if count > 0 { fixed_text_has_no_values(row, count - 1, values) }
+}
+
+// A fallback that lacks a field that it needs might as well not have been written.
+pub proof fn lacking_fallback_is_passed_over(
+  group: Group,
+  shorter: Group,
+  at: Int,
+  values: Map<Text, Text>,
+) {
+  require 0 <= at < group.choices.size
+  require any part in group.choices[at].row {
+    part.content is :field(field) and field.is_needed and not given(field.name, values)
+  }
+
+  require shorter.choices == group.choices.without(at)
+  require shorter.brackets == group.brackets and shorter.default == group.default
+  claim present(:group(group), values) == present(:group(shorter), values)
+  claim content_pieces(:group(group), values) == content_pieces(:group(shorter), values)
+
+  prove not usable(group.choices[at], values)
+  prove every other in 0..at { group.choices[other] == shorter.choices[other] }
+  prove every other in at + 1..group.choices.size {
+    group.choices[other] == shorter.choices[other - 1]
+  }
+}
+
+// Whether each place of this field in the row is after a fallback that's used instead, or in a row
+// that lacks one of the listed fields.
+spec fn is_accounted_for(row: [Part], name: Text, listed: [Text], values: Map<Text, Text>) -> Bool {
+  if not needs_met(row, values) {
+    return not written_names(row).has(name) or any part in row {
+      part.content is :field(field)
+        and field.is_needed
+        and not given(field.name, values)
+        and listed.has(field.name)
+    }
+  }
+
+  every part in row {
+    match part.content {
+      :fixed(_) => true
+      :field(field) => field.name != name
+      :group(group) => is_accounted_for_from(group, 0, name, listed, values)
+    }
+  }
+}
+
+spec fn is_accounted_for_from(
+  group: Group,
+  at: Int,
+  name: Text,
+  listed: [Text],
+  values: Map<Text, Text>,
+) -> Bool {
+  if not (0 <= at < group.choices.size) { return true }
+  is_accounted_for(group.choices[at].row, name, listed, values)
+    and (usable(group.choices[at], values)
+      or is_accounted_for_from(group, at + 1, name, listed, values))
+}
+
+// A value is never left out of the line without a reason that the caller can see. `listed` is what
+// `Template.lacking` returns.
+pub proof fn no_value_is_held_back_unnoticed(row: [Part], name: Text, values: Map<Text, Text>) {
+  require given(name, values)
+
+  spec printed = line_places(row, values)
+  spec listed = with_new_names([], lacking_in_row(row, printed, values))
+  claim printed_values(line_pieces(row, values)) == given_values(printed, values)
+  claim printed.has(name) or is_accounted_for(row, name, listed, values)
+
+  values_keep_their_order(row, row.size, values)
+  every_name_is_kept(lacking_in_row(row, printed, values))
+  if not printed.has(name) { row_is_accounted_for(row, name, printed, listed, values) }
+}
+
+proof fn every_name_is_kept(names: [Text]) {
+  claim every name in names { with_new_names([], names).has(name) }
+
+  if names.size > 0 { every_name_is_kept(names[..names.size - 1]) }
+}
+
+proof fn row_is_accounted_for(
+  row: [Part],
+  name: Text,
+  printed: [Text],
+  listed: [Text],
+  values: Map<Text, Text>,
+) {
+  require given(name, values) and not printed.has(name) and not line_places(row, values).has(name)
+  require every lacking in lacking_in_row(row, printed, values) { listed.has(lacking) }
+  claim is_accounted_for(row, name, listed, values)
+
+  spec row_holds_back = holds_back(row, printed, values)
+  prove every part in row {
+    every lacking in lacking_in(part.content, row_holds_back, printed, values) {
+      listed.has(lacking)
+    }
+  }
+
+  if needs_met(row, values) {
+    prove every part in row { not places_in(part.content, values).has(name) }
+    prove every part in row {
+      if part.content is :group(group) { is_accounted_for_from(group, 0, name, listed, values) }
+    } by {
+      if part.content is :group(group) {
+        choices_are_accounted_for(group, 0, name, printed, listed, values)
+      }
+    }
+  } else if written_names(row).has(name) {
+    prove row_holds_back
+  }
+}
+
+proof fn choices_are_accounted_for(
+  group: Group,
+  at: Int,
+  name: Text,
+  printed: [Text],
+  listed: [Text],
+  values: Map<Text, Text>,
+) {
+  require given(name, values) and not printed.has(name)
+  require not places_from(group, at, values).has(name)
+  require every lacking in lacking_from(group, at, printed, values) { listed.has(lacking) }
+  claim is_accounted_for_from(group, at, name, listed, values)
+
+  if 0 <= at < group.choices.size {
+    row_is_accounted_for(group.choices[at].row, name, printed, listed, values)
+    if not usable(group.choices[at], values) {
+      choices_are_accounted_for(group, at + 1, name, printed, listed, values)
+    }
+  }
 }
