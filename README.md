@@ -22,6 +22,7 @@ Put a template between backticks, so that Stet leaves its braces alone. demo/mai
 |-|-|
 | `parse(text)` | Returns a `Template`, or fails with a `TemplateError`, which has the `mistake` and its `column`, and prints as advice. |
 | `fill(values)` | Returns the line. It can't fail, and ignores values that the template doesn't ask for. |
+| `lacking(values)` | Lists the needed fields that held a value back. It can't fail. |
 | `preview(without)` | Returns the line without the named fields. Each of the others is shown as `{name}`. |
 | `preview_with(values, without)` | The same, with real values. |
 | `fields()` | Lists the names of the fields, once each, in the order written. |
@@ -45,9 +46,10 @@ In these examples, each field that exists has its name in capitals as its value.
 | A label for several fields | `Dear {{first} {last}},` | last | `Dear LAST,` |
 | Fallbacks | `{{nick}\|{first} {last}\|Anonymous}` | last | `LAST` |
 | | `{{nick}\|{first} {last}\|Anonymous}` | | `Anonymous` |
+| A needed field | `{item}, {{amount!} {unit}}` | item, unit | `ITEM` |
 | Escapes | `{name} {\<{email}\>}` | name, email | `NAME <EMAIL>` |
 
-**Fields** are names in braces. A name can hold anything but `{ } < > | \`, and its case matters.
+**Fields** are names in braces. A name can hold anything but `{ } < > | \`, and can't end in `!`. Its case matters.
 
 **Separators** are printed only between two parts that are both present. When missing parts bring several together, the strongest is printed, and the first wins a tie. The spaces around a separator go with it.
 
@@ -75,20 +77,58 @@ So `- {item}`, `{name} (-{discount})` and `{name}, {Tel: {phone}}` are all fine.
 
 The rule about marks has two limits. An escaped space hides a mark, so `{a}{\ - {b}}` is accepted, and gives ` - B` without `a`. And anything but the nine, such as `，`, `、`, `،` or a period, is ordinary text, so `{a}{，{b}}` gives `，B`. Put those in `< >` to make them separators.
 
-**Groups** are braces with fields inside them. A group is printed if any field or group in it is. Its separators stay inside it, and never meet those outside. So without `b`, `{a}, {{b}<<; >>{c}}` gives `A, C`, and `{a}{{b}, {c}}` gives `AC`.
+**Groups** are braces with fields inside them. A group is printed if any field or group in it is, unless it lacks a field that it needs. Its separators stay inside it, and never meet those outside. So without `b`, `{a}, {{b}<<; >>{c}}` gives `A, C`, and `{a}{{b}, {c}}` gives `AC`.
 
 **Brackets** are groups that print their own ends. They are `( )`, `[ ]`, `⟨ ⟩` and the East Asian `（） ［］ 【】 〔〕 〈〉 《》 「」 『』`. They have to be paired, and can't be empty. With no field inside, as in `Author(s): {names}`, they're just text. Other pairs are labels, so `«{a} {b}»` loses its closing half without `b`. Write `«{{a} {b}}»`. Groups and brackets can be nested 64 deep.
 
-**Fallbacks** are divided by `|`, inside a group or brackets. The first that has a field or a group present is printed. The last may be plain text, which is printed if none of the others is.
+**Fallbacks** are divided by `|`, inside a group or brackets. One *can be used* if it has a field or a group present, and all of its own needed fields are present. The first that can be used is printed. The last may be plain text, which is printed if none of the others is.
 
-A group or a pair of brackets with a field inside is *always present* if its last fallback is plain text, or if it holds another that's always present, at any depth. A fallback is refused if it comes after one that holds such a group, or after plain text, since it could never be printed. The error gives the column where the first such fallback starts. So `{{a}|x|{b}}` and `{{title} ({year}|n.d.)|{file}}` are refused, but `{{file}|{title} ({year}|n.d.)}` is fine. A fallback that only repeats earlier fields, as in `{{a} {b}|{b}}`, is accepted, though it's never used either.
+A fallback is refused if an earlier one is plain text, or can be used with every field missing, since it could never be printed. The error gives the column where the first such fallback starts. So `{{a}|x|{b}}` and `{{title} ({year}|n.d.)|{file}}` are refused, but `{{file}|{title} ({year}|n.d.)}` and `{{title!} ({year}|n.d.)|{file}}` are fine. A fallback that only repeats earlier fields, as in `{{a} {b}|{b}}`, is accepted, though it's never used either.
 
 **A backslash** makes the next punctuation mark or space ordinary text, as in `1\) {item}`. Unescaped spaces are ignored at the ends of a template, just inside braces, and around `|`. Only ordinary spaces are ignored, or can be in a separator that has no `< >`. A tab or a no-break space is text, unless it's beside a separator in `< >`. A template can't hold a line break.
+
+## Needed fields
+Some values mean nothing without their neighbor. A `!` after a field's name, as in `{last!}`, makes the field *needed* at that place. Spaces and tabs on either side of the `!` are ignored. It's no part of the name, so values, previews and `fields` all use `last`.
+
+| Template | Fields that exist | Line |
+|-|-|-|
+| `Dear {{title} {last!}\|{first}\|customer},` | title, last, first | `Dear TITLE LAST,` |
+| | title, first | `Dear FIRST,` |
+| | title | `Dear customer,` |
+| `{name} ({born!}–{died!}\|b. {born}\|d. {died})` | name, born, died | `NAME (BORN–DIED)` |
+| | name, born | `NAME (b. BORN)` |
+| | name, died | `NAME (d. DIED)` |
+| | name | `NAME` |
+
+A needed field belongs to its own fallback of the nearest group or brackets, and a group with no `|` counts as one fallback. Without the field, that fallback is passed over whole, with its other values, its plain text and its inner groups. The need reaches no further out, so a group that goes is just a missing part. A needed field outside all groups and brackets belongs to the whole template, and without it the line is empty.
+
+**Only a field can be needed.** A `!` after a group is ordinary text. To need either of two fields, write a fallback for each. `{{title} {first!} {last}|{title} {last!}}` prints the title with a first name, a last name or both, but never alone.
+
+**To find which records to chase,** call `lacking`:
+
+```stet
+import text/lacuna
+
+fn main() {
+  greeting = lacuna.parse(`Dear {{title} {last!}|{first}|customer},`)
+  ann = Map<Text, Text>.of_pairs([("title", "Dr."), ("first", "Ann")])
+
+  Console.print(greeting.fill(ann))                // Dear Ann,
+  Console.print(greeting.lacking(ann).join(", "))  // last
+}
+```
+
+It lists a missing needed field if both of these are true:
+- Its fallback, or the template if it belongs to that, holds at any depth a field that's present, and that isn't printed at any of its places in the template.
+- It isn't inside a fallback, at any depth, that comes after one which can be used.
+
+Each name is listed once, in the order of the first place that qualifies. So without her title Ann would lack nothing, since no value would be held back. A record with no values lacks nothing either, even if its line is empty.
 
 ## What's proved
 **Reading.** If `parse` accepts a text, the template is proved to match that text by the grammar in grammar.stet, which accounts for every byte.
 
 - Every field and all of the text is kept, in order, and nothing is added. All that's left out is the syntax, the spaces that are said above to be ignored, ASCII whitespace around a name, and a template of nothing but whitespace.
+- A field is needed exactly when a `!` follows its name, and no name ends in `!`.
 - Text just before or after a field or a group is that one's label. Text with none beside it is a part of its own, and text that touches two of them is only ever a separator.
 - Each separator has the text and the strength that it was written with. The text of one in `< >` includes all the unescaped whitespace on each side, so none of that is left in a label or another part.
 - Brackets are partners from the list above, and have something in them, even in a label such as `Author(s)`. That leaves out those that are escaped or in a field's name.
@@ -101,9 +141,15 @@ A group or a pair of brackets with a field inside is *always present* if its las
 - Between two neighboring parts that are present, exactly one separator is printed. It's the first of the strongest that were written between them. A group counts as one part, so a separator inside it has no say, however strong.
 - Brackets always have a value or fixed text in them that isn't blank. Each is closed by its own kind, the inner ones first, and none is closed before it's opened.
 - A label is printed exactly when its field or group is.
-- The values that aren't blank are printed byte for byte, in the order written, and once for each place where their field is written. The only places left out are in a fallback that comes after the one that was used.
+- The values that aren't blank are printed byte for byte, in the order written, and once for each place where their field is written. The only places left out are in a fallback that comes after the one that was used, or in a fallback or a template that lacks a field that it needs.
+- A template that lacks a field that it needs gives an empty line. If a fallback lacks one, its group prints just what it would if that fallback weren't there.
 
 Those are about the template's own separators and brackets. A value, a label or plain text can look like anything.
+
+**What's lacking.**
+
+- `lacking` lists exactly the fields that the two rules above pick, once each, in the order of the first place that qualifies.
+- If a value isn't printed, each of its field's places is after a fallback that was used instead, or in a fallback or a template that needs a field which `lacking` lists.
 
 **Previews and fields.**
 
@@ -111,7 +157,7 @@ Those are about the template's own separators and brackets. A value, a label or 
 - `preview_with` gives the same line as `fill` does when those values are removed. So does `preview`, with `{name}` as each field's value.
 - A preview fails exactly when you leave out a name that's in neither the template nor the values.
 
-All five calls are also proved to end, and never to panic, unless they run out of memory or stack. The other proofs are about the calls that return.
+All six calls are also proved to end, and never to panic, unless they run out of memory or stack. The other proofs are about the calls that return.
 
 ## What's only tested
 - **That a valid template is accepted.** The proofs would hold for a `parse` that refused too much.

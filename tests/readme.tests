@@ -87,3 +87,22 @@ test "each pair that's listed is a pair of brackets" {
     .char_list()
   expect filled("{pair[0]}\{a}, \{b}{pair[1]}", ["b"]) == "{pair[0]}B{pair[1]}"
 }
+
+expect filled(`{item}, {{amount!} {unit}}`, ["item", "unit"]) == "ITEM"
+
+test "fallbacks can need either of two fields" {
+  template = `{{title} {first!} {last}|{title} {last!}}`
+  expect filled(template, ["title", "first", "last"]) == "TITLE FIRST LAST"
+  expect filled(template, ["title", "first"]) == "TITLE FIRST"
+  expect filled(template, ["title", "last"]) == "TITLE LAST"
+  expect filled(template, ["title"]) == ""
+}
+
+// needs.tests has the rest of the greeting, and the life dates.
+test "the example of what's lacking" {
+  greeting = lacuna.parse(`Dear {{title} {last!}|{first}|customer},`)
+  ann = Map<Text, Text>.of_pairs([("title", "Dr."), ("first", "Ann")])
+
+  expect greeting.fill(ann) == "Dear Ann,"
+  expect greeting.lacking(ann).join(", ") == "last"
+}
