@@ -306,12 +306,6 @@ pub proof fn lacking_fallback_is_passed_over(
   require shorter.brackets == group.brackets and shorter.default == group.default
   claim present(:group(group), values) == present(:group(shorter), values)
   claim content_pieces(:group(group), values) == content_pieces(:group(shorter), values)
-
-  prove not usable(group.choices[at], values)
-  prove every other in 0..at { group.choices[other] == shorter.choices[other] }
-  prove every other in at + 1..group.choices.size {
-    group.choices[other] == shorter.choices[other - 1]
-  }
 }
 
 // Whether each place of this field in the row is after a fallback that's used instead, or in a row
