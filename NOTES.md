@@ -15,7 +15,6 @@ None.
 9. No fallback of an accepted template is shut out by plain text in an earlier one.
 10. Unescaped whitespace beside a separator in `< >` is printed with that separator, and never without it. With every field present, the line has that whitespace just where I wrote it.
 11. Nothing of a fallback, or of a template, is printed while a field that it needs is missing. The need reaches no further out than the nearest group or brackets.
-12. Needs make no difference to the lines, the mistake or the column of a template in which no field ends in `!`.
 
 ## Other rules
 - A template with no fields is allowed, and so is an empty one. One of nothing but whitespace is empty, even if that's escaped.
