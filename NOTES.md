@@ -1,13 +1,13 @@
 # Notes
 
 ## Open questions
-None.
+- Should plain text that's just one full stop keep it, if a separator would otherwise end the line? `{a}<!>{{b}|.}` gives `A!` without `b`. Plain text counts as present, so I took rule 1 to be met, and left the stop out as the ticket says.
 
 ## Rules that must always hold
 1. A separator appears only between two parts that are both present. A blank value is missing, and one of only a direction mark or a soft hyphen is present.
 2. When several separators meet, just one is printed, and none of the others is stronger. The first of two equal ones wins. A group's separators never meet those outside it.
 3. Brackets never surround nothing, and never lose their partner. Each is closed by its own kind, the inner ones first. The brackets are those that README.md lists, and other pairs are labels.
-4. My values come out exactly as I gave them, line breaks too, in the order written and once for each place that's printed. A value of one of the template's fields is left out of the line only because an earlier fallback was used in its place, or for want of a field that `lacking` lists.
+4. My values come out exactly as I gave them, line breaks and doubled full stops too, in the order written and once for each place that's printed. A value of one of the template's fields is left out of the line only because an earlier fallback was used in its place, or for want of a field that `lacking` lists.
 5. A label is printed with its field or group, and never without it. A word between two fields is refused, since it could be either one's label.
 6. A preview shows what I'd really get if those fields were missing.
 7. An unescaped mark that joins two parts is never printed with one of them missing. The marks are the nine, `, ; : / - – — · •`. An escaped space at a label's outer end hides a mark, which then stays with its label.
@@ -15,8 +15,13 @@ None.
 9. No fallback of an accepted template is shut out by plain text in an earlier one.
 10. Unescaped whitespace beside a separator in `< >` is printed with that separator, and never without it. With every field present, the line has that whitespace just where I wrote it.
 11. Nothing of a fallback, or of a template, is printed while a field that it needs is missing. The need reaches no further out than the nearest group or brackets.
+12. Nothing but a doubled full stop is ever taken out of a line, and nothing is added. That's a stop of the template's that comes straight after a `.`, `?` or `!`, has no letter or digit straight after it, and isn't in an ellipsis. Each is judged by its neighbors before any is left out.
+13. A line with no full stop straight after a `.`, `?` or `!` loses nothing.
 
 ## Other rules
+- A doubled stop is left out last, so the separator, label or plain text that had it still counts as printed in the rules above, even if the stop was all of it.
+- Stops with a `<` or a `>` between them aren't an ellipsis, even in a plain-text fallback or in brackets with no field. A backslash between them makes no difference.
+- The letters and digits that keep a stop are Unicode's letters and decimal digits, so `²`, `Ⅷ` and `_` don't.
 - A template with no fields is allowed, and so is an empty one. One of nothing but whitespace is empty, even if that's escaped.
 - Spaces and tabs around a field's name are ignored. Spaces just inside brackets are printed with the brackets.
 - Only spaces and tabs are ignored beside a field's `!`. Other whitespace is part of the name, so with a no-break space after the `!`, the `!` is too, and the field isn't needed.
