@@ -10,6 +10,7 @@ import ./needs
 import ./parser
 import ./parts { Part, add_field_names }
 import ./rules
+import ./stops { Draft }
 
 pub type TemplateError = mistakes.TemplateError
 pub type Mistake = mistakes.Mistake
@@ -35,9 +36,10 @@ pub fn parse(text: Str) -> Template fails TemplateError {
 
 // Returns the line for these values. A field is missing if it has no value, or one that's empty or
 // all whitespace. Values that the template doesn't ask for are ignored. The line is empty if a
-// needed field outside all groups and brackets is missing.
+// needed field outside all groups and brackets is missing. A full stop of the template's is left
+// out if it would be doubled, as in "Inc.." or "Why?.".
 pub fn Template.fill(self, values: Map<Text, Text>) -> Text {
-  claim result.bytes == rules.text_of(rules.line_pieces(@row, values))
+  claim result.bytes == rules.finished_text(rules.line_pieces(@row, values))
   claim every part in @row {
     if part.content is :field(field) and field.is_needed and result != "" {
       values.get(field.name) is some(value) and not value.is_blank()
@@ -47,9 +49,9 @@ pub fn Template.fill(self, values: Map<Text, Text>) -> Text {
   claim never panics except ["deep recursion"]
   claim terminates
 
-  var filled = ""
-  if line.are_needs_met(@row, values) { line.write_row(edit filled, @row, values) }
-  filled
+  var draft = Draft.new()
+  if line.are_needs_met(@row, values) { line.write_row(edit draft, @row, values) }
+  draft.finish()
 }
 
 // Returns the needed fields that held a value back, once each, in the order of the first place

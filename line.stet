@@ -2,50 +2,57 @@
 
 import ./parts { Choice, Content, Group, Part, Separator }
 import ./rules
+import ./stops { Draft }
 
 pub type Values = Map<Text, Text>
 
 // Writes the parts that are present, with one separator between each and the next.
-pub fn write_row(edit line: Text, row: [Part], values: Values) {
-  claim line.bytes == old line.bytes + rules.text_of(rules.row_pieces(row, row.size, values))
+pub fn write_row(edit line: Draft, row: [Part], values: Values) {
+  claim line.text.bytes
+    == old line.text.bytes + rules.text_of(rules.row_pieces(row, row.size, values))
 
   var previous: Int? = none
   for at, part in row {
     invariant (previous else -1) == rules.last_present(row, at, values)
     invariant previous is none or previous != -1
-    invariant line.bytes == old line.bytes + rules.text_of(rules.row_pieces(row, at, values))
+    invariant line.text.bytes
+      == old line.text.bytes + rules.text_of(rules.row_pieces(row, at, values))
 
     if not is_present(part.content, values) { continue }
-    if previous is some(before) { line.add(strongest_separator(row, before + 1, at).text) }
-    line.add(part.label)
+    if previous is some(before) {
+      line.add_wording(strongest_separator(row, before + 1, at).text)
+    }
+
+    line.add_wording(part.label)
     write_content(edit line, part.content, values)
-    line.add(part.suffix)
+    line.add_wording(part.suffix)
     previous = at
   }
 }
 
-fn write_content(edit line: Text, content: Content, values: Values) {
-  claim line.bytes == old line.bytes + rules.text_of(rules.content_pieces(content, values))
+fn write_content(edit line: Draft, content: Content, values: Values) {
+  claim line.text.bytes
+    == old line.text.bytes + rules.text_of(rules.content_pieces(content, values))
 
   match content {
-    :fixed(text) => line.add(text)
-    :field(field) => if values.get(field.name) is some(value) { line.add(value) }
+    :fixed(text) => line.add_wording(text)
+    :field(field) => if values.get(field.name) is some(value) { line.add_verbatim(value) }
     :group(group) => {
-      if group.brackets is some(pair) { line.add(pair.opening) }
+      if group.brackets is some(pair) { line.add_verbatim(pair.opening) }
       write_choice(edit line, group, values)
-      if group.brackets is some(pair) { line.add(pair.closing) }
+      if group.brackets is some(pair) { line.add_verbatim(pair.closing) }
     }
   }
 }
 
-fn write_choice(edit line: Text, group: Group, values: Values) {
-  claim line.bytes == old line.bytes + rules.text_of(rules.choice_pieces(group, values))
+fn write_choice(edit line: Draft, group: Group, values: Values) {
+  claim line.text.bytes == old line.text.bytes + rules.text_of(rules.choice_pieces(group, values))
 
   for choice in group.choices {
     if is_usable(choice, values) { return write_row(edit line, choice.row, values) }
   }
 
-  if group.default is some(text) { line.add(text) }
+  if group.default is some(text) { line.add_wording(text) }
 }
 
 fn is_present(content: Content, values: Values) -> Bool {

@@ -5,9 +5,9 @@ fn field_after(text: Str, strength: Int, name: Str) -> Part {
 
 // Gives each of these fields its own name as its value.
 fn line_with(row: [Part], names: [Str]) -> Text {
-  var line = ""
+  var line = Draft.new()
   write_row(edit line, row, Map.of(names, name => (Text(name), Text(name))))
-  line
+  line.finish()
 }
 
 test "the strongest separator between two present parts is printed" {

@@ -1,6 +1,8 @@
 // Says what a line should be, for the claims on the code. Nothing here runs. A line is described
 // as a list of pieces, so that a claim can tell a separator from a comma inside a value.
 
+import unicode
+import ./grammar { char_at }
 import ./parts { Choice, Content, Group, Part }
 
 pub type Piece =
@@ -20,6 +22,47 @@ pub spec fn bytes_of(piece: Piece) -> [u8] {
     :separator(text) | :opening(text) | :closing(text) => text.bytes
   }
 }
+
+// The text of these pieces, without the doubled stops.
+pub spec fn finished_text(pieces: [Piece]) -> [u8] {
+  kept(text_of(pieces), lone_stops_of(pieces), 0, text_of(pieces).size)
+}
+
+// The bytes from `start` to `end` that aren't doubled stops.
+pub spec fn kept(line: [u8], lone_stops: [Bool], start: Int, end: Int) -> [u8] {
+  if not (0 <= start < end <= line.size) { return [] }
+  before = kept(line, lone_stops, start, end - 1)
+  if is_doubled(line, lone_stops, end - 1) { before } else { before + [line[end - 1]] }
+}
+
+pub spec fn is_doubled(line: [u8], lone_stops: [Bool], at: Int) -> Bool {
+  lone_stops.get(at) == true and has_ending_at(line, at - 1) and not has_word_at(line, at + 1)
+}
+
+pub spec fn has_ending_at(line: [u8], at: Int) -> Bool { line.get(at) is some('.' | '?' | '!') }
+
+pub spec fn has_word_at(line: [u8], at: Int) -> Bool {
+  char_at(line, at) is some(c) and (unicode.is_letter(c) or unicode.is_digit(c))
+}
+
+// For each byte, whether it's a full stop that the template has, and that isn't in an ellipsis.
+pub spec fn lone_stops_of(pieces: [Piece]) -> [Bool] {
+  pieces.flat_map(piece => lone_stops_of_piece(piece))
+}
+
+pub spec fn lone_stops_of_piece(piece: Piece) -> [Bool] {
+  match piece {
+    :fixed(text) | :label(text) | :suffix(text) | :separator(text) => lone_stops_in(text)
+    :value(text) | :opening(text) | :closing(text) => no_stops(text)
+  }
+}
+
+pub spec fn lone_stops_in(text: [u8]) -> [Bool] {
+  range_list(0, text.size)
+    .map(at => text.get(at) == '.' and text.get(at - 1) != '.' and text.get(at + 1) != '.')
+}
+
+pub spec fn no_stops(text: [u8]) -> [Bool] { text.map(_ => false) }
 
 pub spec fn given(name: Text, values: Map<Text, Text>) -> Bool {
   values.get(name) is some(value) and not value.is_blank()

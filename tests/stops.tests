@@ -1,0 +1,104 @@
+// Full stops that are left out because they'd be doubled.
+
+import lacuna
+
+fn filled(template: Str, values: [(Text, Text)]) -> Text {
+  lacuna.parse(template).fill(Map.of_pairs(values))
+}
+
+fn titled(template: Str, title: Str) -> Text { filled(template, [("title", Text(title))]) }
+
+const reference = `{author}<. >{title}<. >{journal}.`
+const paper: List<(Text, Text)> = [("author", "Lee, A."), ("title", "Why?"), ("journal", "Nature")]
+
+test "a reference has no doubled stops" {
+  expect filled(reference, paper) == "Lee, A. Why? Nature."
+  expect filled(reference, [("author", "Lee"), ("title", "Cells"), ("journal", "Nature")])
+    == "Lee. Cells. Nature."
+}
+
+test "a preview has none either" {
+  template = lacuna.parse(reference)
+  expect template.preview_with(Map.of_pairs(paper), without: ["journal"]) == "Lee, A. Why?"
+  expect template.preview_with(Map.of_pairs(paper), without: ["title"]) == "Lee, A. Nature."
+  expect lacuna.parse(`{{author}, ed.}<. >{title}`).preview() == `{author}, ed. {title}`
+}
+
+test "a label's stop goes, escaped or not" {
+  sale = each(`Sold to {{firm}|an unknown buyer}.`, `Sold to {firm}\.`)
+  expect filled(sale, [("firm", "Acme Inc.")]) == "Sold to Acme Inc."
+  expect filled(sale, [("firm", "Yahoo!")]) == "Sold to Yahoo!"
+  expect filled(`Sold to {{firm}|an unknown buyer}.`, []) == "Sold to an unknown buyer."
+}
+
+test "a stop goes after the template's own text too" {
+  expect titled(`{{year}|n.d.}<. >{title}`, "Cells") == "n.d. Cells"
+  expect filled(`{{author}, ed.}<. >{title}`, [("author", "Lee"), ("title", "Cells")])
+    == "Lee, ed. Cells"
+  expect titled(`Really?. {title}!.`, "Cells") == "Really? Cells!"
+}
+
+test "plain text loses its stop, and is still present" {
+  expect titled(`{title}{{note}|. No notes}`, "Why?") == "Why? No notes"
+  expect titled(`{title}<!>{{note}|.}`, "Cells") == "Cells!"
+}
+
+test "each stop is judged by its neighbors before any is left out" {
+  template = `{{author}.}<. >{title}`
+  expect filled(template, [("author", "Lee, A."), ("title", "Cells")]) == "Lee, A. Cells"
+  expect filled(template, [("author", "Lee"), ("title", "Cells")]) == "Lee. Cells"
+  expect titled(`{{title}.}{.{title}}`, "Why?") == "Why?.Why?"
+}
+
+test "the same separator wins, even if it then loses its stop" {
+  template = `{author}, {year}<<. >>{title}`
+  expect filled(template, [("author", "Lee, A."), ("title", "Cells")]) == "Lee, A. Cells"
+  expect filled(template, [("author", "Lee, A."), ("year", "1999"), ("title", "Cells")])
+    == "Lee, A., 1999. Cells"
+  expect titled(`{title}, {year}<<.>>({title})`, "Why?") == "Why?(Why?)"
+}
+
+test "a stop stays before a letter or a digit, in any script" {
+  expect titled(`{title}.pdf`, "Why?") == "Why?.pdf"
+
+  ext = each("7z", "рф", "文", "٣", "𝐀")
+  expect filled(`{title}<.>{ext}`, [("title", "Why?"), ("ext", Text(ext))]) == "Why?.{ext}"
+}
+
+test "a stop goes before anything else" {
+  expect titled(`“{title}.”`, "Why?") == "“Why?”"
+  expect titled(`({title}.)`, "Why?") == "(Why?)"
+
+  next = each("²", "Ⅷ", "_", "\u{a0}", "😀")
+  expect titled("\{title}.{next}x", "Why?") == "Why?{next}x"
+}
+
+test "an ellipsis stays whole" {
+  expect titled(`{title}...`, "Why?") == "Why?..."
+  expect titled(each(`{title}..`, `{title}\.\.`, `{title}.\.`, `{title}\..`), "Why?") == "Why?.."
+  expect titled(`{title}<... >{title}`, "Inc.") == "Inc.... Inc."
+  expect filled(`{title}...<. >{journal}`, [("title", "Cells"), ("journal", "Nature")])
+    == "Cells... Nature"
+}
+
+test "only a stop goes, and only straight after . ? or !" {
+  expect titled(`“{title}”.`, "Why?") == "“Why?”."
+  expect titled(`({title}).`, "Why?") == "(Why?)."
+  expect titled(`{title} .`, "Why?") == "Why? ."
+  expect titled(`{title}?`, "Why?") == "Why??"
+  expect titled(`{title}。`, "Why?") == "Why?。"
+
+  title = each("Well…", "完。", "何？")
+  expect titled(`{title}.`, title) == "{title}."
+}
+
+test "a value keeps every stop of its own" {
+  title = each("Why?.", "Inc.. x", ".", ". x", "..")
+  expect titled(`{title}`, title) == title
+  expect titled(`Why?{title}`, title) == "Why?{title}"
+  expect titled(`{title}{title}`, title) == "{title}{title}"
+}
+
+test "so does a field's name in a preview" {
+  expect lacuna.parse(`{why?.}.`).preview() == `{why?.}.`
+}
