@@ -9,6 +9,7 @@ part proofs/grammar
 import unicode
 import ./parts { Brackets, Choice, Content, Field, Group, Part, Separator }
 import ./rules { usable }
+import ./wording { Wording }
 
 // Whether there's another part before and after something, in the same brackets and fallbacks.
 pub spec data Neighbors { before: Bool, after: Bool }
@@ -85,19 +86,21 @@ pub spec fn is_stretch(
   (first, last) = (parts[0], parts[parts.size - 1])
   if first.content is :fixed(words) {
     return parts.size == 1
-      and first.label == ""
-      and first.suffix == ""
-      and is_text(source, start, end, words)
+      and first.label.text == ""
+      and first.suffix.text == ""
+      and is_text(source, start, end, words.text)
   }
 
-  (every at in 1..parts.size { parts[at - 1].suffix == "" and parts[at].label == "" })
+  (every at in 1..parts.size {
+    parts[at - 1].suffix.text == "" and parts[at].label.text == ""
+  })
     and any left in start..=end {
       any right in left..=end {
-        is_text(source, start, left, first.label)
+        is_text(source, start, left, first.label.text)
           and are_contents(source, left, right, parts, parts.size, around)
-          and is_text(source, right, end, last.suffix)
+          and is_text(source, right, end, last.suffix.text)
           and not (around.before and starts_with_mark(source, start))
-          and (not around.after or ends_without_mark(source, right, end, last.suffix))
+          and (not around.after or ends_without_mark(source, right, end, last.suffix.text))
       }
     }
 }
@@ -187,7 +190,7 @@ pub spec fn are_fallbacks(
   start: Int,
   end: Int,
   choices: [Choice],
-  default: Text?,
+  default: Wording?,
   around: Neighbors,
 ) -> Bool {
   opaque
@@ -195,9 +198,9 @@ pub spec fn are_fallbacks(
   decreases (max(end - start, 0), 8)
 
   any cut in start..=end {
-    if default is some(text) {
+    if default is some(words) {
       are_earlier_choices(source, start, cut, choices, around)
-        and is_plain_row(source, cut, end, text)
+        and is_plain_row(source, cut, end, words.text)
     } else {
       choices.size > 0
         and are_earlier_choices(source, start, cut, choices[..choices.size - 1], around)

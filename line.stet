@@ -20,7 +20,7 @@ pub fn write_row(edit line: Draft, row: [Part], values: Values) {
 
     if not is_present(part.content, values) { continue }
     if previous is some(before) {
-      line.add_wording(strongest_separator(row, before + 1, at).text)
+      line.add_separator(strongest_separator(row, before + 1, at).text)
     }
 
     line.add_wording(part.label)
@@ -35,7 +35,7 @@ fn write_content(edit line: Draft, content: Content, values: Values) {
     == old line.text.bytes + rules.text_of(rules.content_pieces(content, values))
 
   match content {
-    :fixed(text) => line.add_wording(text)
+    :fixed(words) => line.add_wording(words)
     :field(field) => if values.get(field.name) is some(value) { line.add_verbatim(value) }
     :group(group) => {
       if group.brackets is some(pair) { line.add_verbatim(pair.opening) }
@@ -52,7 +52,7 @@ fn write_choice(edit line: Draft, group: Group, values: Values) {
     if is_usable(choice, values) { return write_row(edit line, choice.row, values) }
   }
 
-  if group.default is some(text) { line.add_wording(text) }
+  if group.default is some(words) { line.add_wording(words) }
 }
 
 fn is_present(content: Content, values: Values) -> Bool {

@@ -1,6 +1,13 @@
+import ./wording { Wording }
+
 fn field_after(text: Str, strength: Int, name: Str) -> Part {
   field = parts.Field { name, is_needed: false }
-  Part { separator: Separator { text, strength }, label: "", content: :field(field), suffix: "" }
+  Part {
+    separator: Separator { text, strength },
+    label: Wording(),
+    content: :field(field),
+    suffix: Wording(),
+  }
 }
 
 // Gives each of these fields its own name as its value.
@@ -37,7 +44,7 @@ test "the first of two equally strong separators wins" {
 }
 
 test "a label and a suffix come and go with their field" {
-  row = [Part { ..field_after("", 0, "a"), label: "about ", suffix: " kg" }]
+  row = [Part { ..field_after("", 0, "a"), label: Wording("about "), suffix: Wording(" kg") }]
   expect line_with(row, ["a"]) == "about a kg"
   expect line_with(row, []) == ""
 }

@@ -15,6 +15,7 @@ import ./line
 import ./mistakes { Mistake, TemplateError }
 import ./parts { Brackets, Choice, Content, Field, Group, Part, Separator, no_separator }
 import ./rules { usable }
+import ./wording { Wording }
 
 // These separate two fields without being put in < >.
 const separating_marks = [',', ';', ':', '/', '-', '–', '—', '·', '•']
@@ -35,7 +36,7 @@ const bracket_pairs = [
 ]
 
 // Text is read a little at a time, and only later known to be a label, a separator or a part.
-type Item = text(Text) | content(Content)
+type Item = text(Wording) | content(Content)
 
 type Parser {
   source: Str,
@@ -149,16 +150,16 @@ fn Parser.read_stretch(edit self, separator: Separator, follows_part: Bool) -> L
   claim if succeeds and @refused_mark is none and result.size > 0 { old @trailing_mark is none }
   claim if succeeds { @input.remaining() <= old @input.remaining() }
 
-  var stretch = List<Part>(), text = "", text_start = @input.offset()
+  var stretch = List<Part>(), wording = Wording(), text_start = @input.offset()
   var last_visible = text_start  // This is where the last item that isn't whitespace starts.
   spec var label_end: Int = text_start
 
   leading_mark = if follows_part { @mark_at(@next_visible()) } else { none }
   while not @is_at_end_of_stretch() {
     invariant (old self).at() <= label_end <= text_start <= @at()
-    invariant if @refused_mark is none { is_text(@source, text_start, @at(), text) }
+    invariant if @refused_mark is none { is_text(@source, text_start, @at(), wording.text) }
     invariant if @refused_mark is none and not has_mark_at(@source, last_visible) {
-      ends_without_mark(@source, text_start, @at(), text)
+      ends_without_mark(@source, text_start, @at(), wording.text)
     }
 
     invariant if stretch.size == 0 {
@@ -197,7 +198,7 @@ fn Parser.read_stretch(edit self, separator: Separator, follows_part: Bool) -> L
     content = match take item {
       :content(found) => found
       :text(more) => {
-        text.add(more)
+        wording.append(more)
         continue
       }
     }
@@ -207,9 +208,14 @@ fn Parser.read_stretch(edit self, separator: Separator, follows_part: Bool) -> L
     spec label_end = if stretch.size == 0 { item_start } else { label_end }
     stretch.push(
       if stretch.is_empty() {
-        Part { separator, label: text, content, suffix: "" }
+        Part { separator, label: wording, content, suffix: Wording() }
       } else {
-        Part { separator: @bare_separator(text_start, item_start), label: "", content, suffix: "" }
+        Part {
+          separator: @bare_separator(text_start, item_start),
+          label: Wording(),
+          content,
+          suffix: Wording(),
+        }
       }
     )
 
@@ -237,16 +243,16 @@ fn Parser.read_stretch(edit self, separator: Separator, follows_part: Bool) -> L
       one_more_part(@source, label_end, text_start, item_start, @at(), earlier, stretch)
     }
 
-    text = ""
+    wording = Wording()
     text_start = @input.offset()
   }
 
   if edit stretch.last() is some(last) {
-    last.suffix = text
+    last.suffix = wording
     @trailing_mark = @trailing_mark else @mark_at(last_visible)
-  } else if not text.is_blank() {
+  } else if not wording.text.is_blank() {
     @refuse_mark(@trailing_mark)
-    stretch.push(Part { separator, label: "", content: :fixed(text), suffix: "" })
+    stretch.push(Part { separator, label: Wording(), content: :fixed(wording), suffix: Wording() })
   }
 
   stretch
@@ -314,8 +320,8 @@ fn Parser.read_separator(edit self) -> Separator {
 // Reads a field, a group, a run of whitespace or one character of text.
 fn Parser.read_item(edit self, follows_part: Bool) -> Item {
   proved require not is_end_of_stretch(@source, @at())
-  claim if succeeds and @refused_mark is none and result is :text(text) {
-    is_text_item(@source, (old self).at(), @at(), text)
+  claim if succeeds and @refused_mark is none and result is :text(wording) {
+    is_text_item(@source, (old self).at(), @at(), wording.text)
   }
 
   claim every around: Neighbors {
@@ -332,7 +338,7 @@ fn Parser.read_item(edit self, follows_part: Bool) -> Item {
   if next == '{' { return :content(@read_braces(follows_part)) }
   if closer_of(next) is some(closer) { return @read_brackets(closer) }
 
-  :text(if is_whitespace(next) { @read_whitespace() } else { "{@read_character()}" })
+  :text(Wording(if is_whitespace(next) { @read_whitespace() } else { "{@read_character()}" }))
 }
 
 // Reads a run at once, since looking past it for a separator from each of its characters would take
@@ -407,8 +413,8 @@ fn Parser.read_braces(edit self, follows_part: Bool) -> Content {
 // just text.
 fn Parser.read_brackets(edit self, closer: Char) -> Item {
   proved require @next_char() is some(opener) and partner_of(opener) == closer
-  claim if succeeds and @refused_mark is none and result is :text(text) {
-    is_text_item(@source, (old self).at(), @at(), text)
+  claim if succeeds and @refused_mark is none and result is :text(wording) {
+    is_text_item(@source, (old self).at(), @at(), wording.text)
   }
 
   claim every around: Neighbors {
@@ -426,12 +432,15 @@ fn Parser.read_brackets(edit self, closer: Char) -> Item {
   group = @read_group(closer, follows_part: false)
   @trailing_mark = outer_mark
 
-  if group.choices.is_empty() and group.brackets is some(pair) and group.default is some(text) {
+  if group.choices.is_empty() and group.brackets is some(pair) and group.default is some(inside) {
     proof if @refused_mark is none {
-      group_is_aside(@source, (old self).at(), @at(), group, pair, text)
+      group_is_aside(@source, (old self).at(), @at(), group, pair, inside)
     }
 
-    return :text("{pair.opening}{text}{pair.closing}")
+    var aside = Wording(pair.opening)
+    aside.append(inside)
+    aside.add(pair.closing)
+    return :text(aside)
   }
 
   :content(:group(group))
@@ -535,17 +544,18 @@ fn is_closed_to_fallbacks(group: Group) -> Bool {
 }
 
 // Joins a row that has no fields, and so is always printed in full.
-fn fixed_text(row: [Part]) -> Text {
+fn fixed_text(row: [Part]) -> Wording {
   proved require is_all_fixed(row)
-  claim result.bytes == joined(row)
+  claim result.text.bytes == joined(row)
 
-  var text = ""
+  var wording = Wording()
   for part in row {
     :fixed(words) = part.content else panic("the row has only fixed text")
-    text.add("{part.separator.text}{words}")
+    if not part.separator.text.is_empty() { wording.add_separator(part.separator.text) }
+    wording.append(words)
   }
 
-  text
+  wording
 }
 
 // Only punctuation and spaces can be escaped, or \n and C:\Users would silently lose a backslash.

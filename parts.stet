@@ -2,6 +2,7 @@
 
 import ./grammar
 import ./rules { names_add_in_turn, names_in, with_new_names, written_names }
+import ./wording { Wording }
 
 pub data Separator { text: Text, strength: Int }
 
@@ -10,10 +11,10 @@ pub data Separator { text: Text, strength: Int }
 pub const no_separator = Separator { text: "", strength: -1 }
 
 // The separator is the one before the part. The label and the suffix come and go with the content.
-pub data Part { separator: Separator, label: Text, content: Content, suffix: Text }
+pub data Part { separator: Separator, label: Wording, content: Content, suffix: Wording }
 
 // Text that counts as a part can't be blank, or brackets and separators would be kept for nothing.
-pub type Words = Text where not it.is_blank()
+pub type Words = Wording where not it.text.is_blank()
 
 pub type Content = fixed(Words) | field(Field) | group(Group)
 

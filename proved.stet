@@ -51,7 +51,11 @@ proof fn content_is_clean(content: Content, values: Map<Text, Text>) {
 // What separators, labels and brackets lead up to is never blank.
 spec fn has_no_blanks(pieces: [Piece]) -> Bool {
   every piece in pieces {
-    if piece is :value(text) | :fixed(text) { not text.is_blank() }
+    match piece {
+      :value(text) => not text.is_blank()
+      :fixed(words) => not words.text.is_blank()
+      else => true
+    }
   }
 }
 

@@ -4,12 +4,13 @@
 import unicode
 import ./grammar { char_at }
 import ./parts { Choice, Content, Group, Part }
+import ./wording { Wording }
 
 pub type Piece =
   | value(Text)
-  | fixed(Text)
-  | label(Text)
-  | suffix(Text)
+  | fixed(Wording)
+  | label(Wording)
+  | suffix(Wording)
   | separator(Text)
   | opening(Text)
   | closing(Text)
@@ -18,8 +19,8 @@ pub spec fn text_of(pieces: [Piece]) -> [u8] { pieces.flat_map(piece => bytes_of
 
 pub spec fn bytes_of(piece: Piece) -> [u8] {
   match piece {
-    :value(text) | :fixed(text) | :label(text) | :suffix(text) => text.bytes
-    :separator(text) | :opening(text) | :closing(text) => text.bytes
+    :fixed(wording) | :label(wording) | :suffix(wording) => wording.text.bytes
+    :value(text) | :separator(text) | :opening(text) | :closing(text) => text.bytes
   }
 }
 
@@ -52,14 +53,21 @@ pub spec fn lone_stops_of(pieces: [Piece]) -> [Bool] {
 
 pub spec fn lone_stops_of_piece(piece: Piece) -> [Bool] {
   match piece {
-    :fixed(text) | :label(text) | :suffix(text) | :separator(text) => lone_stops_in(text)
+    :fixed(wording) | :label(wording) | :suffix(wording) =>
+      lone_stops_in(wording.text, wording.seams)
+    :separator(text) => lone_stops_in(text, [])
     :value(text) | :opening(text) | :closing(text) => no_stops(text)
   }
 }
 
-pub spec fn lone_stops_in(text: [u8]) -> [Bool] {
-  range_list(0, text.size)
-    .map(at => text.get(at) == '.' and text.get(at - 1) != '.' and text.get(at + 1) != '.')
+pub spec fn lone_stops_in(text: [u8], seams: [Size]) -> [Bool] {
+  range_list(0, text.size).map(at => is_lone_stop(text, seams, at))
+}
+
+pub spec fn is_lone_stop(text: [u8], seams: [Size], at: Int) -> Bool {
+  text.get(at) == '.'
+    and (text.get(at - 1) != '.' or any seam in seams { seam == at })
+    and (text.get(at + 1) != '.' or any seam in seams { seam == at + 1 })
 }
 
 pub spec fn no_stops(text: [u8]) -> [Bool] { text.map(_ => false) }
@@ -140,7 +148,7 @@ pub spec fn part_pieces(part: Part, values: Map<Text, Text>) -> [Piece] {
 
 pub spec fn content_pieces(content: Content, values: Map<Text, Text>) -> [Piece] {
   match content {
-    :fixed(text) => [:fixed(text)]
+    :fixed(words) => [:fixed(words)]
     :field(field) => if values.get(field.name) is some(value) { [:value(value)] } else { [] }
     :group(group) => {
       inside = choice_pieces(group, values)
@@ -155,7 +163,7 @@ pub spec fn choice_pieces(group: Group, values: Map<Text, Text>) -> [Piece] {
     return row_pieces(group.choices[at].row, group.choices[at].row.size, values)
   }
 
-  if group.default is some(text) { [:fixed(text)] } else { [] }
+  if group.default is some(words) { [:fixed(words)] } else { [] }
 }
 
 // The name at each place where a field is written, from left to right.

@@ -3,6 +3,7 @@
 
 import unicode
 import ./rules
+import ./wording { Wording }
 
 // A line that still has all of its stops. `repeats` has the offset of each lone stop of the
 // template's that comes straight after a `.`, `?` or `!`.
@@ -20,21 +21,29 @@ pub fn Draft.add_verbatim(edit self, text: Str) {
   @lone_stops = proof_only(@lone_stops + rules.no_stops(text))
 }
 
-// Adds a label, a separator or plain text.
-pub fn Draft.add_wording(edit self, wording: Str) {
+pub fn Draft.add_wording(edit self, wording: Wording) { @add_own_text(wording.text, wording.seams) }
+
+pub fn Draft.add_separator(edit self, text: Str) { @add_own_text(text, seams: []) }
+
+fn Draft.add_own_text(edit self, text: Str, seams: [Size]) {
   start = @text.size
-  @text.add(wording)
-  @lone_stops = proof_only(@lone_stops + rules.lone_stops_in(wording))
-  for at, byte in wording.bytes {
-    if byte == '.' and @text.get(start + at - 1) is some('.' | '?' | '!') and is_lone(wording, at) {
+  @text.add(text)
+  @lone_stops = proof_only(@lone_stops + rules.lone_stops_in(text, seams))
+  for at, byte in text.bytes {
+    if byte == '.'
+        and @text.get(start + at - 1) is some('.' | '?' | '!')
+        and not is_inside_ellipsis(text, seams, at)
+        and not is_inside_ellipsis(text, seams, at + 1) {
       @repeats.push(start + at)
     }
   }
 }
 
-// Stops that were written in a row are an ellipsis.
-fn is_lone(wording: Str, at: Size) -> Bool {
-  wording.get(at - 1) != '.' and wording.get(at + 1) != '.'
+// Whether the bytes on each side of this offset are stops that were written in a row.
+fn is_inside_ellipsis(text: Str, seams: [Size], at: Int) -> Bool {
+  text.get(at - 1) == '.'
+    and text.get(at) == '.'
+    and seams.get(seams.partition_point(seam => seam < at)) != at
 }
 
 pub fn Draft.finish(take self) -> Text {

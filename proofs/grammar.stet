@@ -101,9 +101,11 @@ pub spec fn is_stretch_so_far(
   start <= label_end <= end
     and parts[0].separator == separator
     and parts[0].content is not :fixed(_)
-    and is_text(source, start, label_end, parts[0].label)
+    and is_text(source, start, label_end, parts[0].label.text)
     and are_contents(source, label_end, end, parts, parts.size, around)
-    and every at, part in parts { part.suffix == "" and (at == 0 or part.label == "") }
+    and every at, part in parts {
+      part.suffix.text == "" and (at == 0 or part.label.text == "")
+    }
 }
 
 pub proof fn one_more_part(
@@ -151,8 +153,8 @@ proof fn finish_stretch(
   require finished
     == parts.with_item_at(last, Part { ..parts[last], suffix: finished[last].suffix })
   require not (around.before and starts_with_mark(source, start))
-  require not around.after or ends_without_mark(source, right, end, finished[last].suffix)
-  require is_text(source, right, end, finished[last].suffix)
+  require not around.after or ends_without_mark(source, right, end, finished[last].suffix.text)
+  require is_text(source, right, end, finished[last].suffix.text)
 
   claim is_stretch(source, start, end, finished, around) and finished[0].separator == separator
 
@@ -208,7 +210,7 @@ pub spec fn joined(row: [Part]) -> [u8] {
 }
 
 pub spec fn words_of(part: Part) -> [u8] {
-  if part.content is :fixed(words) { words.bytes } else { [] }
+  if part.content is :fixed(words) { words.text.bytes } else { [] }
 }
 
 proof fn fixed_row_is_plain(source: [u8], start: Int, end: Int, row: [Part], around: Neighbors) {
@@ -277,12 +279,12 @@ pub proof fn group_is_aside(
   end: Int,
   group: Group,
   pair: Brackets,
-  inside: Text,
+  inside: Wording,
 ) {
   require is_group(source, start, end, group, alone()), group.choices.size == 0
   require group.brackets == pair, group.default == inside
 
-  spec text = pair.opening.bytes + inside.bytes + pair.closing.bytes
+  spec text = pair.opening.bytes + inside.text.bytes + pair.closing.bytes
   claim is_aside(source, start, end, text)
 
   prove every left in start + 1..end {

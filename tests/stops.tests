@@ -81,6 +81,19 @@ test "an ellipsis stays whole" {
     == "Cells... Nature"
 }
 
+test "stops on each side of a < or a > aren't an ellipsis, wherever they are" {
+  expect filled(`n.d.<. >Anon.`, []) == "n.d. Anon."
+  expect filled(`{{year}|n.d.<. >Anon.}`, []) == "n.d. Anon."
+  expect filled(`({year}|n.d.<.>.)`, []) == "(n.d.)"
+  expect titled(`{title} (rev. ed.<. >abr.)`, "Cells") == "Cells (rev. ed. abr.)"
+  expect filled(`{{year}|é<,>[x (ed.<. >y)]}`, []) == "é,[x (ed. y)]"
+}
+
+test "plain text with a separator in it keeps its ellipses, and its stop before a letter" {
+  expect filled(`{{year}|so...<. >on.<..>!}`, []) == "so... on...!"
+  expect titled(`{{year}|x.<.>.}{title}`, "pdf") == "x..pdf"
+}
+
 test "only a stop goes, and only straight after . ? or !" {
   expect titled(`“{title}”.`, "Why?") == "“Why?”."
   expect titled(`({title}).`, "Why?") == "(Why?)."
