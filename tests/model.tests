@@ -3,6 +3,7 @@
 // left.
 
 import lacuna
+import unicode
 
 type Name = a | b | c | d
 
@@ -461,4 +462,87 @@ test "any text at all is read or refused" (source: Text) {
   }
 
   expect template.preview(without: template.fields()) == template.fill(Map())
+}
+
+// Swaps each stop in a template for ¶ if another was written next to it, or else for §. Those are
+// never left out, so the line shows where each of the template's stops would be.
+fn with_stand_ins(source: Str) -> Text {
+  chars = source.replace(`\.`, ".").char_list()
+  var marked = ""
+  for at, c in chars {
+    is_in_a_row = chars.get(at - 1) == '.' or chars.get(at + 1) == '.'
+    marked.push_char(if c != '.' { c } else if is_in_a_row { '¶' } else { '§' })
+  }
+
+  marked
+}
+
+fn without_doubled_stops(marked: Str) -> Text {
+  chars = marked.char_list()
+  var line = ""
+  for at, c in chars {
+    follows_ending = chars.get(at - 1) is some('.' | '§' | '¶' | '?' | '!')
+    starts_word =
+      chars.get(at + 1) is some(next) and (unicode.is_letter(next) or unicode.is_digit(next))
+    if c == '§' and follows_ending and not starts_word { continue }
+    line.push_char(if c is '§' | '¶' { '.' } else { c })
+  }
+
+  line
+}
+
+table value_with_stops(name: Name) -> Str {
+  :a => "Éa?"
+  :b => ". b!.."
+  :c => "7 Inc."
+  :d => "(d)"
+}
+
+fn expect_stops_of_model(source: Str, masks: Int) {
+  marked = lacuna.parse(with_stand_ins(source)) catch _ {
+    expect lacuna.parse(source) fails lacuna.TemplateError { .. }
+    return
+  }
+
+  template = lacuna.parse(source)
+  for mask in 0..masks {
+    supplied = Name.all.filter(name => ((mask >> Int(name)) & 1) == 1)
+    values = Map.of(supplied, name => (Text(name.name), Text(value_with_stops(name))))
+    expect (source, template.fill(values)) == (source, without_doubled_stops(marked.fill(values)))
+  }
+}
+
+const dotted_texts = [".", "..", `\.`, `.\.`, ". ", ".x", "x.", "?", "!.", ".é.", "(.<.>.)"]
+
+type DottedText = Int where 0 <= it < 11
+
+test "stops are left out as in the model, whatever text has them" (
+  row: Row,
+  picks: [DottedText; 6],
+) {
+  texts = picks.map(pick => Text(dotted_texts[pick]))
+  source = source_of(row)
+    .replace("Tel. ", texts[0])
+    .replace(" (x)", texts[1])
+    .replace("Contact", texts[2])
+    .replace("none", "{texts[3]}<.>{texts[4]}")
+    .replace("</>", "<.>")
+    .replace("<<; >>", "<<. >>")
+    .replace("<<< | >>>", "<<<{texts[5].replace("(.<.>.)", "...")}>>>")
+  _ = lacuna.parse(source)
+  expect_stops_of_model(source, masks: 16)
+}
+
+const stop_tokens = [`{a}`, `{b}`, ".", `\.`, "<.>", "<..>", "<?>", "!", "x", " "]
+
+fn try_every_dotted_ending(frame: Str, start: Str, tokens_left: Int) {
+  expect_stops_of_model(frame.replace("_", start), masks: 4)
+  if tokens_left == 0 { return }
+  for token in stop_tokens {
+    try_every_dotted_ending(frame, "{start}{token}", tokens_left - 1)
+  }
+}
+
+test "every four tokens lose the model's stops, as a template, a fallback or in brackets" {
+  try_every_dotted_ending(each("_", `{a}{{b}|_}{a}`, `{a}.(_).`), "", 4)
 }
