@@ -29,15 +29,32 @@ fn Draft.add_own_text(edit self, text: Str, seams: [Size]) {
   start = @text.size
   @text.add(text)
   @lone_stops = proof_only(@lone_stops + rules.lone_stops_in(text, seams))
+  if not may_have_repeat(text) { return }
+
   for at, byte in text.bytes {
     if byte == '.'
-        and @text.get(start + at - 1) is some('.' | '?' | '!')
+        and @text.get(start + at - 1) is some(before)
+        and is_ending(before)
         and not is_inside_ellipsis(text, seams, at)
         and not is_inside_ellipsis(text, seams, at + 1) {
       @repeats.push(start + at)
     }
   }
 }
+
+// Most text has none, and this loop is many times faster than the one that lists them, since it
+// has no exit and so can take several bytes at once.
+fn may_have_repeat(text: [u8]) -> Bool {
+  var found = text.first() == '.'
+  for at in 1..text.size {
+    (before, byte) = (text[at - 1], text[at])
+    if byte == '.' and is_ending(before) { found = true }
+  }
+
+  found
+}
+
+fn is_ending(byte: u8) -> Bool { byte is '.' | '?' | '!' }
 
 // Whether the bytes on each side of this offset are stops that were written in a row.
 fn is_inside_ellipsis(text: Str, seams: [Size], at: Int) -> Bool {
