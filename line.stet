@@ -8,15 +8,13 @@ pub type Values = Map<Text, Text>
 
 // Writes the parts that are present, with one separator between each and the next.
 pub fn write_row(edit line: Draft, row: [Part], values: Values) {
-  claim line.text.bytes
-    == old line.text.bytes + rules.text_of(rules.row_pieces(row, row.size, values))
+  claim line.continues(old line, rules.row_pieces(row, row.size, values))
 
   var previous: Int? = none
   for at, part in row {
     invariant (previous else -1) == rules.last_present(row, at, values)
     invariant previous is none or previous != -1
-    invariant line.text.bytes
-      == old line.text.bytes + rules.text_of(rules.row_pieces(row, at, values))
+    invariant line.continues(old line, rules.row_pieces(row, at, values))
 
     if not is_present(part.content, values) { continue }
     if previous is some(before) {
@@ -31,8 +29,7 @@ pub fn write_row(edit line: Draft, row: [Part], values: Values) {
 }
 
 fn write_content(edit line: Draft, content: Content, values: Values) {
-  claim line.text.bytes
-    == old line.text.bytes + rules.text_of(rules.content_pieces(content, values))
+  claim line.continues(old line, rules.content_pieces(content, values))
 
   match content {
     :fixed(words) => line.add_wording(words)
@@ -46,7 +43,7 @@ fn write_content(edit line: Draft, content: Content, values: Values) {
 }
 
 fn write_choice(edit line: Draft, group: Group, values: Values) {
-  claim line.text.bytes == old line.text.bytes + rules.text_of(rules.choice_pieces(group, values))
+  claim line.continues(old line, rules.choice_pieces(group, values))
 
   for choice in group.choices {
     if is_usable(choice, values) { return write_row(edit line, choice.row, values) }

@@ -547,9 +547,12 @@ fn is_closed_to_fallbacks(group: Group) -> Bool {
 fn fixed_text(row: [Part]) -> Wording {
   proved require is_all_fixed(row)
   claim result.text.bytes == joined(row)
+  claim row.size == 0 or not result.text.is_blank()
 
   var wording = Wording()
-  for part in row {
+  for at, part in row {
+    invariant at == 0 or not wording.text.is_blank()
+
     :fixed(words) = part.content else panic("the row has only fixed text")
     if not part.separator.text.is_empty() { wording.add_separator(part.separator.text) }
     wording.append(words)
