@@ -1,6 +1,7 @@
 // The things that must never happen to a line. `Template.fill` is proved to print exactly the
-// pieces that `row_pieces` lists, or none if the template lacks a field that it needs. These laws
-// are about those pieces, for any template and any values.
+// pieces that `row_pieces` lists, or none if the template lacks a field that it needs, and then to
+// leave out the stops that `finished_text` does. These laws are about those two steps, for any
+// template and any values.
 
 import ./grammar { are_partners }
 import ./parts { Content, Group, Part }
@@ -8,7 +9,8 @@ import ./rules {
   Piece, choice_pieces, content_pieces, gap_pieces, given, holds_back, lacking_from, lacking_in,
   lacking_in_row, line_pieces, line_places, names_in, with_new_names, written_names, last_present,
   needs_met, part_pieces, places_from, places_in, places_in_row, present, row_pieces, usable,
-  winner,
+  winner, bytes_of, finished_text, is_doubled, kept, lone_stops_of, no_stops, nothing_doubled,
+  text_of,
 }
 
 // No separator, label or bracket is left dangling: nothing that leads up to something is followed
@@ -418,4 +420,94 @@ proof fn choices_are_accounted_for(
       choices_are_accounted_for(group, at + 1, name, printed, listed, values)
     }
   }
+}
+
+// Whether the shorter line is the longer one, but for some full stops that came straight after a
+// `.`, `?` or `!`.
+spec fn lacks_only_doubled_stops(shorter: [u8], longer: [u8]) -> Bool {
+  decreases longer.size
+
+  last = longer.last() else return shorter.size == 0
+  before = longer[..longer.size - 1]
+  (shorter.last() == last and lacks_only_doubled_stops(shorter[..shorter.size - 1], before))
+    or (last == '.'
+      and before.last() is some('.' | '?' | '!')
+      and lacks_only_doubled_stops(shorter, before))
+}
+
+// Nothing else is taken out and nothing is added, so a line with no doubled stop is left alone.
+pub proof fn only_doubled_stops_go(pieces: [Piece]) {
+  spec line = text_of(pieces)
+  claim lacks_only_doubled_stops(finished_text(pieces), line)
+  claim if every at in 1..line.size { line[at] != '.' or line[at - 1] is not '.' | '?' | '!' } {
+    finished_text(pieces) == line
+  }
+
+  lone_stops_are_stops(pieces)
+  start_lacks_only_doubled_stops(line, lone_stops_of(pieces), line.size)
+  if every at in 0..line.size { not is_doubled(line, lone_stops_of(pieces), at) } {
+    nothing_doubled(line, lone_stops_of(pieces), 0, line.size)
+  }
+}
+
+spec fn are_stops(line: [u8], lone_stops: [Bool]) -> Bool {
+  lone_stops.size == line.size and every at in 0..line.size {
+    if lone_stops[at] { line[at] == '.' }
+  }
+}
+
+proof fn lone_stops_are_stops(pieces: [Piece]) {
+  claim are_stops(text_of(pieces), lone_stops_of(pieces))
+
+  if pieces.size > 0 { lone_stops_are_stops(pieces[..pieces.size - 1]) }
+}
+
+proof fn start_lacks_only_doubled_stops(line: [u8], lone_stops: [Bool], end: Int) {
+  require are_stops(line, lone_stops) and 0 <= end <= line.size
+  claim lacks_only_doubled_stops(kept(line, lone_stops, 0, end), line[..end])
+
+  if end > 0 { start_lacks_only_doubled_stops(line, lone_stops, end - 1) }
+}
+
+// A value or a bracket comes through whole, between what's kept of the text on each side of it.
+pub proof fn values_and_brackets_lose_nothing(pieces: [Piece], at: Int) {
+  require 0 <= at < pieces.size and pieces[at] is :value(_) | :opening(_) | :closing(_)
+
+  spec line = text_of(pieces)
+  spec lone_stops = lone_stops_of(pieces)
+  spec start = text_of(pieces[..at]).size
+  spec end = start + bytes_of(pieces[at]).size
+  claim finished_text(pieces)
+    == kept(line, lone_stops, 0, start)
+      + bytes_of(pieces[at])
+      + kept(line, lone_stops, end, line.size)
+
+  prove pieces == pieces[..at] + [pieces[at]] + pieces[at + 1..]
+  lone_stops_are_stops(pieces[..at])
+  prove line == text_of(pieces[..at]) + bytes_of(pieces[at]) + text_of(pieces[at + 1..])
+  prove lone_stops
+    == lone_stops_of(pieces[..at])
+      + no_stops(bytes_of(pieces[at]))
+      + lone_stops_of(pieces[at + 1..])
+  nothing_doubled(line, lone_stops, start, end)
+  kept_in_two_halves(line, lone_stops, end, line.size)
+}
+
+proof fn kept_in_two_halves(line: [u8], lone_stops: [Bool], cut: Int, end: Int) {
+  require 0 <= cut <= end <= line.size
+  claim kept(line, lone_stops, 0, end)
+    == kept(line, lone_stops, 0, cut) + kept(line, lone_stops, cut, end)
+
+  if cut < end { kept_in_two_halves(line, lone_stops, cut, end - 1) }
+}
+
+// However many stops go in a row, a sentence that ended with a `.`, `?` or `!` still does.
+pub proof fn no_sentence_loses_its_end(pieces: [Piece], end: Int) {
+  spec line = text_of(pieces)
+
+  require 0 < end <= line.size and line[end - 1] is '.' | '?' | '!'
+
+  claim kept(line, lone_stops_of(pieces), 0, end).last() is some('.' | '?' | '!')
+
+  if is_doubled(line, lone_stops_of(pieces), end - 1) { no_sentence_loses_its_end(pieces, end - 1) }
 }

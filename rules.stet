@@ -36,6 +36,14 @@ pub spec fn kept(line: [u8], lone_stops: [Bool], start: Int, end: Int) -> [u8] {
   if is_doubled(line, lone_stops, end - 1) { before } else { before + [line[end - 1]] }
 }
 
+pub proof fn nothing_doubled(line: [u8], lone_stops: [Bool], start: Int, end: Int) {
+  require 0 <= start <= end <= line.size
+  require every at in start..end { not is_doubled(line, lone_stops, at) }
+  claim kept(line, lone_stops, 0, end) == kept(line, lone_stops, 0, start) + line[start..end]
+
+  if start < end { nothing_doubled(line, lone_stops, start, end - 1) }
+}
+
 pub spec fn is_doubled(line: [u8], lone_stops: [Bool], at: Int) -> Bool {
   lone_stops.get(at) == true and has_ending_at(line, at - 1) and not has_word_at(line, at + 1)
 }

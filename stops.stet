@@ -2,7 +2,7 @@
 // after it, so the whole line is written first.
 
 import unicode
-import ./rules { has_ending_at, is_doubled, kept }
+import ./rules { has_ending_at, is_doubled, kept, nothing_doubled }
 import ./wording { Wording }
 
 // A line that still has all of its stops. `repeats` has the offset of each lone stop of the
@@ -126,14 +126,6 @@ pub fn Draft.finish(take self) -> Text {
   proof nothing_doubled(@text, @lone_stops, start, @text.size)
   line.add(@text[start..])
   line
-}
-
-proof fn nothing_doubled(line: [u8], lone_stops: [Bool], start: Int, end: Int) {
-  require 0 <= start <= end <= line.size
-  require every at in start..end { not is_doubled(line, lone_stops, at) }
-  claim kept(line, lone_stops, 0, end) == kept(line, lone_stops, 0, start) + line[start..end]
-
-  if start < end { nothing_doubled(line, lone_stops, start, end - 1) }
 }
 
 fn has_word_at(line: Str, at: Size) -> Bool {
