@@ -124,6 +124,26 @@ It lists a missing needed field if both of these are true:
 
 Each name is listed once, in the order of the first place that qualifies. So without her title Ann would lack nothing, since no value would be held back. A record with no values lacks nothing either, even if its line is empty.
 
+## Doubled full stops
+A full stop in your template is left out if it would come straight after a `.`, `?` or `!` in the line. Only the stop goes, and the spaces and other text around it stay. It may be in a separator, a label or plain text, inside a group or outside, and a backslash doesn't keep it. Previews do the same.
+
+| Template | Values | Line |
+|-|-|-|
+| `{author}<. >{title}<. >{journal}.` | `Lee, A.`, `Why?` and `Nature` | `Lee, A. Why? Nature.` |
+| | `Lee`, `Cells` and `Nature` | `Lee. Cells. Nature.` |
+| `Sold to {firm}.` | `Acme Inc.` | `Sold to Acme Inc.` |
+
+There are two exceptions:
+- A stop stays if a letter or a digit, in any script, comes straight after it in the line. So `{title}.pdf` gives `Why?.pdf`.
+- Two or more stops that you wrote in a row, within one label, separator or piece of plain text, are an ellipsis, and all of them stay. So `{title}...` gives `Why?...`.
+
+Each stop is judged by its neighbors before any is left out. The rule has these limits:
+- Only `.` is ever left out, so `{title}?` gives `Why??`.
+- It only goes after those three characters. After a space, a quotation mark, a closing bracket, `…` or `。`, it stays, so `“{title}”.` gives `“Why?”.`
+- A stop in a value always stays, even at its start, since values come out exactly as given.
+- It has no say in which parts are present or which separator wins. A separator that's only a stop may win and then print nothing.
+- In `preview`, a field begins with `{` and ends with `}`, whatever its value would. So `{name}?<.>{ext}` is shown as `{name}?{ext}`. Use `preview_with` to see what real values give.
+
 ## What's proved
 **Reading.** If `parse` accepts a text, the template is proved to match that text by the grammar in grammar.stet, which accounts for every byte.
 
@@ -135,7 +155,7 @@ Each name is listed once, in the order of the first place that qualifies. So wit
 - No label has an unescaped mark at an outer end that has another part beyond it, even behind unescaped whitespace.
 - No fallback comes after one that would be used with every field missing, so plain text never shuts one out.
 
-**Filling.** For any template and any values, the line is proved to be exactly the pieces that rules.stet lists, and proved.stet has the laws about those pieces.
+**Filling.** For any template and any values, the line is proved to be exactly the pieces that rules.stet lists, without their doubled stops. proved.stet has the laws about those pieces.
 
 - A separator never starts or ends a line, follows another, or touches the inside of a bracket. It always has a value or fixed text on each side, and neither is blank.
 - Between two neighboring parts that are present, exactly one separator is printed. It's the first of the strongest that were written between them. A group counts as one part, so a separator inside it has no say, however strong.
@@ -144,7 +164,14 @@ Each name is listed once, in the order of the first place that qualifies. So wit
 - The values that aren't blank are printed byte for byte, in the order written, and once for each place where their field is written. The only places left out are in a fallback that comes after the one that was used, or in a fallback or a template that lacks a field that it needs.
 - A template that lacks a field that it needs gives an empty line. If a fallback lacks one, its group prints just what it would if that fallback weren't there.
 
-Those are about the template's own separators and brackets. A value, a label or plain text can look like anything.
+Those are about the template's own separators and brackets. A value, a label or plain text can look like anything. A separator, a label or plain text counts as printed there even if a doubled stop was all of it.
+
+**Full stops.**
+
+- The stops that are left out are exactly those that the rule above picks. To tell an ellipsis, that relies on `parse` to record where a separator was written inside a plain-text fallback or brackets with no field, which is only tested.
+- Nothing is taken out of the line but full stops that came straight after a `.`, `?` or `!`, and nothing is added. A line with no such stop is exactly its pieces.
+- No value or bracket loses anything.
+- However many stops go in a row, a `.`, `?` or `!` is left just before them.
 
 **What's lacking.**
 
@@ -162,8 +189,9 @@ All six calls are also proved to end, and never to panic, unless they run out of
 ## What's only tested
 - **That a valid template is accepted.** The proofs would hold for a `parse` that refused too much.
 - Which mistake and which column a refusal gives, and which name a preview refuses.
+- That `parse` records which stops were written in a row, so that `{{year}|n.d.<. >Anon.}` has no ellipsis and `{title}...` has one.
 - That line breaks and nesting more than 64 deep are refused, and that 64 levels fit on the stack.
 
-The tests compare generated templates with plain models, and type a mark at every position in them. They also bring every two kinds of separator together, try about 64,000 characters in a name, a label, a separator and an escape, and try every template of up to five tokens.
+The tests compare generated templates with plain models, and type a mark at every position in them. They also bring every two kinds of separator together, try about 64,000 characters in a name, a label, a separator and an escape, and try every template of up to five tokens. For full stops, they try every four tokens as a template, as a fallback and in brackets.
 
 That a fixed part isn't blank is also checked at run time, as each template is read.

@@ -5,8 +5,8 @@ import unicode
 import ./rules { has_ending_at, is_doubled, kept, nothing_doubled }
 import ./wording { Wording }
 
-// A line that still has all of its stops. `repeats` has the offset of each lone stop of the
-// template's that comes straight after a `.`, `?` or `!`.
+// A line that still has all of its stops. A lone stop is one of the template's that isn't in an
+// ellipsis, and `repeats` has the offset of each that comes straight after a `.`, `?` or `!`.
 pub type Draft {
   pub readonly text: Text,
   pub readonly lone_stops: ProofOnly<List<Bool>>,
@@ -72,8 +72,8 @@ fn Draft.add_own_text(edit self, text: Str, seams: [Size]) {
   }
 }
 
-// Most text has none, and this loop is many times faster than the one that lists them, since it
-// has no exit and so can take several bytes at once.
+// Most text has no repeat, and this loop is many times faster than the one that lists them, since
+// it has no exit and so can take several bytes at once.
 fn may_have_repeat(text: [u8]) -> Bool {
   claim result or every at in 0..text.size {
     text[at] != '.' or (at > 0 and not has_ending_at(text, at - 1))
@@ -101,6 +101,7 @@ fn is_inside_ellipsis(text: Str, seams: [Size], at: Int) -> Bool {
     and seams.get(seams.partition_point(seam => seam < at)) != at
 }
 
+// Returns the line without its repeats, apart from those that a letter or a digit follows.
 pub fn Draft.finish(take self) -> Text {
   claim result.bytes == kept(old @text, old @lone_stops, 0, old @text.size)
 

@@ -106,3 +106,15 @@ test "the example of what's lacking" {
   expect greeting.fill(ann) == "Dear Ann,"
   expect greeting.lacking(ann).join(", ") == "last"
 }
+
+// stops.tests has the other examples of doubled full stops.
+test "a preview's stand-in isn't a letter, so it doesn't keep a stop" {
+  file = lacuna.parse(`{name}?<.>{ext}`)
+  values = Map<Text, Text>.of_pairs([("name", "Why"), ("ext", "pdf")])
+
+  expect file.preview() == `{name}?{ext}`
+  expect file.preview_with(values, without: []) == "Why?.pdf"
+}
+
+expect lacuna.parse(`Sold to {firm}.`).fill(Map.of_pairs([("firm", "Acme Inc.")]))
+  == "Sold to Acme Inc."
