@@ -475,6 +475,8 @@ fn Parser.read_group(edit self, closer: Char, follows_part: Bool) -> Group {
   loop {
     invariant left <= @at() and @next_char() != ' ' and group.brackets is none
     invariant if @refused_mark is none { old @refused_mark is none }
+
+    // This is why only the last choice has to be asked whether it shuts the next one out.
     invariant every at in 1..group.choices.size { not usable(group.choices[at - 1], Map()) }
     invariant every around: Neighbors {
       if not is_closed_to_fallbacks(group)
@@ -550,9 +552,7 @@ fn fixed_text(row: [Part]) -> Wording {
   claim row.size == 0 or not result.text.is_blank()
 
   var wording = Wording()
-  for at, part in row {
-    invariant at == 0 or not wording.text.is_blank()
-
+  for part in row {
     :fixed(words) = part.content else panic("the row has only fixed text")
     if not part.separator.text.is_empty() { wording.add_separator(part.separator.text) }
     wording.append(words)

@@ -9,8 +9,7 @@ import ./rules {
   Piece, choice_pieces, content_pieces, gap_pieces, given, holds_back, lacking_from, lacking_in,
   lacking_in_row, line_pieces, line_places, names_in, with_new_names, written_names, last_present,
   needs_met, part_pieces, places_from, places_in, places_in_row, present, row_pieces, usable,
-  winner, bytes_of, finished_text, is_doubled, kept, lone_stops_of, no_stops, nothing_doubled,
-  text_of,
+  winner, bytes_of, finished_text, is_doubled, kept, lone_stops_of, nothing_doubled, text_of,
 }
 
 // No separator, label or bracket is left dangling: nothing that leads up to something is followed
@@ -139,7 +138,6 @@ proof fn row_closes_its_own(before: [Piece], row: [Part], count: Int, values: Ma
     earlier = before + row_pieces(row, count - 1, values)
     separated = earlier + gap_pieces(row, count - 1, values)
     labeled = separated + [Piece.label(part.label)]
-    prove still_open(separated) == still_open(earlier)
     content_closes_its_own(labeled, part.content, values)
   }
 }
@@ -484,11 +482,6 @@ pub proof fn values_and_brackets_lose_nothing(pieces: [Piece], at: Int) {
 
   prove pieces == pieces[..at] + [pieces[at]] + pieces[at + 1..]
   lone_stops_are_stops(pieces[..at])
-  prove line == text_of(pieces[..at]) + bytes_of(pieces[at]) + text_of(pieces[at + 1..])
-  prove lone_stops
-    == lone_stops_of(pieces[..at])
-      + no_stops(bytes_of(pieces[at]))
-      + lone_stops_of(pieces[at + 1..])
   nothing_doubled(line, lone_stops, start, end)
   kept_in_two_halves(line, lone_stops, end, line.size)
 }
