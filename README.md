@@ -145,38 +145,40 @@ Each stop is judged by its neighbors before any is left out. The rule has these 
 - In `preview`, a field begins with `{` and ends with `}`, whatever its value would. So `{name}?<.>{ext}` is shown as `{name}?{ext}`. Use `preview_with` to see what real values give.
 
 ## What's proved
-**Reading.** If `parse` accepts a text, the template is proved to match that text by the grammar in grammar.stet, which accounts for every byte.
+**Reading.** These hold for every template that `parse` accepts. The full grammar is in grammar.stet.
 
 - Every field and all of the text is kept, in order, and nothing is added. All that's left out is the syntax, the spaces that are said above to be ignored, ASCII whitespace around a name, and a template of nothing but whitespace.
 - A field is needed exactly when a `!` follows its name, and no name ends in `!`.
 - Text just before or after a field or a group is that one's label. Text with none beside it is a part of its own, and text that touches two of them is only ever a separator.
 - Each separator has the text and the strength that it was written with. The text of one in `< >` includes all the unescaped whitespace on each side, so none of that is left in a label or another part.
-- Brackets are partners from the list above, and have something in them, even in a label such as `Author(s)`. That leaves out those that are escaped or in a field's name.
-- No label has an unescaped mark at an outer end that has another part beyond it, even behind unescaped whitespace.
+- Every bracket is paired with its own kind and has something in it, even in a label such as `Author(s)`. Those that are escaped or in a field's name don't count.
+- No label has an unescaped mark at its outer end with another part beyond it, even behind unescaped whitespace. Plain text isn't a label, so it may have one.
 - No fallback comes after one that would be used with every field missing, so plain text never shuts one out.
 
-**Filling.** For any template and any values, the line is proved to be exactly the pieces that rules.stet lists, without their doubled stops. proved.stet has the laws about those pieces.
+**Filling.** These hold for any template and any values. The exact line is defined in rules.stet, and the laws about it are in proved.stet.
 
-- A separator never starts or ends a line, follows another, or touches the inside of a bracket. It always has a value or fixed text on each side, and neither is blank.
+- A separator never starts or ends a line, follows another, or touches the inside of a bracket. It always has a value or plain text on each side, and neither is blank.
 - Between two neighboring parts that are present, exactly one separator is printed. It's the first of the strongest that were written between them. A group counts as one part, so a separator inside it has no say, however strong.
-- Brackets always have a value or fixed text in them that isn't blank. Each is closed by its own kind, the inner ones first, and none is closed before it's opened.
+- Brackets always have a value or plain text in them that isn't blank. Each is closed by its own kind, the inner ones first, and none is closed before it's opened.
 - A label is printed exactly when its field or group is.
 - The values that aren't blank are printed byte for byte, in the order written, and once for each place where their field is written. The only places left out are in a fallback that comes after the one that was used, or in a fallback or a template that lacks a field that it needs.
 - A template that lacks a field that it needs gives an empty line. If a fallback lacks one, its group prints just what it would if that fallback weren't there.
 
-Those are about the template's own separators and brackets. A value, a label or plain text can look like anything. A separator, a label or plain text counts as printed there even if a doubled stop was all of it.
+Those rules have two limits:
+- They don't cover a comma or a bracket that's inside a value, a label or plain text. So `{name}{{title}|, staff}` gives `, staff` with no values.
+- They describe the line before its doubled stops are left out. A separator, a label or plain text that's only a stop may then vanish, so `{a}<!>{{b}|.}` gives `A!` without `b`.
 
 **Full stops.**
 
-- The stops that are left out are exactly those that the rule above picks. To tell an ellipsis, that relies on `parse` to record where a separator was written inside a plain-text fallback or brackets with no field, which is only tested.
-- Nothing is taken out of the line but full stops that came straight after a `.`, `?` or `!`, and nothing is added. A line with no such stop is exactly its pieces.
+- A stop in your template is left out exactly when it comes straight after a `.`, `?` or `!`, has no letter or digit straight after it, and isn't in an ellipsis. Telling which stops in a label or plain text are an ellipsis is only tested.
+- Nothing is taken out of the line but full stops that came straight after a `.`, `?` or `!`, and nothing is added. A line with no such stop loses nothing.
 - No value or bracket loses anything.
 - However many stops go in a row, a `.`, `?` or `!` is left just before them.
 
 **What's lacking.**
 
-- `lacking` lists exactly the fields that the two rules above pick, once each, in the order of the first place that qualifies.
-- If a value isn't printed, each of its field's places is after a fallback that was used instead, or in a fallback or a template that needs a field which `lacking` lists.
+- `lacking` lists exactly the fields that meet the two conditions under "Needed fields", once each, in the order of the first place that qualifies.
+- If a value of one of the template's fields isn't blank and isn't printed, then wherever that field is written, either an earlier fallback was used instead, or a field that `lacking` lists held it back.
 
 **Previews and fields.**
 
@@ -184,14 +186,14 @@ Those are about the template's own separators and brackets. A value, a label or 
 - `preview_with` gives the same line as `fill` does when those values are removed. So does `preview`, with `{name}` as each field's value.
 - A preview fails exactly when you leave out a name that's in neither the template nor the values.
 
-All six calls are also proved to end, and never to panic, unless they run out of memory or stack. The other proofs are about the calls that return.
+All six calls are also proved to end, and never to panic, unless they run out of memory or stack.
 
 ## What's only tested
 - **That a valid template is accepted.** The proofs would hold for a `parse` that refused too much.
 - Which mistake and which column a refusal gives, and which name a preview refuses.
-- That `parse` records which stops were written in a row, so that `{{year}|n.d.<. >Anon.}` has no ellipsis and `{title}...` has one.
+- Which stops in a label or plain text are an ellipsis: that `{title}...` keeps all three, and that `{{year}|n.d.<. >Anon.}` gives `n.d. Anon.`
 - That line breaks and nesting more than 64 deep are refused, and that 64 levels fit on the stack.
 
 The tests compare generated templates with plain models, and type a mark at every position in them. They also bring every two kinds of separator together, try about 64,000 characters in a name, a label, a separator and an escape, and try every template of up to five tokens. For full stops, they try every four tokens as a template, as a fallback and in brackets.
 
-That a fixed part isn't blank is also checked at run time, as each template is read.
+That plain text isn't blank is also checked at run time, as each template is read.
