@@ -21,3 +21,31 @@ Each of these follows a ticket, README.md or NOTES.md, but could hurt a user. Th
 7. **A separator can end a line.** `{a}<!>{{b}|.}` gives `A!` without `b`. That's the open question in NOTES.md.
 
 I also tried the limits that the owner has already decided, and they're as README.md gives them: a group's separators, an escaped space before a mark, other marks and pairs, and a value of only a direction mark.
+
+## 2027-01-08, at f1bd22c
+**One small bug, in an error's advice.** I found no wrong line, and no template that's wrongly accepted or refused.
+
+### The bug
+**One `}` too many inside brackets is blamed on the bracket.**
+- **Input:** `parse` of `{name} ({title}})`.
+- **Right answer:** `unopened` at column 16, "this closes nothing". No brace is open there, and the `(` is closed at column 17. NOTES.md says that the mistake reported is the first that reading is sure of. `{name} {title}}` and `{name} ({title}])` both get that answer, at the stray character.
+- **What it did:** `unclosed` at column 8, "this is never closed, so close it or put \ before it". That's untrue, and both ways of following it are refused too: `{name} ({title})})` and `{name} \({title}})`.
+
+### What I tried
+I looked where the last review didn't.
+- **Mistakes and columns,** on 1.5 million templates: 400,000 random ones with up to three typing mistakes and characters of one to four bytes, and every template of up to six of ten tokens. A checker listed all of each one's mistakes, and the reported one was always among them. I wrote it after reading the parser, and it blames unpaired brackets in the same way, so I tried those by hand, which found the bug.
+- **Each ticket's promise to leave the rest as it was.** I built the package as it stood before each of the six tickets, and compared the versions on those templates, with eight sets of values. I saw no change that a ticket rules out.
+- **Callers,** in a project that added the package: a template built as a constant, 2,000 tasks that share one nested 64 deep and parse their own, `fields()` passed as `without`, and a preview used as a value. `stet release` passes too.
+- **Time and memory** on twelve large shapes of up to 3.6 MB, six of them refused. Each refusal took under half a second, and nothing needed 250 MB. The slowest was again 400,000 missing fields 63 deep, at 16 s for a parse and eight fills.
+- About a hundred templates such as people write: addresses, URLs, prices, and right-to-left text.
+
+I didn't try a JavaScript build, so 64 levels on a browser's stack are still untried.
+
+### For the owner to decide
+The last review's seven points are still open. These follow README.md too, but could hurt a user. The likeliest come first.
+
+1. **A minus sign can move to another number.** `{item}, -{discount}, {total}` gives `Tea, -12` for a total of 12 with no discount, and `3, 12` for a discount of 3 with no item. The whole of `, -` is one separator. `{item}, {-{discount}}, {total}` is refused because the mark might be a sign, but this plainer form isn't. `{\-{discount}}` works. A run of marks with a space in it that ends touching a field could be refused.
+2. **A `|` in brackets silently drops a value.** `{name} ({phone} | {email})` gives `Ann (555)` with all three, and lacks nothing, since it's read as a fallback. Outside brackets, the same `|` is refused with the advice to write `<|>`. README.md could warn of it.
+3. **A direction mark defeats the rules about dangling marks.** With `→` for U+200F, `{a}{→, {b}}` is accepted, and gives `→, B` without `a`. `{a}<, >{b}<, >→` gives `A, →` without `b`, since the invisible mark is a part of its own. Right-to-left text often has these. README.md only mentions them in values.
+4. **Names that look the same may not match.** `{prénom} {nom}` gives `Lee` if the key's `é` is an `e` and a combining accent, and the template's is one character. The value is ignored as one that wasn't asked for.
+5. **A value's trailing space brings a doubled stop back.** `{a} <at> {b}.` gives `A at Inc. .` for `Inc. `, as a spreadsheet's cell may have it. Callers have to trim their values, and README.md could say so.
