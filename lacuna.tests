@@ -365,3 +365,25 @@ test "a mark is just text at a label's inner end, or in a plain fallback" {
   expect filled(`{name}, {Tel: {phone}}`, "phone") == "Tel: PHONE"
   expect filled(`{name}, {{score}|-}`, "name") == "NAME, -"
 }
+
+test "a separator is refused if its last marks could be a sign" {
+  expect mistake_in(`{item}, -{discount}, {total}`)?.1 == 9
+  expect mistake_in(`{cmd} --{flag} {file}`)?.1 == 7
+  expect mistake_in(`{a} /({b})`)?.1 == 5
+  expect mistake_in(`{a} ({b} - –{c})`)?.1 == 12
+  expect mistake_in(`{a} — ·{{b}|{c}}`)?.1 == 7
+}
+
+test "an escaped sign in a group stays with its number" {
+  receipt = `{item}, {\-{discount}}, {total}`
+  expect filled(receipt, "item total") == "ITEM, TOTAL"
+  expect filled(receipt, "discount total") == "-DISCOUNT, TOTAL"
+}
+
+test "a mark can touch a field in < >, in a separator with no space, or in a label" {
+  expect filled(`{a} <->{b}`, "a b") == "A -B"
+  expect filled(`{a} - {b}`, "a b") == "A - B"
+  expect filled(`{a}://{b}`, "a b") == "A://B"
+  expect filled(`{a},-{b}`, "a b") == "A,-B"
+  expect filled(`Total: -{a}`, "a") == "Total: -A"
+}
