@@ -397,7 +397,8 @@ pub spec fn is_angled_separator(source: [u8], start: Int, end: Int, separator: S
   }
 }
 
-// Any other separator has only spaces and unescaped marks, and is printed as it's written.
+// Any other separator has only spaces and unescaped marks, and is printed as it's written. None of
+// its marks is set apart from the part before it while touching the part after it, as a sign is.
 pub spec fn is_bare_separator(source: [u8], start: Int, end: Int, separator: Separator) -> Bool {
   opaque
 
@@ -405,6 +406,7 @@ pub spec fn is_bare_separator(source: [u8], start: Int, end: Int, separator: Sep
   0 <= start <= end <= source.size
     and text.bytes == source[start..end]
     and (every c in text.chars { c == ' ' or is_mark(c) })
+    and (every at in start..end { source[at] != ' ' or source[end - 1] == ' ' })
     and separator.strength
       == if text.size == 0 { -1 } else if every c in text.chars { c == ' ' } { 0 } else { 1 }
 }

@@ -377,6 +377,33 @@ test "wherever a mark is typed, if it can join two parts it's never printed with
   }
 }
 
+// This too looks only at the lines. Field e is typed with its sign, just before each { or bracket
+// and just after each } or bracket, and only that sign is a ·.
+test "wherever a sign is typed after a space, it's printed with its own field and no other" (
+  row: Row,
+  lead: List<BareMark>,
+) {
+  set_time_limit(120s)
+
+  source = source_of(row).replace("·", "•")
+  signed = lead.map(mark => bare_marks[mark]).join(" ").replace("·", "•") + ` ·{e}`
+  for at in 0..=source.size {
+    if source.get(at) is not some('{' | '(' | '[')
+        and source.get(at - 1) is not some('}' | ')' | ']') {
+      continue
+    }
+
+    marked = source[..at] + signed + source[at..]
+    template = lacuna.parse(marked) catch _ { continue }
+    for mask in 0..32 {
+      var values = values_for(mask)
+      if mask >= 16 { values["e"] = "€" }
+      line = template.fill(values)
+      expect (marked, line) == (marked, line.replace("·", "").replace("€", "·€"))
+    }
+  }
+}
+
 // Every short string of these is tried, which covers templates that nobody would think to write.
 const tokens = [`{a}`, `{b}`, `{`, `}`, "(", ")", "|", "<;>", ",", " ", "x", `\`]
 
