@@ -17,6 +17,7 @@
 11. Nothing of a fallback, or of a template, is printed while a field that it needs is missing. The need reaches no further out than the nearest group or brackets.
 12. Nothing but a doubled full stop is ever taken out of a line, and nothing is added. That's a stop of the template's that comes straight after a `.`, `?` or `!`, has no letter or digit straight after it, and isn't in an ellipsis. Each is judged by its neighbors before any is left out.
 13. A line with no full stop straight after a `.`, `?` or `!` loses nothing.
+14. Outside `< >`, a mark that I wrote after a space and touching one field is never printed in front of another instead.
 
 ## Other rules
 - A doubled stop is left out last, so the separator, label or plain text that had it still counts as printed in the rules above, even if the stop was all of it.
@@ -31,4 +32,4 @@
 - Of several marks in a row, only the one at a label's outer end is refused, so escaping that one keeps them all.
 - An empty fallback is refused.
 - A plain-text fallback counts as present, so it keeps the labels, brackets and groups around it, as far out as a fallback or a template that lacks a needed field.
-- The mistake that's reported is the first that reading is sure of, and a line break comes before any other. Nothing after a mistake is read. A part is read to its end before the text that leads up to it is judged, apart from its marks, and a fallback is read to its end before it's refused. A column counts characters from 1.
+- The mistake that's reported is the first that reading is sure of, and a line break comes before any other. Nothing after a mistake is read. A part is read to its end before the text that leads up to it is judged, apart from the mark at a label's outer end, and a fallback is read to its end before it's refused. A column counts characters from 1.

@@ -61,6 +61,8 @@ A separator in `< >` takes unescaped whitespace of any kind, such as a tab or a 
 | 1 | Any of `, ; : / - – — · •` between two fields or groups, or any text in `< >` |
 | 2, 3, … | Any text in `<< >>`, `<<< >>>`, … |
 
+**A mark that could be a sign** is refused. That's a separator without `< >` that holds a space and ends in a mark, which then touches the next field, group or brackets, as in `{item}, -{discount}, {total}`. The error gives the column of the first mark after the last space. Write `{item}, {\-{discount}}, {total}` to keep the sign with its field, or put the whole separator in `< >`. The rule has a limit: marks with no space, as in `{a}://{b}` or `{a},-{b}`, are one separator. So `{a},-{b},{c}` gives `A,-C` without `b`.
+
 **Labels** are any other text before or after a field or a group, and come and go with just that one. So in `"{first} {last}"` each quotation mark belongs to one name, and `"{{first} {last}}"` keeps the pair together. Text with only separators in `< >` beside it, as in `Contact<: >{name}`, is a part of its own, which is always present.
 
 Text that could belong to either of two fields, as in `{weight} kg {height}`, is refused. Write `{{weight} kg} {height}`. The same goes for a label next to a bare comma: write `{name}, {Tel. {phone}}` or `{name}<, >Tel. {phone}`.
@@ -151,6 +153,7 @@ Each stop is judged by its neighbors before any is left out. The rule has these 
 - A field is needed exactly when a `!` follows its name, and no name ends in `!`.
 - Text just before or after a field or a group is that one's label. Text with none beside it is a part of its own, and text that touches two of them is only ever a separator.
 - Each separator has the text and the strength that it was written with. The text of one in `< >` includes all the unescaped whitespace on each side, so none of that is left in a label or another part.
+- A separator without `< >` that holds a space never ends in a mark.
 - Every bracket is paired with its own kind and has something in it, even in a label such as `Author(s)`. Those that are escaped or in a field's name don't count.
 - No label has an unescaped mark at its outer end with another part beyond it, even behind unescaped whitespace. Plain text isn't a label, so it may have one.
 - No fallback comes after one that would be used with every field missing, so plain text never shuts one out.

@@ -367,11 +367,24 @@ test "a mark is just text at a label's inner end, or in a plain fallback" {
 }
 
 test "a separator is refused if its last marks could be a sign" {
-  expect mistake_in(`{item}, -{discount}, {total}`)?.1 == 9
-  expect mistake_in(`{cmd} --{flag} {file}`)?.1 == 7
-  expect mistake_in(`{a} /({b})`)?.1 == 5
-  expect mistake_in(`{a} ({b} - –{c})`)?.1 == 12
-  expect mistake_in(`{a} — ·{{b}|{c}}`)?.1 == 7
+  expect mistake_in(`{item}, -{discount}, {total}`) == (:ambiguous_sign, 9)
+  expect mistake_in(`{cmd} --{flag} {file}`) == (:ambiguous_sign, 7)
+  expect mistake_in(`{a} /({b})`) == (:ambiguous_sign, 5)
+  expect mistake_in(`{a} ({b} - –{c})`) == (:ambiguous_sign, 12)
+  expect mistake_in(`{a} — ·{{b}|{c}}`) == (:ambiguous_sign, 7)
+}
+
+test "a refused sign comes with both ways to mend it" {
+  error = TemplateError { mistake: :ambiguous_sign, column: 9 }
+  expect "{error}".contains("< >") and "{error}".contains(`{\-{discount}}`)
+  expect filled(`{item}<, ->{discount}`, "item discount") == "ITEM, -DISCOUNT"
+}
+
+test "a sign takes its turn among a template's other mistakes" {
+  expect mistake_in(`{a} x -{b}`) == (:ambiguous_text, 4)
+  expect mistake_in(`{a} -{b|c}`) == (:bad_name, 6)
+  expect mistake_in(`{a} -{, {b}}`) == (:ambiguous_sign, 5)
+  expect mistake_in(`{a}{, {b}} -{c}`) == (:ambiguous_mark, 5)
 }
 
 test "an escaped sign in a group stays with its number" {

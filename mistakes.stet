@@ -23,4 +23,5 @@ pub table Mistake  | advice: Str {
   unreachable      | `this fallback would never be used, since the one before it always has text to print`
   too_deep         | `groups and brackets can only be nested 64 deep`
   ambiguous_mark   | `move the mark between the parts, or put \ before it to keep it with its field`
+  ambiguous_sign   | `this mark could be a sign, so put the whole separator in < >, or keep the mark with its field as in {\-{discount}}`
 }

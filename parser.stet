@@ -282,12 +282,16 @@ fn Parser.bare_separator(self, start: Size, end: Size) -> Separator {
 
   text = @source[start..end]
   if text.is_empty() { return no_separator }
-  if text.chars.all(c => c == ' ') { return Separator { text, strength: 0 } }
-  if text.chars.all(c => c == ' ' or is_separating_mark(c)) {
-    return Separator { text, strength: 1 }
+  if not text.chars.all(c => c == ' ' or is_separating_mark(c)) {
+    fail @error(:ambiguous_text, start)
   }
 
-  fail @error(:ambiguous_text, start)
+  // The - in {a}, -{b}, {c} may be b's sign, and as a separator it would move to c without b.
+  if text.bytes.find_last(' ') is some(space) and space + 1 < text.size {
+    fail @error(:ambiguous_sign, start + space + 1)
+  }
+
+  Separator { text, strength: if text.chars.all(c => c == ' ') { 0 } else { 1 } }
 }
 
 // Reads a separator in < >, whose strength is the number of those. The whitespace on each side is

@@ -18,7 +18,14 @@ table Angled | written: Str | printed: Str | strength: Int {
   bar        | "<<< | >>>"  | " | "        | 3
 }
 
-type Joint = touching | space | bare(BareMark) | two_bare(BareMark, BareMark) | angled(Angled)
+type Joint =
+  | touching
+  | space
+  | bare(BareMark)
+  | two_bare(BareMark, BareMark)
+  | two_tight(BareMark, BareMark)
+  | angled(Angled)
+
 type Gap { written: Text, printed: Text, strength: Int }
 
 // A bare separator can't stand beside a label or fixed text, so there it's put in < >.
@@ -27,7 +34,8 @@ fn gap_of(joint: Joint, is_beside_text: Bool) -> Gap {
     :touching => ("", -1)
     :space => (" ", 0)
     :bare(mark) => ("{bare_marks[mark]} ", 1)
-    :two_bare(first, second) => (" {bare_marks[first]}{bare_marks[second]}", 1)
+    :two_bare(first, second) => (" {bare_marks[first]}{bare_marks[second]} ", 1)
+    :two_tight(first, second) => ("{bare_marks[first]}{bare_marks[second]}", 1)
     :angled(angled) => return Gap {
       written: angled.written,
       printed: angled.printed,
@@ -235,7 +243,7 @@ test "a template is filled as the model fills it, whichever fields exist" (row: 
 
 // Generated rows are mostly short, so they'd seldom bring a given pair of separators together.
 test "every two kinds of separator meet as in the model, beside every kind of part" {
-  var joints: List<Joint> = [:touching, :space, :two_bare(0, 4)]
+  var joints: List<Joint> = [:touching, :space, :two_bare(0, 4), :two_tight(0, 4)]
   joints.extend(List.filled_by(9, mark => Joint.bare(mark)))
   joints.extend(Angled.all.map(angled => Joint.angled(angled)))
 

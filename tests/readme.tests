@@ -37,6 +37,9 @@ expect lacuna.parse(`{name}, Tel. {phone}`) fails lacuna.TemplateError {
   ..,
 }
 
+// lacuna.tests has the other examples of signs.
+expect filled(`{a},-{b},{c}`, ["a", "c"]) == "A,-C"
+
 test "a mark at the outer end of a label is refused" {
   template = each(`{name}{, {title}}{, {city}}`, `{name}, <at> {firm}`, `{host}{:{port}}`)
   expect lacuna.parse(template) fails lacuna.TemplateError { mistake: :ambiguous_mark, .. }

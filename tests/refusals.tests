@@ -52,6 +52,24 @@ test "every character that has no meaning can be in a name, a label and a separa
   }
 }
 
+// Every run of up to five of these is tried. The dash has three bytes, and counts as one column.
+fn try_every_separator(text: Str, chars_left: Int) {
+  template = "\{a}{text}\{b}"
+  (before, last_marks) = text.cut_last(' ')
+  if last_marks is some(marks) and marks != "" {
+    expect mistake_in(template) == (:ambiguous_sign, before.char_count() + 5)
+  } else {
+    expect filled(template) == "A{text}B"
+  }
+
+  if chars_left == 0 { return }
+  for c in " ,–".chars { try_every_separator("{text}{c}", chars_left - 1) }
+}
+
+test "a bare separator is refused exactly when marks follow its last space" {
+  try_every_separator("", 5)
+}
+
 test "a bracket is closed by its own partner and no other" {
   all = brackets.char_list()
   (left, right) = (each(0..11), each(0..11))
