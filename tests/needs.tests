@@ -93,8 +93,22 @@ test "spaces and tabs on either side of the ! are ignored" {
   expect filled(template, "a") == "A"
 }
 
-test "other whitespace beside the ! is part of the name" {
-  expect lacuna.parse("\{a\u{a0}!} \{b!\u{a0}}").fields() == ["a\u{a0}", "b!\u{a0}"]
+test "so is any other whitespace, there and at the ends of a name" {
+  source = each(`{title} {last_!}`, `{title} {last!_}`, `{_title_} {_last_ !_}`)
+    .replace("_", each("\u{a0}", "\u{202f}", "\u{3000}", "\u{200b}"))
+  expect filled(source, "title last") == "TITLE LAST"
+  expect filled(source, "title") == ""
+  expect lacks(source, "title") == ["last"]
+  expect lacuna.parse(source).fields() == ["title", "last"]
+  expect lacuna.parse(source).preview() == `{title} {last}`
+}
+
+test "whitespace inside a name is kept" {
+  expect lacuna.parse("\{first\u{a0}name}").fields() == ["first\u{a0}name"]
+}
+
+test "whitespace doesn't hide a second !, or make a name" {
+  expect mistake_in(each(`{a!_!}`, `{_!}`).replace("_", "\u{a0}")) == (:bad_name, 1)
 }
 
 test "a name can't end in !, or be blank before one" {
