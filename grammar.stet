@@ -360,20 +360,43 @@ pub spec fn is_aside(source: [u8], start: Int, end: Int, text: [u8]) -> Bool {
   }
 }
 
-// A field is its name in braces, without the ASCII whitespace around it. It's needed if a !
-// follows the name, which can't end in one itself.
+// A field is its name in braces, without the whitespace around it. It's needed if a ! follows the
+// name, which can't end in one itself.
 pub spec fn is_field(source: [u8], start: Int, end: Int, field: Field) -> Bool {
   opaque
 
   if not (0 <= start < end - 1 < source.size) { return false }
-  (name, written) = (field.name, source[start + 1..end - 1].trim())
+  name = field.name.bytes
   source[start] == '{'
     and source[end - 1] == '}'
-    and field.is_needed == (written.last() == '!')
-    and name.bytes == (if field.is_needed { written[..written.size - 1].trim() } else { written })
-    and name.bytes.last() != '!'
+    and name.last() != '!'
     and not is_whitespace(name)
-    and every byte in name.bytes { byte is not '{' | '}' | '<' | '>' | '|' | '\\' }
+    and (every byte in name { byte is not '{' | '}' | '<' | '>' | '|' | '\\' })
+    and any written: Text {
+      is_trimmed(source[start + 1..end - 1], written)
+        and field.is_needed == (written.bytes.last() == '!')
+        and if field.is_needed {
+          is_trimmed(written.bytes[..written.size - 1], name)
+        } else {
+          name == written.bytes
+        }
+    }
+}
+
+// Whether `inner` is what's left of the text without all the whitespace, of any kind, at its ends.
+pub spec fn is_trimmed(text: [u8], inner: [u8]) -> Bool {
+  start = after_whitespace(text, 0)
+  end = start + inner.size
+  0 <= start <= end <= text.size
+    and inner == text[start..end]
+    and after_whitespace(text, end) == text.size
+    and (start == end or ends_visibly(text, end))
+}
+
+pub spec fn ends_visibly(text: [u8], end: Int) -> Bool {
+  any at in 0..end {
+    char_at(text, at) is some(c) and not is_blank_char(Int(c)) and at + c.utf8_size() == end
+  }
 }
 
 // A separator in < > is as strong as the number of those, and prints the whitespace on each side

@@ -110,6 +110,22 @@ test "any whitespace comes and goes with its separator, as far as the first that
   }
 }
 
+test "no whitespace around a name changes which field it is, or whether it's needed" {
+  for code in 0..0x1_0100 {
+    c = Char.of(u32(code)) else continue
+    if not "{c}".is_blank() or line_breaks.chars.has(c) { continue }
+    name = "é{c}文"
+    for before in ["", "{c}", " {c} "] {
+      for after in ["", "{c}", " {c} "] {
+        optional = lacuna.parse("\{a} \{{before}{name}{after}}")
+        needed = lacuna.parse("\{a} \{{before}{name}{after}!{before}}")
+        expect optional.fields() == ["a", name] and needed.fields() == ["a", name]
+        expect optional.preview(without: [name]) == `{a}` and needed.preview(without: [name]) == ""
+      }
+    }
+  }
+}
+
 test "brackets with no field aren't a part, so a mark beside them is kept" {
   expect filled(`{{a},}(x)`) == "A,(x)"
   expect filled(`(x){,{a}}`) == "(x),A"
