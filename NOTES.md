@@ -18,14 +18,15 @@
 12. Nothing but a doubled full stop is ever taken out of a line, and nothing is added. That's a stop of the template's that comes straight after a `.`, `?` or `!`, has no letter or digit straight after it, and isn't in an ellipsis. Each is judged by its neighbors before any is left out.
 13. A line with no full stop straight after a `.`, `?` or `!` loses nothing.
 14. Outside `< >`, a mark that I wrote after a space and touching one field is never printed in front of another instead.
+15. Whitespace around a name never changes which field it is, or whether it's needed.
 
 ## Other rules
 - A doubled stop is left out last, so the separator, label or plain text that had it still counts as printed in the rules above, even if the stop was all of it.
 - Stops with a `<` or a `>` between them aren't an ellipsis, even in a plain-text fallback or in brackets with no field. A backslash between them makes no difference.
 - The letters and digits that keep a stop are Unicode's letters and decimal digits, so `²`, `Ⅷ` and `_` don't.
 - A template with no fields is allowed, and so is an empty one. One of nothing but whitespace is empty, even if that's escaped.
-- Spaces and tabs around a field's name are ignored. Spaces just inside brackets are printed with the brackets.
-- Only spaces and tabs are ignored beside a field's `!`. Other whitespace is part of the name, so with a no-break space after the `!`, the `!` is too, and the field isn't needed.
+- Spaces just inside brackets are printed with the brackets.
+- Whitespace is the same everywhere: Unicode's, and the zero-width U+200B to U+200D, U+2060 and U+FEFF. It's trimmed from the names in a template, but not from the keys of the values or the names that a preview leaves out.
 - Two fields may touch, as in `{a}{b}`. That gap gives way to any separator that it meets.
 - A separator in `< >` needs some text, and a part on each side within its own group. If it lacks a part, the error's column is where the whitespace that it takes starts. Braces and brackets in it have to be escaped.
 - A backslash before anything but punctuation, a symbol or whitespace is refused, so that `\n`, `C:\Users` or `C:\Élèves` never loses its backslash unnoticed.

@@ -49,7 +49,7 @@ In these examples, each field that exists has its name in capitals as its value.
 | A needed field | `{item}, {{amount!} {unit}}` | item, unit | `ITEM` |
 | Escapes | `{name} {\<{email}\>}` | name, email | `NAME <EMAIL>` |
 
-**Fields** are names in braces. A name can hold anything but `{ } < > | \`, and can't end in `!`. Its case matters.
+**Fields** are names in braces. A name can hold anything but `{ } < > | \`, and can't end in `!`. Its case matters. Whitespace of any kind, such as a no-break space, is ignored at both ends of a name, and kept inside it.
 
 **Separators** are printed only between two parts that are both present. When missing parts bring several together, the strongest is printed, and the first wins a tie. The spaces around a separator go with it.
 
@@ -87,10 +87,10 @@ The rule about marks has two limits. An escaped space hides a mark, so `{a}{\ - 
 
 A fallback is refused if an earlier one is plain text, or can be used with every field missing, since it could never be printed. The error gives the column where the first such fallback starts. So `{{a}|x|{b}}` and `{{title} ({year}|n.d.)|{file}}` are refused, but `{{file}|{title} ({year}|n.d.)}` and `{{title!} ({year}|n.d.)|{file}}` are fine. A fallback that only repeats earlier fields, as in `{{a} {b}|{b}}`, is accepted, though it's never used either.
 
-**A backslash** makes the next punctuation mark or space ordinary text, as in `1\) {item}`. Unescaped spaces are ignored at the ends of a template, just inside braces, and around `|`. Only ordinary spaces are ignored, or can be in a separator that has no `< >`. A tab or a no-break space is text, unless it's beside a separator in `< >`. A template can't hold a line break.
+**A backslash** makes the next punctuation mark or space ordinary text, as in `1\) {item}`. Unescaped spaces are ignored at the ends of a template, just inside braces, and around `|`. Only ordinary spaces are ignored, or can be in a separator that has no `< >`. A tab or a no-break space is text, unless it's beside a separator in `< >` or around a name. A template can't hold a line break.
 
 ## Needed fields
-Some values mean nothing without their neighbor. A `!` after a field's name, as in `{last!}`, makes the field *needed* at that place. Spaces and tabs on either side of the `!` are ignored. It's no part of the name, so values, previews and `fields` all use `last`.
+Some values mean nothing without their neighbor. A `!` after a field's name, as in `{last!}`, makes the field *needed* at that place. Whitespace of any kind on either side of the `!` is ignored. It's no part of the name, so values, previews and `fields` all use `last`.
 
 | Template | Fields that exist | Line |
 |-|-|-|
@@ -149,8 +149,8 @@ Each stop is judged by its neighbors before any is left out. The rule has these 
 ## What's proved
 **Reading.** These hold for every template that `parse` accepts. The full grammar is in grammar.stet.
 
-- Every field and all of the text is kept, in order, and nothing is added. All that's left out is the syntax, the spaces that are said above to be ignored, ASCII whitespace around a name, and a template of nothing but whitespace.
-- A field is needed exactly when a `!` follows its name, and no name ends in `!`.
+- Every field and all of the text is kept, in order, and nothing is added. All that's left out is the syntax, the spaces that are said above to be ignored, whitespace around a name or its `!`, and a template of nothing but whitespace.
+- A field is needed exactly when a `!` follows its name, with or without whitespace on either side. No name ends in `!`, or has whitespace at either end.
 - Text just before or after a field or a group is that one's label. Text with none beside it is a part of its own, and text that touches two of them is only ever a separator.
 - Each separator has the text and the strength that it was written with. The text of one in `< >` includes all the unescaped whitespace on each side, so none of that is left in a label or another part.
 - A separator without `< >` that holds a space never ends in a mark.

@@ -4,12 +4,12 @@ import scan { Scanner }
 import unicode
 import ./grammar {
   Neighbors, after_spaces, after_whitespace, are_characters, are_earlier_choices, are_ends,
-  are_fallbacks, are_spaces, char_at, ends_are_partners, ends_without_mark, group_is_aside,
-  has_mark_at, has_whitespace_at, is_all_fixed, is_angled_separator, is_bare_separator, is_blank,
-  is_character, is_closing_bracket, is_content, is_end_of_stretch, is_field, is_group, is_mark,
-  is_row_or_blank, is_run_of_whitespace, is_stretch, is_stretch_so_far, is_template, is_text,
-  is_text_item, joined, needs_escape, one_more_part, one_more_stretch, partner_of,
-  spaces_are_whitespace, starts_separator,
+  are_fallbacks, are_spaces, char_at, ends_are_partners, ends_visibly, ends_without_mark,
+  group_is_aside, has_mark_at, has_whitespace_at, is_all_fixed, is_angled_separator,
+  is_bare_separator, is_blank, is_character, is_closing_bracket, is_content, is_end_of_stretch,
+  is_field, is_group, is_mark, is_row_or_blank, is_run_of_whitespace, is_stretch, is_stretch_so_far,
+  is_template, is_text, is_text_item, is_trimmed, joined, needs_escape, one_more_part,
+  one_more_stretch, partner_of, spaces_are_whitespace, starts_separator,
 }
 import ./line
 import ./mistakes { Mistake, TemplateError }
@@ -379,10 +379,10 @@ fn Parser.read_field(edit self) -> Field {
 
   start = @input.offset()
   _ = @input.eat(`{`)
-  written = @input.eat_until('}').trim()
+  written = trim_whitespace(@input.eat_until('}'))
   _ = @input.eat(`}`)
   is_needed = written.ends_with("!")
-  name = if is_needed { written[..written.size - 1].trim() } else { written }
+  name = if is_needed { trim_whitespace(written[..written.size - 1]) } else { written }
   prove every byte in written.bytes { byte is not '{' | '}' | '\\' }
   prove every byte in name.bytes { byte is not '{' | '}' | '\\' }
   if name.is_blank() or name.ends_with("!") or name.find_in(ascii_set("<>|")) is not none {
@@ -697,6 +697,29 @@ fn is_whitespace(c: Char) -> Bool {
 
   // This is asked of nearly every character, and most are settled without making a text.
   c is not '!'..='~' and "{c}".is_blank()
+}
+
+// Str.trim would leave a no-break space, and unicode.trim a zero-width one.
+fn trim_whitespace(text: Str) -> Str {
+  claim is_trimmed(text, result)
+
+  var parser = Parser { source: text, input: scan.new(text) }
+  _ = parser.eat_whitespace()
+  start = parser.input.offset()
+  var end = start
+  while not parser.input.is_at_end() {
+    invariant parser.source == text and start <= end <= parser.at() and text.is_boundary(end)
+    invariant after_whitespace(text, end) == parser.at()
+      and not has_whitespace_at(text, parser.at())
+    invariant if start == end { end == parser.at() } else { ends_visibly(text, end) }
+    decreases parser.input.remaining()
+
+    _ = parser.eat_char()
+    end = parser.input.offset()
+    _ = parser.eat_whitespace()
+  }
+
+  text[start..end]
 }
 
 fn is_line_break(c: Char) -> Bool { Int(c) is 0x0a..=0x0d | 0x85 | 0x2028 | 0x2029 }
