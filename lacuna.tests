@@ -361,9 +361,8 @@ test "a label keeps a mark that has no other part beyond it" {
   expect filled(`{name} (-{discount})`, "name") == "NAME"
 }
 
-test "a mark is just text at a label's inner end, or in a plain fallback" {
+test "a mark is just text at a label's inner end" {
   expect filled(`{name}, {Tel: {phone}}`, "phone") == "Tel: PHONE"
-  expect filled(`{name}, {{score}|-}`, "name") == "NAME, -"
 }
 
 test "a separator is refused if its last marks could be a sign" {
@@ -399,4 +398,26 @@ test "a mark can touch a field in < >, in a separator with no space, or in a lab
   expect filled(`{a}://{b}`, "a b") == "A://B"
   expect filled(`{a},-{b}`, "a b") == "A,-B"
   expect filled(`Total: -{a}`, "a") == "Total: -A"
+}
+
+test "a mark at either end of plain text is refused where it could join two parts" {
+  expect mistake_in(`{name}{, Tel.<: >{phone}}`) == (:ambiguous_mark, 8)
+  expect mistake_in(`{name}{{title}|, staff}`) == (:ambiguous_mark, 16)
+  expect mistake_in(spaced(`{name}{{title}|⍽, staff}`)) == (:ambiguous_mark, 17)
+  expect mistake_in(`Contact:< >{name}`) == (:ambiguous_mark, 8)
+  expect mistake_in(spaced(`{{title}|staff,⍽}{name}`)) == (:ambiguous_mark, 15)
+  expect mistake_in(`{a}<;>-x-<;>{b}`) == (:ambiguous_mark, 7)
+}
+
+test "plain text keeps a mark that's escaped, or has no other part beyond it" {
+  expect filled(`{name} ({score}|-1)`, "name") == "NAME (-1)"
+  expect filled(`{name}{{title}|\, staff}`, "name") == "NAME, staff"
+  expect filled(`{name}, {Tel.<: >{phone}}`, "name") == "NAME"
+  expect filled(`{{score}|-1}`, "") == "-1"
+}
+
+test "plain text of nothing but marks and whitespace is accepted, escaped or not" {
+  expect filled(`{name}, {{score}|-}`, "name") == "NAME, -"
+  expect filled_spaced(each(`{a} {{b}|-⍽- /} {a}`, `{a} {{b}|\-⍽-\ /} {a}`), "a") == "A -⍽- / A"
+  expect filled(`{a}< >—< >{b}`, "a") == "A —"
 }
