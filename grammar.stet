@@ -49,7 +49,7 @@ pub spec fn is_blank(source: [u8], start: Int, end: Int) -> Bool {
 pub spec fn is_row(source: [u8], start: Int, end: Int, row: [Part], around: Neighbors) -> Bool {
   opaque
 
-  decreases (max(end - start, 0), 5)
+  decreases (max(end - start, 0), 6)
 
   if row.size == 0 { return false }
   if row[0].separator == Separator { text: "", strength: -1 }
@@ -80,7 +80,7 @@ pub spec fn is_stretch(
 ) -> Bool {
   opaque
 
-  decreases (max(end - start, 0), 4)
+  decreases (max(end - start, 0), 5)
 
   if parts.size == 0 or char_at(source, start) == ' ' { return false }
   (first, last) = (parts[0], parts[parts.size - 1])
@@ -88,7 +88,7 @@ pub spec fn is_stretch(
     return parts.size == 1
       and first.label.text == ""
       and first.suffix.text == ""
-      and is_text(source, start, end, words.text)
+      and is_plain_part(source, start, end, words.text, around)
   }
 
   (every at in 1..parts.size {
@@ -195,12 +195,12 @@ pub spec fn are_fallbacks(
 ) -> Bool {
   opaque
 
-  decreases (max(end - start, 0), 8)
+  decreases (max(end - start, 0), 9)
 
   any cut in start..=end {
     if default is some(words) {
       are_earlier_choices(source, start, cut, choices, around)
-        and is_plain_row(source, cut, end, words.text)
+        and is_plain_row(source, cut, end, words.text, around)
     } else {
       choices.size > 0
         and are_earlier_choices(source, start, cut, choices[..choices.size - 1], around)
@@ -220,7 +220,7 @@ pub spec fn are_earlier_choices(
 ) -> Bool {
   opaque
 
-  decreases (max(end - start, 0), 7)
+  decreases (max(end - start, 0), 8)
 
   if choices.size == 0 { return start == end }
   (every choice in choices { not usable(choice, Map()) }) and any cut in start..end {
@@ -244,7 +244,7 @@ pub spec fn is_choice(
   choice: Choice,
   around: Neighbors,
 ) -> Bool {
-  decreases (max(end - start, 0), 6)
+  decreases (max(end - start, 0), 7)
 
   is_row(source, start, end, choice.row, around) and not is_all_fixed(choice.row)
 }
@@ -254,21 +254,52 @@ pub spec fn is_all_fixed(row: [Part]) -> Bool {
 }
 
 // A row with no field is just text, since its separators are always printed.
-pub spec fn is_plain_row(source: [u8], start: Int, end: Int, text: [u8]) -> Bool {
+pub spec fn is_plain_row(
+  source: [u8],
+  start: Int,
+  end: Int,
+  text: [u8],
+  around: Neighbors,
+) -> Bool {
+  opaque
+
+  decreases (max(end - start, 0), 5)
+
+  is_plain_part(source, start, end, text, around) or any left in start..end {
+    any right in left..=end {
+      any before in 0..=text.size {
+        any after in before..=text.size {
+          is_plain_row(source, start, left, text[..before], around.and_after())
+            and prints_separator(source, left, right, text[before..after])
+            and is_plain_part(source, right, end, text[after..], around.and_before())
+        }
+      }
+    }
+  }
+}
+
+// Like a label, plain text has no unescaped mark at an end that faces another part, unless it has
+// nothing but marks and whitespace.
+pub spec fn is_plain_part(
+  source: [u8],
+  start: Int,
+  end: Int,
+  text: [u8],
+  around: Neighbors,
+) -> Bool {
   opaque
 
   decreases (max(end - start, 0), 4)
 
-  is_text(source, start, end, text) or any left in start..end {
-    any right in left..=end {
-      any before in 0..=text.size {
-        any after in before..=text.size {
-          is_plain_row(source, start, left, text[..before])
-            and prints_separator(source, left, right, text[before..after])
-            and is_text(source, right, end, text[after..])
-        }
-      }
-    }
+  is_text(source, start, end, text)
+    and (are_marks_and_whitespace(text)
+      or (not (around.before and starts_with_mark(source, start))
+        and (not around.after or ends_without_mark(source, start, end, text))))
+}
+
+pub spec fn are_marks_and_whitespace(text: [u8]) -> Bool {
+  any words: Text {
+    words.bytes == text and every c in words.chars { is_mark(c) or is_blank_char(Int(c)) }
   }
 }
 
@@ -301,7 +332,7 @@ pub spec fn starts_with_mark(source: [u8], start: Int) -> Bool {
 pub spec fn ends_without_mark(source: [u8], start: Int, end: Int, text: [u8]) -> Bool {
   opaque
 
-  decreases max(end - start, 0)
+  decreases (max(end - start, 0), 3)
 
   start == end or any cut in start..end {
     any size in 0..=text.size {
@@ -353,7 +384,7 @@ pub spec fn is_aside(source: [u8], start: Int, end: Int, text: [u8]) -> Bool {
       opening.size <= after
         and are_partners(opening, closing)
         and text[..opening.size] == opening
-        and is_plain_row(source, left, right, text[opening.size..after])
+        and is_plain_row(source, left, right, text[opening.size..after], alone())
         and not is_whitespace(text[opening.size..after])
         and text[after..] == closing
     }

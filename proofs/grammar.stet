@@ -219,7 +219,7 @@ proof fn fixed_row_is_plain(source: [u8], start: Int, end: Int, row: [Part], aro
   require is_row(source, start, end, row, around), is_all_fixed(row)
   decreases row.size
 
-  claim is_plain_row(source, start, end, joined(row))
+  claim is_plain_row(source, start, end, joined(row), around)
 
   prove every at in 1..row.size {
     every left in start..end {
@@ -227,7 +227,7 @@ proof fn fixed_row_is_plain(source: [u8], start: Int, end: Int, row: [Part], aro
         if is_row(source, start, left, row[..at], around.and_after())
             and is_angled_separator(source, left, right, row[at].separator)
             and is_stretch(source, right, end, row[at..], around.and_before()) {
-          is_plain_row(source, start, end, joined(row))
+          is_plain_row(source, start, end, joined(row), around)
         }
       }
     }
@@ -242,11 +242,12 @@ proof fn fixed_row_is_plain(source: [u8], start: Int, end: Int, row: [Part], aro
       joined(row[..at]),
       row[at].separator,
       words_of(row[at]),
+      around,
     )
   }
 
   prove if row.size == 1 {
-    joined(row) == words_of(row[0]) and is_text(source, start, end, joined(row))
+    joined(row) == words_of(row[0]) and is_plain_part(source, start, end, joined(row), around)
   }
 }
 
@@ -259,13 +260,15 @@ proof fn more_plain_text(
   text: [u8],
   separator: Separator,
   more: [u8],
+  around: Neighbors,
 ) {
   require start <= left <= right <= end, left < end
-  require is_plain_row(source, start, left, text), is_text(source, right, end, more)
+  require is_plain_row(source, start, left, text, around.and_after())
+  require is_plain_part(source, right, end, more, around.and_before())
   require is_angled_separator(source, left, right, separator)
 
   spec all = text + separator.text.bytes + more
-  claim is_plain_row(source, start, end, all)
+  claim is_plain_row(source, start, end, all, around)
 
   after = text.size + separator.text.size
   prove all[..text.size] == text

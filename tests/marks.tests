@@ -1,5 +1,5 @@
-// Compares the package with a plain model of which marks in labels are refused, on generated
-// templates that have labels everywhere.
+// Compares the package with a plain model of which marks are refused, on generated templates that
+// have labels and plain text everywhere.
 
 import lacuna
 
@@ -43,9 +43,16 @@ fn printed(bit: Bit) -> Text {
 type Label = List<Bit> where it.size <= 2
 type Name = a | b | c
 type Labeled { label: Label, node: Node, suffix: Label }
-type Part = labeled(Labeled) | bare(Node) | plain(Mark)
+type Part = labeled(Labeled) | bare(Node) | plain(Plain)
 type Node = field(Name) | group(Group)
-type Group { is_bracketed: Bool, first: Row, fallbacks: List<Row>, default: Mark? }
+type Group { is_bracketed: Bool, first: Row, fallbacks: List<Row>, default: Plain? }
+
+// The middle is a mark or else a word, so the text is never blank.
+type Plain { before: Label, middle: Mark?, after: Label }
+
+fn Plain.bits(self) -> List<Bit> {
+  @before + [if @middle is some(mark) { Bit.mark(mark) } else { Bit.word }] + @after
+}
 
 // One part always has a field, or the row would be plain text.
 type Row { before: List<Part>, middle: Labeled, after: List<Part> }
@@ -83,7 +90,11 @@ fn Draft.add_row(edit self, row: Row, has_before: Bool, has_after: Bool) {
   @source.add(@padding)
   for at, part in parts {
     if at > 0 and not touch(parts[at - 1], part) { @source.add("{@padding}<_>{@padding}") }
-    if part is :plain(mark) { @add_part(marks[mark]) }
+    if part is :plain(plain) {
+      @add_plain(plain, has_before or at > 0, has_after or at < parts.size - 1)
+      @last_part_end = @source.size
+    }
+
     if labeled_of(part) is some(labeled) {
       @add_labeled(labeled, has_before or at > 0, has_after or at < parts.size - 1)
     }
@@ -96,7 +107,10 @@ fn Draft.add_labeled(edit self, labeled: Labeled, has_before: Bool, has_after: B
   for at, bit in labeled.label { @add_bit(bit, has_before and is_spaces(labeled.label[..at])) }
 
   match labeled.node {
-    :field(name) => @add_part("\{{name.name}}")
+    :field(name) => {
+      @source.add("\{{name.name}}")
+      @last_part_end = @source.size
+    }
     :group(group) => {
       is_open = not group.is_bracketed
       @source.add(if is_open { `{` } else { "[" })
@@ -110,7 +124,12 @@ fn Draft.add_labeled(edit self, labeled: Labeled, has_before: Bool, has_after: B
         is_closed = is_usable(row, names: [])
       }
 
-      if not is_closed and group.default is some(mark) { @source.add("|{marks[mark]}{@padding}") }
+      if not is_closed and group.default is some(plain) {
+        @source.add("|")
+        @add_plain(plain, is_open and has_before, is_open and has_after)
+        @source.add(@padding)
+      }
+
       @source.add(if is_open { `}` } else { "]" })
     }
   }
@@ -120,9 +139,14 @@ fn Draft.add_labeled(edit self, labeled: Labeled, has_before: Bool, has_after: B
   }
 }
 
-fn Draft.add_part(edit self, text: Str) {
-  @source.add(text)
-  @last_part_end = @source.size
+fn Draft.add_plain(edit self, plain: Plain, has_before: Bool, has_after: Bool) {
+  bits = plain.bits()
+  has_other_text = bits.any(bit => bit is :word | :escaped_backslash | :aside)
+  for at, bit in bits {
+    faces_a_part =
+      (has_before and is_spaces(bits[..at])) or (has_after and is_spaces(bits[at + 1..]))
+    @add_bit(bit, has_other_text and faces_a_part)
+  }
 }
 
 fn is_spaces(bits: [Bit]) -> Bool { bits.all(bit => bit is :no_break_space) }
@@ -137,25 +161,15 @@ fn expected_line(row: Row, names: [Name], padding: Str) -> Text {
   var line = "", gap = ""
   for at, part in parts {
     if at > 0 and gap.is_empty() and not touch(parts[at - 1], part) {
-      before = spaces_at_start((labeled_of(parts[at - 1])?.suffix else []).reversed())
-      after = spaces_at_start(labeled_of(part)?.label else [])
-      gap = "{before}{padding}_{padding}{after}"
+      gap = "{trailing_spaces(parts[at - 1])}{padding}_{padding}{leading_spaces(part)}"
     }
 
-    // Between two parts, the no-break spaces at a label's outer end are the separator's.
-    var trimmed = copy part
-    if edit trimmed is :labeled(labeled) {
-      while at > 0 and labeled.label.first() is some(:no_break_space) {
-        _ = labeled.label.remove(0)
-      }
-
-      while at < parts.size - 1 and labeled.suffix.last() is some(:no_break_space) {
-        _ = labeled.suffix.pop()
-      }
-    }
-
-    words = expected_words(trimmed, names, padding)
+    var words = expected_words(part, names, padding)
     if words.is_empty() { continue }
+
+    // Between two parts, the no-break spaces at the outer ends of their text are the separator's.
+    if at > 0 { words = words.trim_prefix(leading_spaces(part)) }
+    if at < parts.size - 1 { words = words.trim_suffix(trailing_spaces(part)) }
     line = if line.is_empty() { words } else { line + gap + words }
     gap = ""
   }
@@ -163,12 +177,23 @@ fn expected_line(row: Row, names: [Name], padding: Str) -> Text {
   line
 }
 
+fn leading_spaces(part: Part) -> Text {
+  spaces_at_start(
+    if part is :plain(plain) { plain.before } else { labeled_of(part)?.label else [] }
+  )
+}
+
+fn trailing_spaces(part: Part) -> Text {
+  bits = if part is :plain(plain) { plain.after } else { labeled_of(part)?.suffix else [] }
+  spaces_at_start(bits.reversed())
+}
+
 fn spaces_at_start(bits: [Bit]) -> Text {
   "\u{a0}".repeat(bits.find_where(bit => bit is not :no_break_space) else bits.size)
 }
 
 fn expected_words(part: Part, names: [Name], padding: Str) -> Text {
-  if part is :plain(mark) { return marks[mark] }
+  if part is :plain(plain) { return plain.bits().map(printed).join("") }
   labeled = labeled_of(part) else panic("only plain text has no labels")
   inside = expected_inside(labeled.node, names, padding) else return ""
   labeled.label.map(printed).join("") + inside + labeled.suffix.map(printed).join("")
@@ -182,7 +207,7 @@ fn expected_inside(node: Node, names: [Name], padding: Str) -> Text? {
       line = if used is some(row) {
         expected_line(row, names, padding)
       } else {
-        Text(marks[try group.default])
+        expected_words(:plain(try group.default), names, padding)
       }
 
       if group.is_bracketed { "[{padding}{line}{padding}]" } else { line }

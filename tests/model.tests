@@ -348,7 +348,7 @@ test "needs at three depths give the model's lines and lack the same fields" (
 }
 
 // Whether the line's one · has a part on each side, once the separators are taken out. A value is
-// V, and a labeled one starts with T and ends with x.
+// V, a labeled one starts with T and ends with x, and plain text is P.
 fn mark_joins_parts(line: Str) -> Bool {
   packed = line
     .replace("Tel.", "T")
@@ -356,8 +356,8 @@ fn mark_joins_parts(line: Str) -> Bool {
     .char_list()
     .filter(c => not " ,;:/-–—•|".chars.has(c))
   at = packed.find('·') else return false
-  packed.get(at - 1) is some('V' | ')' | ']' | 'x')
-    and packed.get(at + 1) is some('V' | '(' | '[' | 'T')
+  packed.get(at - 1) is some('V' | 'P' | ')' | ']' | 'x')
+    and packed.get(at + 1) is some('V' | 'P' | '(' | '[' | 'T')
 }
 
 // This knows nothing of which templates are refused, and looks only at the lines.
@@ -366,10 +366,8 @@ test "wherever a mark is typed, if it can join two parts it's never printed with
 ) {
   set_time_limit(120s)
 
-  // A mark in plain text is printed as it was written, so there's none of that here. The only · is
-  // the one that's typed.
-  source =
-    source_of(row).replace("|none", "").replace("Contact", `{a}`).replace("·", "•").char_list()
+  // The only · is the one that's typed.
+  source = source_of(row).replace("none", "P").replace("Contact", "P").replace("·", "•").char_list()
   every_set = List.filled_by(16, mask => Map.of(values_for(mask).keys(), name => (name, Text("V"))))
   for at in 0..=source.size {
     var marked = ""
