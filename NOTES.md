@@ -1,6 +1,7 @@
 # Notes
 
 ## Open questions
+- Should a plain-text fallback with a separator in `< >` inside it have its marks judged as a whole? I judged each of its parts, as anywhere else. So `{{a}|x,< >y}` is refused, though its comma can't dangle, and `{a}{{b}|,< >y}` is accepted, since the `,` is a part of nothing but marks.
 - Should plain text that's just one full stop keep it, if a separator would otherwise end the line? `{a}<!>{{b}|.}` gives `A!` without `b`. Plain text counts as present, so I took rule 1 to be met, and left the stop out as the ticket says.
 
 ## Rules that must always hold
@@ -10,7 +11,7 @@
 4. My values come out exactly as I gave them, line breaks and doubled full stops too, in the order written and once for each place that's printed. A value of one of the template's fields is left out of the line only because an earlier fallback was used in its place, or for want of a field that `lacking` lists.
 5. A label is printed with its field or group, and never without it. A word between two fields is refused, since it could be either one's label.
 6. A preview shows what I'd really get if those fields were missing.
-7. An unescaped mark that joins two parts is never printed with one of them missing. The marks are the nine, `, ; : / - – — · •`. An escaped space at a label's outer end hides a mark, which then stays with its label.
+7. An unescaped mark that joins two parts is never printed with one of them missing. The marks are the nine, `, ; : / - – — · •`. That covers labels and plain text, but not plain text of nothing but marks and whitespace. An escaped space at the outer end hides a mark, which then stays with its text.
 8. Reading my template keeps every field and all of its text, in order, and puts each label with the field or group that I wrote it beside.
 9. No fallback of an accepted template is shut out by plain text in an earlier one.
 10. Unescaped whitespace beside a separator in `< >` is printed with that separator, and never without it. With every field present, the line has that whitespace just where I wrote it.
@@ -30,7 +31,9 @@
 - Two fields may touch, as in `{a}{b}`. That gap gives way to any separator that it meets.
 - A separator in `< >` needs some text, and a part on each side within its own group. If it lacks a part, the error's column is where the whitespace that it takes starts. Braces and brackets in it have to be escaped.
 - A backslash before anything but punctuation, a symbol or whitespace is refused, so that `\n`, `C:\Users` or `C:\Élèves` never loses its backslash unnoticed.
-- Of several marks in a row, only the one at a label's outer end is refused, so escaping that one keeps them all.
+- Of several marks in a row, only the one at the outer end of a label or plain text is refused, so escaping that one keeps them all.
+- Plain text is still nothing but marks and whitespace if some of those are escaped.
+- A separator in `< >` divides plain text into parts, even in a plain-text fallback or in brackets with no field, and the marks of each part are judged separately.
 - An empty fallback is refused.
 - A plain-text fallback counts as present, so it keeps the labels, brackets and groups around it, as far out as a fallback or a template that lacks a needed field.
 - The mistake that's reported is the first that reading is sure of, and a line break comes before any other. Nothing after a mistake is read. A part is read to its end before the text that leads up to it is judged, apart from the mark at a label's outer end, and a fallback is read to its end before it's refused. A column counts characters from 1.

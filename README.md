@@ -67,17 +67,22 @@ A separator in `< >` takes unescaped whitespace of any kind, such as a tab or a 
 
 Text that could belong to either of two fields, as in `{weight} kg {height}`, is refused. Write `{{weight} kg} {height}`. The same goes for a label next to a bare comma: write `{name}, {Tel. {phone}}` or `{name}<, >Tel. {phone}`.
 
-**A mark at the outer end of a label** is refused if there's another part beyond it, since it could be a separator or a sign. The marks are the nine in the table above. A label before a field or a group can't begin with one if another part comes before it, and a label after one can't end with one if another part comes after it. Unescaped whitespace of any kind, such as a no-break space or a tab, doesn't hide the mark. The other part may be outside any number of braces, but doesn't count if it's outside the nearest brackets, or in another fallback of the same group. The error gives the column of the first such mark. Move the mark between the parts, or put a backslash before it to keep it with its field.
+**A mark at the outer end of a label** is refused if there's another part beyond it, since it could be a separator or a sign. The marks are the nine in the table above. A label before a field or a group can't begin with one if another part comes before it, and a label after one can't end with one if another part comes after it. Unescaped whitespace of any kind, such as a no-break space or a tab, doesn't hide the mark. The same goes for both ends of plain text that's a part or a fallback of its own. The other part may be outside any number of braces, but doesn't count if it's outside the nearest brackets, or in another fallback of the same group. The error gives the column of the first such mark. Move the mark between the parts, or put a backslash before it to keep it with its field.
 
 | Refused | Write | Fields that exist | Line |
 |-|-|-|-|
 | `{name}{, {title}}{, {city}}` | `{name}, {title}, {city}` | title, city | `TITLE, CITY` |
 | `{name}, <at> {firm}` | `{name}<, at >{firm}` | name | `NAME` |
 | `{host}{:{port}}` | `{host}{\:{port}}` | port | `:PORT` |
+| `{name}{, Tel.<: >{phone}}` | `{name}, {Tel.<: >{phone}}` | phone | `Tel.: PHONE` |
+| `{name}{{title}\|, staff}` | `{name}, {{title}\|staff}` | | `staff` |
 
-So `- {item}`, `{name} (-{discount})` and `{name}, {Tel: {phone}}` are all fine. Plain text that's a part or a fallback of its own isn't a label, so `{name}, {{score}|-}` is fine too.
+So `- {item}`, `{name} (-{discount})`, `{name} ({score}|-1)` and `{name}, {Tel: {phone}}` are all fine.
 
-The rule about marks has two limits. An escaped space hides a mark, so `{a}{\ - {b}}` is accepted, and gives ` - B` without `a`. And anything but the nine, such as `，`, `、`, `،` or a period, is ordinary text, so `{a}{，{b}}` gives `，B`. Put those in `< >` to make them separators.
+The rule about marks has these limits:
+- Plain text of nothing but marks and whitespace is accepted, so that `{name}, {{score}|-}` can give `NAME, -`. It can dangle, so `{name}{,< >{title}}` gives `, TITLE` without a name.
+- An escaped space hides a mark, so `{a}{\ - {b}}` is accepted, and gives ` - B` without `a`.
+- Anything but the nine, such as `，`, `、`, `،` or a period, is ordinary text, so `{a}{，{b}}` gives `，B`. Put those in `< >` to make them separators.
 
 **Groups** are braces with fields inside them. A group is printed if any field or group in it is, unless it lacks a field that it needs. Its separators stay inside it, and never meet those outside. So without `b`, `{a}, {{b}<<; >>{c}}` gives `A, C`, and `{a}{{b}, {c}}` gives `AC`.
 
@@ -155,7 +160,7 @@ Each stop is judged by its neighbors before any is left out. The rule has these 
 - Each separator has the text and the strength that it was written with. The text of one in `< >` includes all the unescaped whitespace on each side, so none of that is left in a label or another part.
 - A separator without `< >` that holds a space never ends in a mark.
 - Every bracket is paired with its own kind and has something in it, even in a label such as `Author(s)`. Those that are escaped or in a field's name don't count.
-- No label has an unescaped mark at its outer end with another part beyond it, even behind unescaped whitespace. Plain text isn't a label, so it may have one.
+- No label has an unescaped mark at its outer end with another part beyond it, even behind unescaped whitespace. Nor has plain text at either end, unless it's nothing but marks and whitespace.
 - No fallback comes after one that would be used with every field missing, so plain text never shuts one out.
 
 **Filling.** These hold for any template and any values. The exact line is defined in rules.stet, and the laws about it are in proved.stet.
@@ -168,7 +173,7 @@ Each stop is judged by its neighbors before any is left out. The rule has these 
 - A template that lacks a field that it needs gives an empty line. If a fallback lacks one, its group prints just what it would if that fallback weren't there.
 
 Those rules have two limits:
-- They don't cover a comma or a bracket that's inside a value, a label or plain text. So `{name}{{title}|, staff}` gives `, staff` with no values.
+- They don't cover a comma or a bracket that's inside a value, a label or plain text. So `{name}{{title}|\, staff}` gives `, staff` with no values.
 - They describe the line before its doubled stops are left out. A separator, a label or plain text that's only a stop may then vanish, so `{a}<!>{{b}|.}` gives `A!` without `b`.
 
 **Full stops.**

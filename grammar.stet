@@ -298,6 +298,8 @@ pub spec fn is_plain_part(
 }
 
 pub spec fn are_marks_and_whitespace(text: [u8]) -> Bool {
+  opaque
+
   any words: Text {
     words.bytes == text and every c in words.chars { is_mark(c) or is_blank_char(Int(c)) }
   }

@@ -421,3 +421,9 @@ test "plain text of nothing but marks and whitespace is accepted, escaped or not
   expect filled_spaced(each(`{a} {{b}|-⍽- /} {a}`, `{a} {{b}|\-⍽-\ /} {a}`), "a") == "A -⍽- / A"
   expect filled(`{a}< >—< >{b}`, "a") == "A —"
 }
+
+test "each part of a plain fallback, or of brackets with no field, has its own ends" {
+  expect mistake_in(`{{a}|x,< >y}`) == (:ambiguous_mark, 7)
+  expect mistake_in(`{a} (x,< >y)`) == (:ambiguous_mark, 7)
+  expect filled(`{a}{{b}|,< >y}`, "") == ", y"
+}

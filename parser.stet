@@ -4,12 +4,12 @@ import scan { Scanner }
 import unicode
 import ./grammar {
   Neighbors, after_spaces, after_whitespace, are_characters, are_earlier_choices, are_ends,
-  are_fallbacks, are_spaces, char_at, ends_are_partners, ends_visibly, ends_without_mark,
-  group_is_aside, has_mark_at, has_whitespace_at, is_all_fixed, is_angled_separator,
-  is_bare_separator, is_blank, is_character, is_closing_bracket, is_content, is_end_of_stretch,
-  is_field, is_group, is_mark, is_row_or_blank, is_run_of_whitespace, is_stretch, is_stretch_so_far,
-  is_template, is_text, is_text_item, is_trimmed, joined, needs_escape, one_more_part,
-  one_more_stretch, partner_of, spaces_are_whitespace, starts_separator,
+  are_fallbacks, are_marks_and_whitespace, are_spaces, char_at, ends_are_partners, ends_visibly,
+  ends_without_mark, group_is_aside, has_mark_at, has_whitespace_at, is_all_fixed,
+  is_angled_separator, is_bare_separator, is_blank, is_character, is_closing_bracket, is_content,
+  is_end_of_stretch, is_field, is_group, is_mark, is_row_or_blank, is_run_of_whitespace, is_stretch,
+  is_stretch_so_far, is_template, is_text, is_text_item, is_trimmed, joined, needs_escape,
+  one_more_part, one_more_stretch, partner_of, spaces_are_whitespace, starts_separator,
 }
 import ./line
 import ./mistakes { Mistake, TemplateError }
@@ -42,7 +42,7 @@ type Parser {
   source: Str,
   input: Scanner,
 
-  // The first mark that ends a suffix, and is refused if another part follows.
+  // The first mark that ends a suffix or plain text, and is refused if another part follows.
   trailing_mark: Size? = none,
 
   // The first mark that's refused. Those inside a group are found before those that lead up to it,
@@ -252,6 +252,13 @@ fn Parser.read_stretch(edit self, separator: Separator, follows_part: Bool) -> L
     @trailing_mark = @trailing_mark else @mark_at(last_visible)
   } else if not wording.text.is_blank() {
     @refuse_mark(@trailing_mark)
+
+    // Marks with no other text, such as a - for a missing score, are meant to be printed.
+    if not has_only_marks(wording.text) {
+      @refuse_mark(leading_mark)
+      @trailing_mark = @trailing_mark else @mark_at(last_visible)
+    }
+
     stretch.push(Part { separator, label: Wording(), content: :fixed(wording), suffix: Wording() })
   }
 
@@ -266,9 +273,9 @@ fn Parser.mark_at(self, at: Size) -> Size? {
   if is_separating_mark(try scan.new(@source[at..]).peek()) { at } else { none }
 }
 
-// A mark at the outer end of a label, with another part beyond it, may be meant to join the two, as
-// in {a}{, {b}}, or be a sign, as in {x} {-{y}}. As a label it would dangle, and as a separator it
-// would be lost.
+// A mark at the outer end of a label or plain text, with another part beyond it, may be meant to
+// join the two, as in {a}{, {b}}, or be a sign, as in {x} {-{y}}. As text it would dangle, and as a
+// separator it would be lost.
 fn Parser.refuse_mark(edit self, mark: Size?) {
   proved require if mark is some(at) { @source.is_boundary(at) }
 
@@ -688,6 +695,13 @@ fn is_separating_mark(c: Char) -> Bool {
   claim result == is_mark(c)
 
   separating_marks.has(c)
+}
+
+// Whitespace doesn't count.
+fn has_only_marks(text: Str) -> Bool {
+  claim result == are_marks_and_whitespace(text)
+
+  text.chars.all(c => is_separating_mark(c) or is_whitespace(c))
 }
 
 fn is_bracket(c: Char) -> Bool { closer_of(c) is not none or is_closer(c) }

@@ -426,7 +426,7 @@ fn expect_clean_or_refused(source: Str) {
   }
 
   lines = lines_of(template)
-  if source.replace(kept_space, "___").find('\\') is some(at) {
+  if source.replace(kept_space, "___").replace(kept_mark, "___").find('\\') is some(at) {
     return expect_escape_is_text(source, at, lines)
   }
 
@@ -451,15 +451,22 @@ fn expect_clean_or_refused(source: Str) {
 // This has three bytes. Without its backslash, it would go with a separator beside it.
 const kept_space = "\\\u{a0}"
 
+const kept_mark = `\·`  // This has three bytes too.
+
 // An escaped character is printed as it was written, clean or not. So a digit takes its place, and
 // that template has to be clean, and to give the same lines apart from the digit.
 fn expect_escape_is_text(source: Str, backslash: Size, lines: [Text]) {
   escaped = source[backslash + 1..backslash + 2]
 
   // Each escape gets its own digit. A space is blank even when it's escaped, so its stand-in is
-  // too.
-  stand_in: Text = if escaped == " " { "\u{a0}" } else { "{source.count(`\`)}" }
-  written: Str = if escaped == " " { kept_space } else { stand_in }
+  // too. Two commas can be plain text of nothing but marks, so there the stand-in is a mark.
+  written: Text = match escaped {
+    " " => kept_space
+    "," if source.count(",") > 1 => kept_mark
+    else => "{source.count(`\`)}"
+  }
+
+  stand_in = written.trim_prefix(`\`)
   plain = source[..backslash] + written + source[backslash + 2..]
   expect_clean_or_refused(plain)
 

@@ -41,13 +41,23 @@ expect lacuna.parse(`{name}, Tel. {phone}`) fails lacuna.TemplateError {
 expect filled(`{a},-{b},{c}`, ["a", "c"]) == "A,-C"
 
 test "a mark at the outer end of a label is refused" {
-  template = each(`{name}{, {title}}{, {city}}`, `{name}, <at> {firm}`, `{host}{:{port}}`)
+  template = each(
+    `{name}{, {title}}{, {city}}`,
+    `{name}, <at> {firm}`,
+    `{host}{:{port}}`,
+    `{name}{, Tel.<: >{phone}}`,
+    `{name}{{title}|, staff}`,
+  )
   expect lacuna.parse(template) fails lacuna.TemplateError { mistake: :ambiguous_mark, .. }
 }
 
 expect filled(`{name}, {title}, {city}`, ["title", "city"]) == "TITLE, CITY"
 expect filled(`{name}<, at >{firm}`, ["name"]) == "NAME"
 expect filled(`{host}{\:{port}}`, ["port"]) == ":PORT"
+expect filled(`{name}, {Tel.<: >{phone}}`, ["phone"]) == "Tel.: PHONE"
+expect filled(`{name}, {{title}|staff}`, []) == "staff"
+expect filled(`{name}{{title}|\, staff}`, []) == ", staff"
+expect filled(`{name}{,< >{title}}`, ["title"]) == ", TITLE"
 
 test "a fallback that plain text shuts out is refused" {
   template = each(`{{a}|x|{b}}`, `{{title} ({year}|n.d.)|{file}}`)
