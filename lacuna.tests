@@ -427,3 +427,14 @@ test "each part of a plain fallback, or of brackets with no field, has its own e
   expect mistake_in(`{a} (x,< >y)`) == (:ambiguous_mark, 7)
   expect filled(`{a}{{b}|,< >y}`, "") == ", y"
 }
+
+test "a brace that closes nothing is blamed, even inside brackets" {
+  expect mistake_in(each(`{name} ({title}})`, `{name} ({title}}`)) == (:unopened, 16)
+  expect mistake_in(`{name} [({title}})]`) == (:unopened, 17)
+  expect mistake_in(`{a} (x})`) == (:unopened, 7)
+}
+
+test "a bracket is blamed if a brace is open outside it, or if the template ends" {
+  expect mistake_in(`{{name} ({title}}`) == (:unclosed, 9)
+  expect mistake_in(`{name} ({title}`) == (:unclosed, 8)
+}
