@@ -82,6 +82,36 @@ test "a bracket is closed by its own partner and no other" {
   }
 }
 
+// A brace or a bracket that's still open.
+type Opened { closer: Char, column: Int }
+
+// Each opener comes with a field, so these templates have no mistakes but unpaired ends.
+fn try_every_nesting(start: Str, open: [Opened], steps_left: Int) {
+  at_end = open.last().map(inner => (lacuna.Mistake.unclosed, inner.column))
+  expect (start, mistake_in(start)) == (start, at_end)
+  if steps_left == 0 { return }
+
+  column = start.char_count() + 1
+  for (opener, closer) in [('{', '}'), ('(', ')'), ('「', '」')] {
+    try_every_nesting("{start}{opener}\{a}", open + [Opened { closer, column }], steps_left - 1)
+    closed = "{start}{closer}"
+    if open.last()?.closer == closer {
+      try_every_nesting(closed, open[..open.size - 1], steps_left - 1)
+    } else if closer == '}' and open.any(outer => outer.closer == '}') {
+      expect (closed, mistake_in(closed)) == (closed, at_end)
+    } else {
+      expect (closed, mistake_in(closed)) == (closed, some((lacuna.Mistake.unopened, column)))
+    }
+  }
+
+  // An escaped brace opens nothing.
+  try_every_nesting(start + `<\{>{a}`, open, steps_left - 1)
+}
+
+test "the end that has no partner is blamed, however braces and brackets are nested" {
+  try_every_nesting(`{a}`, [], 6)
+}
+
 test "a mark that faces another part is refused behind any whitespace" {
   for code in 0..0x1_0100 {
     c = Char.of(u32(code)) else continue
