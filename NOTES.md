@@ -29,11 +29,12 @@
 - Spaces just inside brackets are printed with the brackets.
 - Whitespace is the same everywhere: Unicode's, and the zero-width U+200B to U+200D, U+2060 and U+FEFF. It's trimmed from the names in a template, but not from the keys of the values or the names that a preview leaves out.
 - Two fields may touch, as in `{a}{b}`. That gap gives way to any separator that it meets.
-- A separator in `< >` needs some text, and a part on each side within its own group. If it lacks a part, the error's column is where the whitespace that it takes starts. Braces and brackets in it have to be escaped.
+- A separator in `< >` needs some text, and a part on each side within its own group. If it lacks a part, the error's column is where the whitespace that it takes starts. Braces and brackets in it have to be escaped, and that's the advice even for a `}` with no brace open.
 - A backslash before anything but punctuation, a symbol or whitespace is refused, so that `\n`, `C:\Users` or `C:\Élèves` never loses its backslash unnoticed.
 - Of several marks in a row, only the one at the outer end of a label or plain text is refused, so escaping that one keeps them all.
 - Plain text is still nothing but marks and whitespace if some of those are escaped.
 - A separator in `< >` divides plain text into parts, even in a plain-text fallback or in brackets with no field, and the marks of each part are judged separately.
 - An empty fallback is refused.
+- A `}` inside brackets is blamed for closing nothing if no brace is open. If one is open outside the brackets, the innermost bracket is blamed for never being closed.
 - A plain-text fallback counts as present, so it keeps the labels, brackets and groups around it, as far out as a fallback or a template that lacks a needed field.
 - The mistake that's reported is the first that reading is sure of, and a line break comes before any other. Nothing after a mistake is read. A part is read to its end before the text that leads up to it is judged, apart from the mark at a label's outer end, and a fallback is read to its end before it's refused. A column counts characters from 1.

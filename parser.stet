@@ -50,6 +50,9 @@ type Parser {
   refused_mark: Size? = none,
 
   last_field_end: Size = 0,
+
+  // Whether a brace is open, inside or outside the nearest brackets.
+  is_in_braces: Bool = false,
 }
   claim @input.text == @source and @input.rest.bytes == @source.bytes[@input.offset()..]
   claim @source.is_boundary(@input.offset())
@@ -414,7 +417,9 @@ fn Parser.read_braces(edit self, follows_part: Bool) -> Content {
   if @is_at_field() { return :field(@read_field()) }
 
   start = @input.offset()
+  was_in_braces = replace(edit @is_in_braces, true)
   group = @read_group('}', follows_part)
+  @is_in_braces = was_in_braces
   if group.choices.is_empty() { fail @error(:bad_name, start) }
 
   :group(group)
@@ -508,7 +513,8 @@ fn Parser.read_group(edit self, closer: Char, follows_part: Bool) -> Group {
     ender_start = @input.offset()
     ender = @eat_char() else fail @error(:unclosed, start)
     if ender != '|' and ender != closer {
-      fail if ender == '}' { @error(:unclosed, start) } else { @error(:unopened, ender_start) }
+      if ender == '}' and @is_in_braces { fail @error(:unclosed, start) }
+      fail @error(:unopened, ender_start)
     }
 
     if row.is_empty() { fail @error(:empty_choice, choice_start) }
