@@ -136,11 +136,14 @@ A full stop in your template is left out if it would come straight after a `.`, 
 
 | Template | Values | Line |
 |-|-|-|
-| `{author}<. >{title}<. >{journal}.` | `Lee, A.`, `Why?` and `Nature` | `Lee, A. Why? Nature.` |
+| `{{author}<. >{title}<. >{journal}}.` | `Lee, A.`, `Why?` and `Nature` | `Lee, A. Why? Nature.` |
 | | `Lee`, `Cells` and `Nature` | `Lee. Cells. Nature.` |
+| | `Lee`, `Cells` and no journal | `Lee. Cells.` |
 | `Sold to {firm}.` | `Acme Inc.` | `Sold to Acme Inc.` |
 
-There are two exceptions:
+The reference's outer braces make its last stop the label of the whole group, so that it's printed if any of the three fields is. Without them it's the journal's label, and a work with no journal gives `Lee. Cells`.
+
+The rule has two exceptions:
 - A stop stays if a letter or a digit, in any script, comes straight after it in the line. So `{title}.pdf` gives `Why?.pdf`.
 - Two or more stops that you wrote in a row, within one label, separator or piece of plain text, are an ellipsis, and all of them stay. So `{title}...` gives `Why?...`.
 

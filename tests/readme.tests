@@ -120,6 +120,22 @@ test "the example of what's lacking" {
   expect greeting.lacking(ann).join(", ") == "last"
 }
 
+test "a reference in braces keeps its last stop without a journal" {
+  reference = lacuna.parse(`{{author}<. >{title}<. >{journal}}.`)
+  why = Map<Text, Text>.of_pairs([("author", "Lee, A."), ("title", "Why?"), ("journal", "Nature")])
+  cells = Map<Text, Text>.of_pairs([("author", "Lee"), ("title", "Cells")])
+
+  expect reference.fill(why) == "Lee, A. Why? Nature."
+  expect reference.fill(cells) == "Lee. Cells."
+  expect reference.fill(Map.of_pairs([
+    ("author", "Lee"),
+    ("title", "Cells"),
+    ("journal", "Nature"),
+  ])) == "Lee. Cells. Nature."
+  expect reference.fill(Map()) == ""
+  expect lacuna.parse(`{author}<. >{title}<. >{journal}.`).fill(cells) == "Lee. Cells"
+}
+
 // stops.tests has the other examples of doubled full stops.
 test "a preview's stand-in isn't a letter, so it doesn't keep a stop" {
   file = lacuna.parse(`{name}?<.>{ext}`)
