@@ -2,7 +2,6 @@
 
 ## Open questions
 - Should a plain-text fallback with a separator in `< >` inside it have its marks judged as a whole? I judged each of its parts, as anywhere else. So `{{a}|x,< >y}` is refused, though its comma can't dangle, and `{a}{{b}|,< >y}` is accepted, since the `,` is a part of nothing but marks.
-- Should plain text that's just one full stop keep it, if a separator would otherwise end the line? `{a}<!>{{b}|.}` gives `A!` without `b`. Plain text counts as present, so I took rule 1 to be met, and left the stop out as the ticket says.
 
 ## Rules that must always hold
 1. A separator appears only between two parts that are both present. A blank value is missing, and one of only a direction mark or a soft hyphen is present.
@@ -10,8 +9,8 @@
 3. Brackets never surround nothing, and never lose their partner. Each is closed by its own kind, the inner ones first. The brackets are those that README.md lists, and other pairs are labels.
 4. My values come out exactly as I gave them, line breaks and doubled full stops too, in the order written and once for each place that's printed. A value of one of the template's fields is left out of the line only because an earlier fallback was used in its place, or for want of a field that `lacking` lists.
 5. A label is printed with its field or group, and never without it. A word between two fields is refused, since it could be either one's label.
-6. A preview shows what I'd really get if those fields were missing.
-7. An unescaped mark that joins two parts is never printed with one of them missing. The marks are the nine, `, ; : / - – — · •`. That covers labels and plain text, but not plain text of nothing but marks and whitespace. An escaped space at the outer end hides a mark, which then stays with its text.
+6. A preview shows what I'd really get if those fields were missing. Its limit is doubled stops: `preview` judges those by the `{name}` that stands for each value, so it can keep or leave out a stop where real values wouldn't. `preview_with` has no such limit.
+7. An unescaped mark that joins two parts is never printed with one of them missing. The marks are the nine, `, ; : / - – — · •`. That covers labels and plain text, but not plain text of nothing but marks and whitespace. An escaped space or a direction mark at the outer end hides a mark, which then stays with its text.
 8. Reading my template keeps every field and all of its text, in order, and puts each label with the field or group that I wrote it beside.
 9. No fallback of an accepted template is shut out by plain text in an earlier one.
 10. Unescaped whitespace beside a separator in `< >` is printed with that separator, and never without it. With every field present, the line has that whitespace just where I wrote it.
@@ -20,6 +19,7 @@
 13. A line with no full stop straight after a `.`, `?` or `!` loses nothing.
 14. Outside `< >`, a mark that I wrote after a space and touching one field is never printed in front of another instead.
 15. Whitespace around a name never changes which field it is, or whether it's needed.
+16. Plain text that's just one full stop loses it if it's doubled, even if a separator then ends the line. So `{a}<!>{{b}|.}` gives `A!` without `b`.
 
 ## Other rules
 - A doubled stop is left out last, so the separator, label or plain text that had it still counts as printed in the rules above, even if the stop was all of it.

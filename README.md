@@ -49,7 +49,7 @@ In these examples, each field that exists has its name in capitals as its value.
 | A needed field | `{item}, {{amount!} {unit}}` | item, unit | `ITEM` |
 | Escapes | `{name} {\<{email}\>}` | name, email | `NAME <EMAIL>` |
 
-**Fields** are names in braces. A name can hold anything but `{ } < > | \`, and can't end in `!`. Its case matters. Whitespace of any kind, such as a no-break space, is ignored at both ends of a name, and kept inside it.
+**Fields** are names in braces. A name can hold anything but `{ } < > | \`, and can't end in `!`. Its case matters. Whitespace of any kind, such as a no-break space, is ignored at both ends of a name, and kept inside it. Otherwise a name has to match exactly, accents too, so an `é` doesn't match an `e` with a combining accent. A full-width `！` is part of a name, and doesn't make the field needed.
 
 **Separators** are printed only between two parts that are both present. When missing parts bring several together, the strongest is printed, and the first wins a tie. The spaces around a separator go with it.
 
@@ -82,13 +82,14 @@ So `- {item}`, `{name} (-{discount})`, `{name} ({score}|-1)` and `{name}, {Tel: 
 The rule about marks has these limits:
 - Plain text of nothing but marks and whitespace is accepted, so that `{name}, {{score}|-}` can give `NAME, -`. It can dangle, so `{name}{,< >{title}}` gives `, TITLE` without a name.
 - An escaped space hides a mark, so `{a}{\ - {b}}` is accepted, and gives ` - B` without `a`.
+- A direction mark in a template is ordinary text, though it can't be seen, so it hides a mark too.
 - Anything but the nine, such as `，`, `、`, `،` or a period, is ordinary text, so `{a}{，{b}}` gives `，B`. Put those in `< >` to make them separators.
 
 **Groups** are braces with fields inside them. A group is printed if any field or group in it is, unless it lacks a field that it needs. Its separators stay inside it, and never meet those outside. So without `b`, `{a}, {{b}<<; >>{c}}` gives `A, C`, and `{a}{{b}, {c}}` gives `AC`.
 
 **Brackets** are groups that print their own ends. They are `( )`, `[ ]`, `⟨ ⟩` and the East Asian `（） ［］ 【】 〔〕 〈〉 《》 「」 『』`. They have to be paired, and can't be empty. With no field inside, as in `Author(s): {names}`, they're just text. Other pairs are labels, so `«{a} {b}»` loses its closing half without `b`. Write `«{{a} {b}}»`. Groups and brackets can be nested 64 deep.
 
-**Fallbacks** are divided by `|`, inside a group or brackets. One *can be used* if it has a field or a group present, and all of its own needed fields are present. The first that can be used is printed. The last may be plain text, which is printed if none of the others is.
+**Fallbacks** are divided by `|`, inside a group or brackets. One *can be used* if it has a field or a group present, and all of its own needed fields are present. The first that can be used is printed. The last may be plain text, which is printed if none of the others is. So `({phone} | {email})` prints only one of the two. `({phone} <|> {email})` prints both.
 
 A fallback is refused if an earlier one is plain text, or can be used with every field missing, since it could never be printed. The error gives the column where the first such fallback starts. So `{{a}|x|{b}}` and `{{title} ({year}|n.d.)|{file}}` are refused, but `{{file}|{title} ({year}|n.d.)}` and `{{title!} ({year}|n.d.)|{file}}` are fine. A fallback that only repeats earlier fields, as in `{{a} {b}|{b}}`, is accepted, though it's never used either.
 
@@ -150,6 +151,7 @@ The rule has two exceptions:
 Each stop is judged by its neighbors before any is left out. The rule has these limits:
 - Only `.` is ever left out, so `{title}?` gives `Why??`.
 - It only goes after those three characters. After a space, a quotation mark, a closing bracket, `…` or `。`, it stays, so `“{title}”.` gives `“Why?”.`
+- Values aren't trimmed, so a stop stays after `Inc. `, with its trailing space.
 - A stop in a value always stays, even at its start, since values come out exactly as given.
 - It has no say in which parts are present or which separator wins. A separator that's only a stop may win and then print nothing.
 - In `preview`, a field begins with `{` and ends with `}`, whatever its value would. So `{name}?<.>{ext}` is shown as `{name}?{ext}`. Use `preview_with` to see what real values give.

@@ -85,6 +85,16 @@ test "only the nine marks are refused, and an escaped space hides one" {
   expect filled("\{a}<{mark}>\{b}", ["b"]) == "B"
 }
 
+expect filled("\{a}\{\u{200f}, \{b}}", ["b"]) == "\u{200f}, B"
+expect filled(`({phone} | {email})`, ["phone", "email"]) == "(PHONE)"
+expect filled(`({phone} <|> {email})`, ["phone", "email"]) == "(PHONE | EMAIL)"
+
+test "a name has to match exactly" {
+  expect filled("\{pr\u{e9}nom} \{nom}", ["pre\u{301}nom", "nom"]) == "NOM"
+  expect lacuna.parse(`{title} {last！}`).fields() == ["title", "last！"]
+  expect filled(`{title} {last！}`, ["title", "last"]) == "TITLE"
+}
+
 expect filled(`{a}, {{b}<<; >>{c}}`, ["a", "c"]) == "A, C"
 expect filled(`{a}{{b}, {c}}`, ["a", "c"]) == "AC"
 expect filled(`«{a} {b}»`, ["a"]) == "«A"
@@ -147,3 +157,8 @@ test "a preview's stand-in isn't a letter, so it doesn't keep a stop" {
 
 expect lacuna.parse(`Sold to {firm}.`).fill(Map.of_pairs([("firm", "Acme Inc.")]))
   == "Sold to Acme Inc."
+
+expect lacuna.parse(`Sold to {firm}.`).fill(Map.of_pairs([("firm", "Acme Inc. ")]))
+  == "Sold to Acme Inc. ."
+
+expect filled(`{a}<!>{{b}|.}`, ["a"]) == "A!"
