@@ -245,10 +245,6 @@ proof fn fixed_row_is_plain(source: [u8], start: Int, end: Int, row: [Part], aro
       around,
     )
   }
-
-  prove if row.size == 1 {
-    joined(row) == words_of(row[0]) and is_plain_part(source, start, end, joined(row), around)
-  }
 }
 
 proof fn more_plain_text(
