@@ -165,7 +165,7 @@ Each stop is judged by its neighbors before any is left out. The rule has these 
 - Each separator has the text and the strength that it was written with. The text of one in `< >` includes all the unescaped whitespace on each side, so none of that is left in a label or another part.
 - A separator without `< >` that holds a space never ends in a mark.
 - Every bracket is paired with its own kind and has something in it, even in a label such as `Author(s)`. Those that are escaped or in a field's name don't count.
-- No label has an unescaped mark at its outer end with another part beyond it, even behind unescaped whitespace. Nor has plain text at either end, unless it's nothing but marks and whitespace.
+- No label has an unescaped mark at its outer end with another part beyond it, even behind unescaped whitespace. Nor has plain text at either end, unless it's nothing but marks and whitespace, escaped or not.
 - No fallback comes after one that would be used with every field missing, so plain text never shuts one out.
 
 **Filling.** These hold for any template and any values. The exact line is defined in rules.stet, and the laws about it are in proved.stet.
@@ -207,6 +207,6 @@ All six calls are also proved to end, and never to panic, unless they run out of
 - Which stops in a label or plain text are an ellipsis: that `{title}...` keeps all three, and that `{{year}|n.d.<. >Anon.}` gives `n.d. Anon.`
 - That line breaks and nesting more than 64 deep are refused, and that 64 levels fit on the stack.
 
-The tests compare generated templates with plain models, and type a mark at every position in them. They also bring every two kinds of separator together, try about 64,000 characters in a name, a label, a separator and an escape, and try every template of up to five tokens. For full stops, they try every four tokens as a template, as a fallback and in brackets.
+The tests compare generated templates with plain models, and type a mark at every position in them, and a field with a sign beside every brace and bracket. They also bring every two kinds of separator together, try about 64,000 characters in a name, a label, a separator and an escape, and try every template of up to five tokens and every nesting of up to six braces and brackets. For full stops, they try every four tokens as a template, as a fallback and in brackets.
 
 That plain text isn't blank is also checked at run time, as each template is read.

@@ -703,7 +703,7 @@ fn is_separating_mark(c: Char) -> Bool {
   separating_marks.has(c)
 }
 
-// Whitespace doesn't count.
+// Whitespace is allowed among them. The text has lost its backslashes, so escaped marks count too.
 fn has_only_marks(text: Str) -> Bool {
   claim result == are_marks_and_whitespace(text)
 
