@@ -1,13 +1,4 @@
-// Fills a template with the named fields, each of which has its name in capitals as its value.
-fn filled(template: Str, names: Str) -> Text {
-  parse(template).fill(Map.of(names.words().list(), name => (Text(name), name.upper_ascii())))
-}
-
-// Returns the mistake in a template, and its column.
-fn mistake_in(template: Str) -> (Mistake, Int)? {
-  _ = parse(template) catch e { return (e.mistake, e.column) }
-  none
-}
+import ./tests/helpers { filled, mistake_in }
 
 test "two commas never touch on a contact card" {
   card = `{name}, {title}, {city}`

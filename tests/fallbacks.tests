@@ -1,6 +1,7 @@
 // Checks which fallbacks are refused, on generated templates that have fallbacks at every depth.
 
 import lacuna
+import ./helpers { mistake_in }
 
 // Plain text in a row is a label, an aside or a part of its own, and none of those is a fallback.
 table Extra | before: Str | after: Str {
@@ -91,19 +92,13 @@ fn draft_of(group: Group, is_padded: Bool) -> Draft {
   draft
 }
 
-fn error_in(source: Str) -> lacuna.TemplateError? {
-  _ = lacuna.parse(source) catch error { return error }
-  none
-}
-
 test "a fallback is refused exactly when an earlier one can be used with every field missing" (
   group: Group,
   is_padded: Bool,
 ) {
   draft = draft_of(group, is_padded)
-  expected =
-    draft.columns.first().map(column => lacuna.TemplateError { mistake: :unreachable, column })
-  expect (draft.source, error_in(draft.source)) == (draft.source, expected)
+  expected = draft.columns.first().map(column => (lacuna.Mistake.unreachable, column))
+  expect (draft.source, mistake_in(draft.source)) == (draft.source, expected)
 }
 
 // This knows nothing of which templates are refused, and looks only at the lines.

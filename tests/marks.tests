@@ -2,10 +2,7 @@
 // have labels and plain text everywhere.
 
 import lacuna
-
-type Mark = Int where 0 <= it < 9
-
-const marks = [",", ";", ":", "/", "-", "–", "—", "·", "•"]
+import ./helpers { Mark, marks, mistake_in }
 
 // What labels and plain text are made of.
 type Bit =
@@ -219,11 +216,6 @@ fn is_usable(row: Row, names: [Name]) -> Bool {
   parts_of(row).any(part => part is not :plain(_) and expected_words(part, names, "") != "")
 }
 
-fn error_in(source: Str) -> lacuna.TemplateError? {
-  _ = lacuna.parse(source) catch error { return error }
-  none
-}
-
 test "each mark that faces another part is refused in turn, and a backslash keeps it" (
   row: Row,
   names: List<Name>,
@@ -234,8 +226,8 @@ test "each mark that faces another part is refused in turn, and a backslash keep
 
   var source = copy draft.source
   for escaped_so_far, column in draft.columns {
-    expected = lacuna.TemplateError { mistake: :ambiguous_mark, column: column + escaped_so_far }
-    expect (source, error_in(source)) == (source, some(expected))
+    expected = (lacuna.Mistake.ambiguous_mark, column + escaped_so_far)
+    expect (source, mistake_in(source)) == (source, some(expected))
     offset = source.char_list()[..column + escaped_so_far - 1].sum(c => c.utf8_size())
     source.insert(offset, `\`)
   }
@@ -264,13 +256,13 @@ test "a later mistake never hides the first mark, however deep it is" (row: Row,
   (before, after) = (draft.source[..draft.last_part_end], draft.source[draft.last_part_end..])
   column = before.char_count() + 1
   expected = if draft.columns.first() is some(first) and first < column {
-    lacuna.TemplateError { mistake: :ambiguous_mark, column: first }
+    (lacuna.Mistake.ambiguous_mark, first)
   } else {
-    lacuna.TemplateError { mistake: :empty_separator, column }
+    (lacuna.Mistake.empty_separator, column)
   }
 
   source = "{before}<>{after}"
-  expect (source, error_in(source)) == (source, some(expected))
+  expect (source, mistake_in(source)) == (source, some(expected))
 }
 
 // A longer name stands in for the !, so that the columns are the same.
@@ -284,5 +276,5 @@ test "the same mark is refused whichever fields are needed" (row: Row, needed: L
     without_needs = without_needs.replace("\{{name.name}}", "\{{name.name}2}")
   }
 
-  expect (with_needs, error_in(with_needs)) == (with_needs, error_in(without_needs))
+  expect (with_needs, mistake_in(with_needs)) == (with_needs, mistake_in(without_needs))
 }

@@ -4,12 +4,9 @@
 
 import lacuna
 import unicode
+import ./helpers { Mark, marks, values_of }
 
 type Name = a | b | c | d
-
-const bare_marks = [",", ";", ":", "/", "-", "–", "—", "·", "•"]
-
-type BareMark = Int where 0 <= it < 9
 
 table Angled | written: Str | printed: Str | strength: Int {
   slash      | "</>"        | "/"          | 1
@@ -21,9 +18,9 @@ table Angled | written: Str | printed: Str | strength: Int {
 type Joint =
   | touching
   | space
-  | bare(BareMark)
-  | two_bare(BareMark, BareMark)
-  | two_tight(BareMark, BareMark)
+  | bare(Mark)
+  | two_bare(Mark, Mark)
+  | two_tight(Mark, Mark)
   | angled(Angled)
 
 type Gap { written: Text, printed: Text, strength: Int }
@@ -33,9 +30,9 @@ fn gap_of(joint: Joint, is_beside_text: Bool) -> Gap {
   (text, strength): (Text, Int) = match joint {
     :touching => ("", -1)
     :space => (" ", 0)
-    :bare(mark) => ("{bare_marks[mark]} ", 1)
-    :two_bare(first, second) => (" {bare_marks[first]}{bare_marks[second]} ", 1)
-    :two_tight(first, second) => ("{bare_marks[first]}{bare_marks[second]}", 1)
+    :bare(mark) => ("{marks[mark]} ", 1)
+    :two_bare(first, second) => (" {marks[first]}{marks[second]} ", 1)
+    :two_tight(first, second) => ("{marks[first]}{marks[second]}", 1)
     :angled(angled) => return Gap {
       written: angled.written,
       printed: angled.printed,
@@ -150,25 +147,25 @@ fn Field.is_wanting(self, values: Map<Text, Text>) -> Bool {
   @is_needed() and not values.has(@name.name)
 }
 
-type Mark = words(Text) | gap(Gap)
+type Piece = words(Text) | gap(Gap)
 
 fn expected_line(row: Row, values: Map<Text, Text>) -> Text {
   if nodes_of(row).any(node => node is :field(field) and field.is_wanting(values)) { return "" }
 
   gaps = gaps_of(row)
-  var marks = List<Mark>()
+  var pieces = List<Piece>()
   for at, part in parts_of(row) {
-    if at > 0 { marks.push(:gap(gaps[at - 1])) }
-    marks.push(:words(expected_part(part, values)))
+    if at > 0 { pieces.push(:gap(gaps[at - 1])) }
+    pieces.push(:words(expected_part(part, values)))
   }
 
-  marks.retain(mark => mark != :words(""))
-  while marks.first() is some(:gap(_)) { _ = marks.remove(0) }
-  while marks.last() is some(:gap(_)) { _ = marks.pop() }
-  while weaker_neighbor(marks) is some(at) { _ = marks.remove(at) }
+  pieces.retain(piece => piece != :words(""))
+  while pieces.first() is some(:gap(_)) { _ = pieces.remove(0) }
+  while pieces.last() is some(:gap(_)) { _ = pieces.pop() }
+  while weaker_neighbor(pieces) is some(at) { _ = pieces.remove(at) }
 
-  marks
-    .map(mark => match mark {
+  pieces
+    .map(piece => match piece {
       :words(text) => text
       :gap(gap) => gap.printed
     })
@@ -176,9 +173,9 @@ fn expected_line(row: Row, values: Map<Text, Text>) -> Text {
 }
 
 // Finds two separators that touch, and returns the position of the one that loses.
-fn weaker_neighbor(marks: [Mark]) -> Int? {
-  for at in 1..marks.size {
-    if marks[at - 1] is :gap(left) and marks[at] is :gap(right) {
+fn weaker_neighbor(pieces: [Piece]) -> Int? {
+  for at in 1..pieces.size {
+    if pieces[at - 1] is :gap(left) and pieces[at] is :gap(right) {
       return if right.strength > left.strength { at - 1 } else { at }
     }
   }
@@ -387,12 +384,12 @@ test "wherever a mark is typed, if it can join two parts it's never printed with
 // and just after each } or bracket, and only that sign is a ·.
 test "wherever a sign is typed after a space, it's printed with its own field and no other" (
   row: Row,
-  lead: List<BareMark>,
+  lead: List<Mark>,
 ) {
   set_time_limit(120s)
 
   source = source_of(row).replace("·", "•")
-  signed = lead.map(mark => bare_marks[mark]).join(" ").replace("·", "•") + ` ·{e}`
+  signed = lead.map(mark => marks[mark]).join(" ").replace("·", "•") + ` ·{e}`
   for at in 0..=source.size {
     if source.get(at) is not some('{' | '(' | '[')
         and source.get(at - 1) is not some('}' | ')' | ']') {
@@ -414,9 +411,7 @@ test "wherever a sign is typed after a space, it's printed with its own field an
 const tokens = [`{a}`, `{b}`, `{`, `}`, "(", ")", "|", "<;>", ",", " ", "x", `\`]
 
 fn lines_of(template: lacuna.Template) -> List<Text> {
-  ["", "a", "b", "a b"].map(
-    names => template.fill(Map.of(names.words().list(), name => (Text(name), name.upper_ascii())))
-  )
+  ["", "a", "b", "a b"].map(names => template.fill(values_of(names)))
 }
 
 fn expect_clean_or_refused(source: Str) {
@@ -426,9 +421,7 @@ fn expect_clean_or_refused(source: Str) {
   }
 
   lines = lines_of(template)
-  if source.replace(kept_space, "___").replace(kept_mark, "___").find('\\') is some(at) {
-    return expect_escape_is_text(source, at, lines)
-  }
+  if first_escape(source) is some(at) { return expect_escape_is_text(source, at, lines) }
 
   for line in lines {
     expect line == line.trim()
@@ -448,10 +441,22 @@ fn expect_clean_or_refused(source: Str) {
   }
 }
 
-// This has three bytes. Without its backslash, it would go with a separator beside it.
+// These stand in for an escaped space and an escaped comma. They keep their backslashes, or they
+// could be read as part of a separator.
 const kept_space = "\\\u{a0}"
+const kept_mark = `\·`
 
-const kept_mark = `\·`  // This has three bytes too.
+// Returns the offset of the first backslash that isn't a stand-in's.
+fn first_escape(source: Str) -> Int? {
+  for at, byte in source.bytes {
+    rest = source.bytes[at..]
+    if byte == '\\' and not rest.starts_with(kept_space) and not rest.starts_with(kept_mark) {
+      return at
+    }
+  }
+
+  none
+}
 
 // An escaped character is printed as it was written, clean or not. So a digit takes its place, and
 // that template has to be clean, and to give the same lines apart from the digit.

@@ -1,21 +1,10 @@
 // Fields that a fallback or a template can't do without.
 
 import lacuna
-
-// Each of the named fields has its name in capitals as its value.
-fn values_of(names: Str) -> Map<Text, Text> {
-  Map.of(names.words().list(), name => (Text(name), name.upper_ascii()))
-}
-
-fn filled(template: Str, names: Str) -> Text { lacuna.parse(template).fill(values_of(names)) }
+import ./helpers { filled, mistake_in, values_of }
 
 fn lacks(template: Str, names: Str) -> List<Text> {
   lacuna.parse(template).lacking(values_of(names))
-}
-
-fn mistake_in(template: Str) -> (lacuna.Mistake, Int)? {
-  _ = lacuna.parse(template) catch error { return (error.mistake, error.column) }
-  none
 }
 
 const greeting = `Dear {{title} {last!}|{first}|customer},`

@@ -1,10 +1,7 @@
 // The examples in README.md.
 
 import lacuna
-
-fn filled(template: Str, names: [Str]) -> Text {
-  lacuna.parse(template).fill(Map.of(names, name => (Text(name), name.upper_ascii())))
-}
+import ./helpers { filled }
 
 test "the first example" {
   card = lacuna.parse(`{name} ({title}), {city} <<—>> Tel. {phone}`)
@@ -15,22 +12,22 @@ test "the first example" {
   expect card.preview(without: ["title", "phone"]) == `{name}, {city}`
 }
 
-expect filled(`{name}, {title}, {city}`, ["name", "city"]) == "NAME, CITY"
-expect filled(`{name} <at> {firm}`, ["firm"]) == "FIRM"
-expect filled(`{name}, {title} <<—>> {city}`, ["name", "city"]) == "NAME — CITY"
-expect filled(`Tel. {phone} <·> {age} years`, ["age"]) == "AGE years"
-expect filled(`{name} ({title}, {firm})`, ["name", "firm"]) == "NAME (FIRM)"
-expect filled(`{name} ({title}, {firm})`, ["name"]) == "NAME"
-expect filled(`{name}, {Tel. {phone}}, {city}`, ["name", "city"]) == "NAME, CITY"
-expect filled(`Dear {{first} {last}},`, ["last"]) == "Dear LAST,"
-expect filled(`{{nick}|{first} {last}|Anonymous}`, ["last"]) == "LAST"
-expect filled(`{{nick}|{first} {last}|Anonymous}`, []) == "Anonymous"
-expect filled(`{name} {\<{email}\>}`, ["name", "email"]) == "NAME <EMAIL>"
-expect filled(`"{{first} {last}}"`, ["last"]) == `"LAST"`
-expect filled(`{{weight} kg} {height}`, ["height"]) == "HEIGHT"
-expect filled(`{name}<, >Tel. {phone}`, ["phone"]) == "Tel. PHONE"
-expect filled("\{role}\u{a0}<:> \{name}", ["role", "name"]) == "ROLE\u{a0}: NAME"
-expect filled("\{role}\u{a0}<:> \{name}", ["role"]) == "ROLE"
+expect filled(`{name}, {title}, {city}`, "name city") == "NAME, CITY"
+expect filled(`{name} <at> {firm}`, "firm") == "FIRM"
+expect filled(`{name}, {title} <<—>> {city}`, "name city") == "NAME — CITY"
+expect filled(`Tel. {phone} <·> {age} years`, "age") == "AGE years"
+expect filled(`{name} ({title}, {firm})`, "name firm") == "NAME (FIRM)"
+expect filled(`{name} ({title}, {firm})`, "name") == "NAME"
+expect filled(`{name}, {Tel. {phone}}, {city}`, "name city") == "NAME, CITY"
+expect filled(`Dear {{first} {last}},`, "last") == "Dear LAST,"
+expect filled(`{{nick}|{first} {last}|Anonymous}`, "last") == "LAST"
+expect filled(`{{nick}|{first} {last}|Anonymous}`, "") == "Anonymous"
+expect filled(`{name} {\<{email}\>}`, "name email") == "NAME <EMAIL>"
+expect filled(`"{{first} {last}}"`, "last") == `"LAST"`
+expect filled(`{{weight} kg} {height}`, "height") == "HEIGHT"
+expect filled(`{name}<, >Tel. {phone}`, "phone") == "Tel. PHONE"
+expect filled("\{role}\u{a0}<:> \{name}", "role name") == "ROLE\u{a0}: NAME"
+expect filled("\{role}\u{a0}<:> \{name}", "role") == "ROLE"
 
 expect lacuna.parse(`{name}, Tel. {phone}`) fails lacuna.TemplateError {
   mistake: :ambiguous_text,
@@ -38,7 +35,7 @@ expect lacuna.parse(`{name}, Tel. {phone}`) fails lacuna.TemplateError {
 }
 
 // lacuna.tests has the other examples of signs.
-expect filled(`{a},-{b},{c}`, ["a", "c"]) == "A,-C"
+expect filled(`{a},-{b},{c}`, "a c") == "A,-C"
 
 test "a mark at the outer end of a label is refused" {
   template = each(
@@ -51,21 +48,21 @@ test "a mark at the outer end of a label is refused" {
   expect lacuna.parse(template) fails lacuna.TemplateError { mistake: :ambiguous_mark, .. }
 }
 
-expect filled(`{name}, {title}, {city}`, ["title", "city"]) == "TITLE, CITY"
-expect filled(`{name}<, at >{firm}`, ["name"]) == "NAME"
-expect filled(`{host}{\:{port}}`, ["port"]) == ":PORT"
-expect filled(`{name}, {Tel.<: >{phone}}`, ["phone"]) == "Tel.: PHONE"
-expect filled(`{name}, {{title}|staff}`, []) == "staff"
-expect filled(`{name}{{title}|\, staff}`, []) == ", staff"
-expect filled(`{name}{,< >{title}}`, ["title"]) == ", TITLE"
+expect filled(`{name}, {title}, {city}`, "title city") == "TITLE, CITY"
+expect filled(`{name}<, at >{firm}`, "name") == "NAME"
+expect filled(`{host}{\:{port}}`, "port") == ":PORT"
+expect filled(`{name}, {Tel.<: >{phone}}`, "phone") == "Tel.: PHONE"
+expect filled(`{name}, {{title}|staff}`, "") == "staff"
+expect filled(`{name}{{title}|\, staff}`, "") == ", staff"
+expect filled(`{name}{,< >{title}}`, "title") == ", TITLE"
 
 test "a fallback that plain text shuts out is refused" {
   template = each(`{{a}|x|{b}}`, `{{title} ({year}|n.d.)|{file}}`)
   expect lacuna.parse(template) fails lacuna.TemplateError { mistake: :unreachable, .. }
 }
 
-expect filled(`{{file}|{title} ({year}|n.d.)}`, ["file"]) == "FILE"
-expect filled(`{{a} {b}|{b}}`, ["b"]) == "B"
+expect filled(`{{file}|{title} ({year}|n.d.)}`, "file") == "FILE"
+expect filled(`{{a} {b}|{b}}`, "b") == "B"
 
 test "a value that can't be seen is present unless it's whitespace, and keeps its line break" {
   value = each("\u{200e}", "\u{200f}", "\u{ad}", "x\ny")
@@ -78,47 +75,47 @@ test "the mistake that's reported needn't be the leftmost" {
 }
 
 test "only the nine marks are refused, and an escaped space hides one" {
-  expect filled(`{a}{\ - {b}}`, ["b"]) == " - B"
+  expect filled(`{a}{\ - {b}}`, "b") == " - B"
 
   mark = each("，", "、", "،", ".")
-  expect filled("\{a}\{{mark}\{b}}", ["b"]) == "{mark}B"
-  expect filled("\{a}<{mark}>\{b}", ["b"]) == "B"
+  expect filled("\{a}\{{mark}\{b}}", "b") == "{mark}B"
+  expect filled("\{a}<{mark}>\{b}", "b") == "B"
 }
 
-expect filled("\{a}\{\u{200f}, \{b}}", ["b"]) == "\u{200f}, B"
-expect filled(`({phone} | {email})`, ["phone", "email"]) == "(PHONE)"
-expect filled(`({phone} <|> {email})`, ["phone", "email"]) == "(PHONE | EMAIL)"
+expect filled("\{a}\{\u{200f}, \{b}}", "b") == "\u{200f}, B"
+expect filled(`({phone} | {email})`, "phone email") == "(PHONE)"
+expect filled(`({phone} <|> {email})`, "phone email") == "(PHONE | EMAIL)"
 
 test "a name has to match exactly" {
-  expect filled("\{pr\u{e9}nom} \{nom}", ["pre\u{301}nom", "nom"]) == "NOM"
+  expect filled("\{pr\u{e9}nom} \{nom}", "pre\u{301}nom nom") == "NOM"
   expect lacuna.parse(`{title} {last！}`).fields() == ["title", "last！"]
-  expect filled(`{title} {last！}`, ["title", "last"]) == "TITLE"
+  expect filled(`{title} {last！}`, "title last") == "TITLE"
 }
 
-expect filled(`{a}, {{b}<<; >>{c}}`, ["a", "c"]) == "A, C"
-expect filled(`{a}{{b}, {c}}`, ["a", "c"]) == "AC"
-expect filled(`«{a} {b}»`, ["a"]) == "«A"
-expect filled(`«{{a} {b}}»`, ["a"]) == "«A»"
+expect filled(`{a}, {{b}<<; >>{c}}`, "a c") == "A, C"
+expect filled(`{a}{{b}, {c}}`, "a c") == "AC"
+expect filled(`«{a} {b}»`, "a") == "«A"
+expect filled(`«{{a} {b}}»`, "a") == "«A»"
 
 test "each bare mark that's listed is a separator" {
   mark = each(",", ";", ":", "/", "-", "–", "—", "·", "•")
-  expect filled("\{a} \{b}{mark}\{c}", ["a", "c"]) == "A{mark}C"
+  expect filled("\{a} \{b}{mark}\{c}", "a c") == "A{mark}C"
 }
 
 test "each pair that's listed is a pair of brackets" {
   pair = each("()", "[]", "⟨⟩", "（）", "［］", "【】", "〔〕", "〈〉", "《》", "「」", "『』")
     .char_list()
-  expect filled("{pair[0]}\{a}, \{b}{pair[1]}", ["b"]) == "{pair[0]}B{pair[1]}"
+  expect filled("{pair[0]}\{a}, \{b}{pair[1]}", "b") == "{pair[0]}B{pair[1]}"
 }
 
-expect filled(`{item}, {{amount!} {unit}}`, ["item", "unit"]) == "ITEM"
+expect filled(`{item}, {{amount!} {unit}}`, "item unit") == "ITEM"
 
 test "fallbacks can need either of two fields" {
   template = `{{title} {first!} {last}|{title} {last!}}`
-  expect filled(template, ["title", "first", "last"]) == "TITLE FIRST LAST"
-  expect filled(template, ["title", "first"]) == "TITLE FIRST"
-  expect filled(template, ["title", "last"]) == "TITLE LAST"
-  expect filled(template, ["title"]) == ""
+  expect filled(template, "title first last") == "TITLE FIRST LAST"
+  expect filled(template, "title first") == "TITLE FIRST"
+  expect filled(template, "title last") == "TITLE LAST"
+  expect filled(template, "title") == ""
 }
 
 // needs.tests has the rest of the greeting, and the life dates.
@@ -161,4 +158,4 @@ expect lacuna.parse(`Sold to {firm}.`).fill(Map.of_pairs([("firm", "Acme Inc.")]
 expect lacuna.parse(`Sold to {firm}.`).fill(Map.of_pairs([("firm", "Acme Inc. ")]))
   == "Sold to Acme Inc. ."
 
-expect filled(`{a}<!>{{b}|.}`, ["a"]) == "A!"
+expect filled(`{a}<!>{{b}|.}`, "a") == "A!"

@@ -3,15 +3,7 @@
 
 import lacuna
 import unicode
-
-fn filled(template: Str) -> Text {
-  lacuna.parse(template).fill(Map.of_pairs([("a", "A"), ("b", "B")]))
-}
-
-fn mistake_in(template: Str) -> (lacuna.Mistake, Int)? {
-  _ = lacuna.parse(template) catch error { return (error.mistake, error.column) }
-  none
-}
+import ./helpers { filled, mistake_in }
 
 const line_breaks = "\n\u{b}\u{c}\r\u{85}\u{2028}\u{2029}"
 const brackets = "()[]⟨⟩（）［］【】〔〕\u{3008}\u{3009}《》「」『』"
@@ -26,7 +18,7 @@ fn expect_text_or_refused(c: Char) {
   }
 
   if unicode.category(c).label[0] is 'P' | 'S' or "{c}".is_blank() {
-    expect filled(escaped) == "{c}A{c}B"
+    expect filled(escaped, "a b") == "{c}A{c}B"
   } else {
     expect mistake_in(escaped) == (:bad_escape, 1)
   }
@@ -40,8 +32,8 @@ fn expect_text_or_refused(c: Char) {
   if `{}<>\`.chars.has(c) or brackets.chars.has(c) {
     expect mistake_in(label) is not none and mistake_in(separator) is not none
   } else {
-    expect filled(separator) == "Ax{c}xB"
-    expect c == '|' or filled(label) == "x{c}xA"
+    expect filled(separator, "a b") == "Ax{c}xB"
+    expect c == '|' or filled(label, "a b") == "x{c}xA"
   }
 }
 
@@ -59,7 +51,7 @@ fn try_every_separator(text: Str, chars_left: Int) {
   if last_marks is some(marks) and marks != "" {
     expect mistake_in(template) == (:ambiguous_sign, before.char_count() + 5)
   } else {
-    expect filled(template) == "A{text}B"
+    expect filled(template, "a b") == "A{text}B"
   }
 
   if chars_left == 0 { return }
@@ -76,7 +68,7 @@ test "a bracket is closed by its own partner and no other" {
   (opener, closer) = (all[2 * left], all[2 * right + 1])
   template = "{opener}\{a}{closer}"
   if left == right {
-    expect filled(template) == "{opener}A{closer}"
+    expect filled(template, "a b") == "{opener}A{closer}"
   } else {
     expect mistake_in(template) == (:unopened, 5)
   }
@@ -129,13 +121,13 @@ test "any whitespace comes and goes with its separator, as far as the first that
     if not "{c}".is_blank() or line_breaks.chars.has(c) { continue }
     for run in ["{c}", " {c}", "{c} ", "{c} {c}\t"] {
       for (written, kept) in [("", ""), ("x", "x"), ("{c}\\{c}", "{c}{c}")] {
-        expect filled("\{a}{written}{run}<:>{run}\{b}") == "A{kept}{run}:{run}B"
-        expect filled("\{a}{written}{run}<:>{run}\{c}") == "A{kept}"
-        expect filled("\{a}{written}{run}<:>{run}\{c}<<;>>\{b}") == "A{kept};B"
+        expect filled("\{a}{written}{run}<:>{run}\{b}", "a b") == "A{kept}{run}:{run}B"
+        expect filled("\{a}{written}{run}<:>{run}\{c}", "a b") == "A{kept}"
+        expect filled("\{a}{written}{run}<:>{run}\{c}<<;>>\{b}", "a b") == "A{kept};B"
       }
 
-      expect filled("\{c}{run}<:>{run}\{b}") == "B"
-      expect filled("\{c}{run}<:>{run}\\{c}{run}\{b}") == "{c}{run}B"
+      expect filled("\{c}{run}<:>{run}\{b}", "a b") == "B"
+      expect filled("\{c}{run}<:>{run}\\{c}{run}\{b}", "a b") == "{c}{run}B"
     }
   }
 }
@@ -157,8 +149,8 @@ test "no whitespace around a name changes which field it is, or whether it's nee
 }
 
 test "brackets with no field aren't a part, so a mark beside them is kept" {
-  expect filled(`{{a},}(x)`) == "A,(x)"
-  expect filled(`(x){,{a}}`) == "(x),A"
+  expect filled(`{{a},}(x)`, "a b") == "A,(x)"
+  expect filled(`(x){,{a}}`, "a b") == "(x),A"
 }
 
 test "a name with a backslash is refused where its field starts" {
@@ -175,12 +167,12 @@ test "a mistake inside a part is found before one about where that part stands" 
 }
 
 test "a template of nothing but whitespace is empty, even if that's escaped" {
-  expect filled(each(`\ `, "\t", "\u{a0}")) == ""
+  expect filled(each(`\ `, "\t", "\u{a0}"), "a b") == ""
 }
 
 test "a long run of mixed whitespace is read in good time" {
   run = " \u{a0}\t".repeat(100_000)
-  expect filled("x{run}\{a}{run}<:>{run}\{c}") == "x{run}A"
+  expect filled("x{run}\{a}{run}<:>{run}\{c}", "a b") == "x{run}A"
 }
 
 test "a lone separator is refused where its whitespace starts" {
@@ -189,8 +181,8 @@ test "a lone separator is refused where its whitespace starts" {
 
 test "a long template is read and filled in full" {
   count = 20_000
-  expect filled(`{a}` + `, {c} <<;>> {Tel. {b}} ({c})`.repeat(count))
+  expect filled(`{a}` + `, {c} <<;>> {Tel. {b}} ({c})`.repeat(count), "a b")
     == "A" + " ; Tel. B".repeat(count)
-  expect filled(`{a}` + `, {c}`.repeat(count) + `<<;>>{b}`) == "A;B"
-  expect filled(`{` + `{c}|`.repeat(count) + `{b}}`) == "B"
+  expect filled(`{a}` + `, {c}`.repeat(count) + `<<;>>{b}`, "a b") == "A;B"
+  expect filled(`{` + `{c}|`.repeat(count) + `{b}}`, "a b") == "B"
 }

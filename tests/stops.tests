@@ -1,19 +1,16 @@
 // Full stops that are left out because they'd be doubled.
 
 import lacuna
+import ./helpers { filled_with }
 
-fn filled(template: Str, values: [(Text, Text)]) -> Text {
-  lacuna.parse(template).fill(Map.of_pairs(values))
-}
-
-fn titled(template: Str, title: Str) -> Text { filled(template, [("title", Text(title))]) }
+fn titled(template: Str, title: Str) -> Text { filled_with(template, [("title", Text(title))]) }
 
 const reference = `{author}<. >{title}<. >{journal}.`
 const paper: List<(Text, Text)> = [("author", "Lee, A."), ("title", "Why?"), ("journal", "Nature")]
 
 test "a reference has no doubled stops" {
-  expect filled(reference, paper) == "Lee, A. Why? Nature."
-  expect filled(reference, [("author", "Lee"), ("title", "Cells"), ("journal", "Nature")])
+  expect filled_with(reference, paper) == "Lee, A. Why? Nature."
+  expect filled_with(reference, [("author", "Lee"), ("title", "Cells"), ("journal", "Nature")])
     == "Lee. Cells. Nature."
 }
 
@@ -26,14 +23,14 @@ test "a preview has none either" {
 
 test "a label's stop goes, escaped or not" {
   sale = each(`Sold to {{firm}|an unknown buyer}.`, `Sold to {firm}\.`)
-  expect filled(sale, [("firm", "Acme Inc.")]) == "Sold to Acme Inc."
-  expect filled(sale, [("firm", "Yahoo!")]) == "Sold to Yahoo!"
-  expect filled(`Sold to {{firm}|an unknown buyer}.`, []) == "Sold to an unknown buyer."
+  expect filled_with(sale, [("firm", "Acme Inc.")]) == "Sold to Acme Inc."
+  expect filled_with(sale, [("firm", "Yahoo!")]) == "Sold to Yahoo!"
+  expect filled_with(`Sold to {{firm}|an unknown buyer}.`, []) == "Sold to an unknown buyer."
 }
 
 test "a stop goes after the template's own text too" {
   expect titled(`{{year}|n.d.}<. >{title}`, "Cells") == "n.d. Cells"
-  expect filled(`{{author}, ed.}<. >{title}`, [("author", "Lee"), ("title", "Cells")])
+  expect filled_with(`{{author}, ed.}<. >{title}`, [("author", "Lee"), ("title", "Cells")])
     == "Lee, ed. Cells"
   expect titled(`Really?. {title}!.`, "Cells") == "Really? Cells!"
 }
@@ -45,15 +42,15 @@ test "plain text loses its stop, and is still present" {
 
 test "each stop is judged by its neighbors before any is left out" {
   template = `{{author}.}<. >{title}`
-  expect filled(template, [("author", "Lee, A."), ("title", "Cells")]) == "Lee, A. Cells"
-  expect filled(template, [("author", "Lee"), ("title", "Cells")]) == "Lee. Cells"
+  expect filled_with(template, [("author", "Lee, A."), ("title", "Cells")]) == "Lee, A. Cells"
+  expect filled_with(template, [("author", "Lee"), ("title", "Cells")]) == "Lee. Cells"
   expect titled(`{{title}.}{.{title}}`, "Why?") == "Why?.Why?"
 }
 
 test "the same separator wins, even if it then loses its stop" {
   template = `{author}, {year}<<. >>{title}`
-  expect filled(template, [("author", "Lee, A."), ("title", "Cells")]) == "Lee, A. Cells"
-  expect filled(template, [("author", "Lee, A."), ("year", "1999"), ("title", "Cells")])
+  expect filled_with(template, [("author", "Lee, A."), ("title", "Cells")]) == "Lee, A. Cells"
+  expect filled_with(template, [("author", "Lee, A."), ("year", "1999"), ("title", "Cells")])
     == "Lee, A., 1999. Cells"
   expect titled(`{title}, {year}<<.>>({title})`, "Why?") == "Why?(Why?)"
 }
@@ -62,7 +59,7 @@ test "a stop stays before a letter or a digit, in any script" {
   expect titled(`{title}.pdf`, "Why?") == "Why?.pdf"
 
   ext = each("7z", "рф", "文", "٣", "𝐀")
-  expect filled(`{title}<.>{ext}`, [("title", "Why?"), ("ext", Text(ext))]) == "Why?.{ext}"
+  expect filled_with(`{title}<.>{ext}`, [("title", "Why?"), ("ext", Text(ext))]) == "Why?.{ext}"
 }
 
 test "a stop goes before anything else" {
@@ -77,20 +74,20 @@ test "an ellipsis stays whole" {
   expect titled(`{title}...`, "Why?") == "Why?..."
   expect titled(each(`{title}..`, `{title}\.\.`, `{title}.\.`, `{title}\..`), "Why?") == "Why?.."
   expect titled(`{title}<... >{title}`, "Inc.") == "Inc.... Inc."
-  expect filled(`{title}...<. >{journal}`, [("title", "Cells"), ("journal", "Nature")])
+  expect filled_with(`{title}...<. >{journal}`, [("title", "Cells"), ("journal", "Nature")])
     == "Cells... Nature"
 }
 
 test "stops on each side of a < or a > aren't an ellipsis, wherever they are" {
-  expect filled(`n.d.<. >Anon.`, []) == "n.d. Anon."
-  expect filled(`{{year}|n.d.<. >Anon.}`, []) == "n.d. Anon."
-  expect filled(`({year}|n.d.<.>.)`, []) == "(n.d.)"
+  expect filled_with(`n.d.<. >Anon.`, []) == "n.d. Anon."
+  expect filled_with(`{{year}|n.d.<. >Anon.}`, []) == "n.d. Anon."
+  expect filled_with(`({year}|n.d.<.>.)`, []) == "(n.d.)"
   expect titled(`{title} (rev. ed.<. >abr.)`, "Cells") == "Cells (rev. ed. abr.)"
-  expect filled(`{{year}|é<,>[x (ed.<. >y)]}`, []) == "é,[x (ed. y)]"
+  expect filled_with(`{{year}|é<,>[x (ed.<. >y)]}`, []) == "é,[x (ed. y)]"
 }
 
 test "plain text with a separator in it keeps its ellipses, and its stop before a letter" {
-  expect filled(`{{year}|so...<. >on.<..>!}`, []) == "so... on...!"
+  expect filled_with(`{{year}|so...<. >on.<..>!}`, []) == "so... on...!"
   expect titled(`{{year}|x.<.>.}{title}`, "pdf") == "x..pdf"
 }
 
