@@ -2,6 +2,8 @@
 
 import lacuna
 import ./helpers { filled, mistake_in, values_of }
+import ./models/filling { Field, Group, Labeled, Name, Node, Row, expect_lines_of_model }
+import ./models/needs { expect_lacking_of_model }
 
 fn lacks(template: Str, names: Str) -> List<Text> {
   lacuna.parse(template).lacking(values_of(names))
@@ -170,4 +172,33 @@ test "a long list of lacking fields is found in good time, 64 groups deep" {
   template = `{`.repeat(64) + fields + ` {a}` + `}`.repeat(64)
   expect filled(template, "a") == ""
   expect lacks(template, "a") == names
+}
+
+test "a template lacks what the model says, whichever fields exist" (row: Row) {
+  expect_lacking_of_model(row)
+}
+
+fn row_of(first: Node, second: Node) -> Row {
+  Row {
+    before: [],
+    middle: Labeled { labels: none, node: first },
+    after: [(:space, :bare(second))],
+  }
+}
+
+fn either(first: Row, second: Row, has_default: Bool) -> Node {
+  :group(Group { ends: :round, first, fallbacks: [second], has_default })
+}
+
+// Generated rows seldom have needs at several depths. This is `(_ (_ _|_ _)|_ _) _`.
+test "needs at three depths give the model's lines and lack the same fields" (
+  places: [(Name, Bool); 8],
+  has_default: Bool,
+) {
+  fields = places.map(((name, is_needed)) => Node.field(Field { name, draws: (is_needed, true) }))
+  inner = either(row_of(fields[1], fields[2]), row_of(fields[3], fields[4]), has_default)
+  outer = either(row_of(fields[0], inner), row_of(fields[5], fields[6]), has_default: false)
+  row = row_of(outer, fields[7])
+  expect_lines_of_model(row)
+  expect_lacking_of_model(row)
 }

@@ -2,6 +2,8 @@
 
 import lacuna
 import ./helpers { filled_with }
+import ./models/filling { Row, source_of }
+import ./models/stops { expect_stops_of_model }
 
 fn titled(template: Str, title: Str) -> Text { filled_with(template, [("title", Text(title))]) }
 
@@ -111,4 +113,39 @@ test "a value keeps every stop of its own" {
 
 test "so does a field's name in a preview" {
   expect lacuna.parse(`{why?.}.`).preview() == `{why?.}.`
+}
+
+const dotted_texts = [".", "..", `\.`, `.\.`, ". ", ".x", "x.", "?", "!.", ".é.", "(.<.>.)"]
+
+type DottedText = Int where 0 <= it < 11
+
+test "stops are left out as in the model, whatever text has them" (
+  row: Row,
+  picks: [DottedText; 6],
+) {
+  texts = picks.map(pick => Text(dotted_texts[pick]))
+  source = source_of(row)
+    .replace("Tel. ", texts[0])
+    .replace(" (x)", texts[1])
+    .replace("Contact", texts[2])
+    .replace("none", "{texts[3]}<.>{texts[4]}")
+    .replace("</>", "<.>")
+    .replace("<<; >>", "<<. >>")
+    .replace("<<< | >>>", "<<<{texts[5].replace("(.<.>.)", "...")}>>>")
+  _ = lacuna.parse(source)
+  expect_stops_of_model(source, masks: 16)
+}
+
+const stop_tokens = [`{a}`, `{b}`, ".", `\.`, "<.>", "<..>", "<?>", "!", "x", " "]
+
+fn try_every_dotted_ending(frame: Str, start: Str, tokens_left: Int) {
+  expect_stops_of_model(frame.replace("_", start), masks: 4)
+  if tokens_left == 0 { return }
+  for token in stop_tokens {
+    try_every_dotted_ending(frame, "{start}{token}", tokens_left - 1)
+  }
+}
+
+test "every four tokens lose the model's stops, as a template, a fallback or in brackets" {
+  try_every_dotted_ending(each("_", `{a}{{b}|_}{a}`, `{a}.(_).`), "", 4)
 }
