@@ -1,4 +1,4 @@
-import ./tests/helpers { filled, mistake_in }
+import ./tests/helpers { filled, filled_spaced, mistake_in, spaced }
 
 test "two commas never touch on a contact card" {
   card = `{name}, {title}, {city}`
@@ -33,13 +33,6 @@ test "the spaces around a separator go with it" {
   expect filled(`{a} <at> {b}`, "a b") == "A at B"
   expect filled(`{a} <at> {b}`, "a") == "A"
   expect filled(`{a} <at> {b}`, "b") == "B"
-}
-
-// In these, ⍽ stands for a no-break space and ⇥ for a tab.
-fn spaced(template: Str) -> Text { template.replace("⍽", "\u{a0}").replace("⇥", "\t") }
-
-fn filled_spaced(template: Str, names: Str) -> Text {
-  filled(spaced(template), names).replace("\u{a0}", "⍽").replace("\t", "⇥")
 }
 
 test "a no-break space goes with the separator beside it" {
@@ -285,138 +278,6 @@ expect mistake_in(`{a} \-{b}`) == (:ambiguous_text, 4)
 test "a mistake says where it is and what to do" {
   error = TemplateError { mistake: :lone_separator, column: 4 }
   expect "{error}" == "column 4: a separator needs a part on each side"
-}
-
-test "a mark in a label is refused where it could join two parts" {
-  expect mistake_in(`{name}{, {title}}{, {city}}`) == (:ambiguous_mark, 8)
-  expect mistake_in(`{name}{, Tel. {phone}}`) == (:ambiguous_mark, 8)
-  expect mistake_in(`{name} ({title}{, {firm}})`) == (:ambiguous_mark, 17)
-  expect mistake_in(`{name}, {{title}{, {firm}}}`) == (:ambiguous_mark, 18)
-  expect mistake_in(`{{name}, }{city}`) == (:ambiguous_mark, 8)
-  expect mistake_in(`{name}, <at> {firm}`) == (:ambiguous_mark, 7)
-  expect mistake_in(`{name} {{; {a}} {b}}`) == (:ambiguous_mark, 10)
-  expect mistake_in(`{x} {-{y}}`) == (:ambiguous_mark, 6)
-}
-
-test "the first mark is reported, even if a later one is deeper" {
-  expect mistake_in(`{a}{, {{b}{; {c}}}}`) == (:ambiguous_mark, 5)
-  expect mistake_in(`{{a},}({b}{; {c}})`) == (:ambiguous_mark, 5)
-}
-
-test "the first mark is reported, even if its part has another mistake further on" {
-  expect mistake_in(`{a}{, {{b}{; {c}} kg {d}}}`) == (:ambiguous_mark, 5)
-  expect mistake_in(`{{a},}({b}{; {c}} {})`) == (:ambiguous_mark, 5)
-  expect mistake_in(`{{a},}({b}{; {c}}` + "(".repeat(64)) == (:ambiguous_mark, 5)
-
-  // These brackets have no field, so they aren't a part, and the comma is allowed.
-  expect mistake_in(`{{a},|{b}{; {c}}}(\n)`) == (:ambiguous_mark, 11)
-}
-
-test "a mark takes its turn among a template's other mistakes" {
-  expect mistake_in(`{a}{, {b}} {c`) == (:ambiguous_mark, 5)
-  expect mistake_in(`{a}{, {b}`) == (:unclosed, 4)
-  expect mistake_in(`{a} kg {b}{, {c}}`) == (:ambiguous_text, 4)
-  expect mistake_in(`{a}{, {b}}` + "\n") == (:line_break, 11)
-}
-
-test "a refused mark comes with both ways to mend it" {
-  error = TemplateError { mistake: :ambiguous_mark, column: 8 }
-  expect "{error}"
-    == `column 8: move the mark between the parts, or put \ before it to keep it with its field`
-}
-
-test "no kind of unescaped space hides a mark" {
-  space = each(" ", "\t", "\u{a0}", "\u{202f}", "\u{3000}", "\u{200b}")
-  expect mistake_in(`{a}{_: {b}}`.replace("_", space)) == (:ambiguous_mark, 6)
-  expect mistake_in(`{a}{_ , {b}}`.replace("_", space)) == (:ambiguous_mark, 7)
-  expect mistake_in(`{{a},_}{b}`.replace("_", space)) == (:ambiguous_mark, 5)
-  expect mistake_in(`{a}, _<at> {b}`.replace("_", space)) == (:ambiguous_mark, 4)
-}
-
-test "an escaped space keeps the mark beside it in its label" {
-  expect filled(`{a}{\ , {b}}`, "b") == " , B"
-  expect filled(`{{a},\_}{b}`.replace("_", "\u{a0}"), "a") == "A,\u{a0}"
-}
-
-test "an escaped mark stays with its field" {
-  expect filled(`{host}{\:{port}}`, "host port") == "HOST:PORT"
-  expect filled(`{host}{\:{port}}`, "port") == ":PORT"
-}
-
-test "a label keeps a mark that has no other part beyond it" {
-  expect filled(`- {item}`, "item") == "- ITEM"
-  expect filled(`{Dear {name},|Hello,}`, "name") == "Dear NAME,"
-  expect filled(`{Dear {name},|Hello,}`, "") == "Hello,"
-  expect filled(`{{a}|/{b}}`, "b") == "/B"
-  expect filled(`{name} (-{discount})`, "name discount") == "NAME (-DISCOUNT)"
-  expect filled(`{name} (-{discount})`, "name") == "NAME"
-}
-
-test "a mark is just text at a label's inner end" {
-  expect filled(`{name}, {Tel: {phone}}`, "phone") == "Tel: PHONE"
-}
-
-test "a separator is refused if its last marks could be a sign" {
-  expect mistake_in(`{item}, -{discount}, {total}`) == (:ambiguous_sign, 9)
-  expect mistake_in(`{cmd} --{flag} {file}`) == (:ambiguous_sign, 7)
-  expect mistake_in(`{a} /({b})`) == (:ambiguous_sign, 5)
-  expect mistake_in(`{a} ({b} - –{c})`) == (:ambiguous_sign, 12)
-  expect mistake_in(`{a} — ·{{b}|{c}}`) == (:ambiguous_sign, 7)
-}
-
-test "a refused sign comes with both ways to mend it" {
-  error = TemplateError { mistake: :ambiguous_sign, column: 9 }
-  expect "{error}".contains("< >") and "{error}".contains(`{\-{discount}}`)
-  expect filled(`{item}<, ->{discount}`, "item discount") == "ITEM, -DISCOUNT"
-}
-
-test "a sign takes its turn among a template's other mistakes" {
-  expect mistake_in(`{a} x -{b}`) == (:ambiguous_text, 4)
-  expect mistake_in(`{a} -{b|c}`) == (:bad_name, 6)
-  expect mistake_in(`{a} -{, {b}}`) == (:ambiguous_sign, 5)
-  expect mistake_in(`{a}{, {b}} -{c}`) == (:ambiguous_mark, 5)
-}
-
-test "an escaped sign in a group stays with its number" {
-  receipt = `{item}, {\-{discount}}, {total}`
-  expect filled(receipt, "item total") == "ITEM, TOTAL"
-  expect filled(receipt, "discount total") == "-DISCOUNT, TOTAL"
-}
-
-test "a mark can touch a field in < >, in a separator with no space, or in a label" {
-  expect filled(`{a} <->{b}`, "a b") == "A -B"
-  expect filled(`{a} - {b}`, "a b") == "A - B"
-  expect filled(`{a}://{b}`, "a b") == "A://B"
-  expect filled(`{a},-{b}`, "a b") == "A,-B"
-  expect filled(`Total: -{a}`, "a") == "Total: -A"
-}
-
-test "a mark at either end of plain text is refused where it could join two parts" {
-  expect mistake_in(`{name}{, Tel.<: >{phone}}`) == (:ambiguous_mark, 8)
-  expect mistake_in(`{name}{{title}|, staff}`) == (:ambiguous_mark, 16)
-  expect mistake_in(spaced(`{name}{{title}|⍽, staff}`)) == (:ambiguous_mark, 17)
-  expect mistake_in(`Contact:< >{name}`) == (:ambiguous_mark, 8)
-  expect mistake_in(spaced(`{{title}|staff,⍽}{name}`)) == (:ambiguous_mark, 15)
-  expect mistake_in(`{a}<;>-x-<;>{b}`) == (:ambiguous_mark, 7)
-}
-
-test "plain text keeps a mark that's escaped, or has no other part beyond it" {
-  expect filled(`{name} ({score}|-1)`, "name") == "NAME (-1)"
-  expect filled(`{name}{{title}|\, staff}`, "name") == "NAME, staff"
-  expect filled(`{name}, {Tel.<: >{phone}}`, "name") == "NAME"
-  expect filled(`{{score}|-1}`, "") == "-1"
-}
-
-test "plain text of nothing but marks and whitespace is accepted, escaped or not" {
-  expect filled(`{name}, {{score}|-}`, "name") == "NAME, -"
-  expect filled_spaced(each(`{a} {{b}|-⍽- /} {a}`, `{a} {{b}|\-⍽-\ /} {a}`), "a") == "A -⍽- / A"
-  expect filled(`{a}< >—< >{b}`, "a") == "A —"
-}
-
-test "each part of a plain fallback, or of brackets with no field, has its own ends" {
-  expect mistake_in(`{{a}|x,< >y}`) == (:ambiguous_mark, 7)
-  expect mistake_in(`{a} (x,< >y)`) == (:ambiguous_mark, 7)
-  expect filled(`{a}{{b}|,< >y}`, "") == ", y"
 }
 
 test "a brace that closes nothing is blamed, even inside brackets" {

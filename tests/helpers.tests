@@ -23,3 +23,22 @@ pub fn mistake_in(template: Str) -> (lacuna.Mistake, Int)? {
   _ = lacuna.parse(template) catch error { return (error.mistake, error.column) }
   none
 }
+
+// In these two, ⍽ stands for a no-break space and ⇥ for a tab.
+pub fn spaced(template: Str) -> Text { template.replace("⍽", "\u{a0}").replace("⇥", "\t") }
+
+pub fn filled_spaced(template: Str, names: Str) -> Text {
+  filled(spaced(template), names).replace("\u{a0}", "⍽").replace("\t", "⇥")
+}
+
+pub const line_breaks = "\n\u{b}\u{c}\r\u{85}\u{2028}\u{2029}"
+
+// Returns every character of up to three bytes, and some of four.
+pub fn many_characters() -> List<Char> {
+  List.filled_by(0x1_0100, code => code).filter_map(code => Char.of(u32(code)))
+}
+
+// Returns every kind of whitespace that a template can hold.
+pub fn whitespace() -> List<Char> {
+  many_characters().filter(c => "{c}".is_blank() and not line_breaks.chars.has(c))
+}

@@ -1,219 +1,119 @@
-// Compares the package with a plain model of which marks are refused, on generated templates that
-// have labels and plain text everywhere.
+// Marks at the outer end of a label or plain text. signs.tests has those that end a separator.
 
 import lacuna
-import ./helpers { Mark, marks, mistake_in }
+import ./helpers { filled, filled_spaced, mistake_in, spaced, whitespace }
+import ./models/filling
+import ./models/marks { Draft, Layers, Name, Row, expected_line, inside_layers }
 
-// What labels and plain text are made of.
-type Bit =
-  | mark(Mark)
-  | escaped_mark(Mark)
-  | word
-  | no_break_space
-  | escaped_space
-  | escaped_backslash
-  | aside
-
-fn written(bit: Bit) -> Text {
-  match bit {
-    :mark(mark) => marks[mark]
-    :escaped_mark(mark) => `\` + marks[mark]
-    :word => "é"
-    :no_break_space => "\u{a0}"
-    :escaped_space => `\ `
-    :escaped_backslash => `\\`
-    :aside => "(-x<;>y,)"
-  }
+test "a mark in a label is refused where it could join two parts" {
+  expect mistake_in(`{name}{, {title}}{, {city}}`) == (:ambiguous_mark, 8)
+  expect mistake_in(`{name}{, Tel. {phone}}`) == (:ambiguous_mark, 8)
+  expect mistake_in(`{name} ({title}{, {firm}})`) == (:ambiguous_mark, 17)
+  expect mistake_in(`{name}, {{title}{, {firm}}}`) == (:ambiguous_mark, 18)
+  expect mistake_in(`{{name}, }{city}`) == (:ambiguous_mark, 8)
+  expect mistake_in(`{name}, <at> {firm}`) == (:ambiguous_mark, 7)
+  expect mistake_in(`{name} {{; {a}} {b}}`) == (:ambiguous_mark, 10)
+  expect mistake_in(`{x} {-{y}}`) == (:ambiguous_mark, 6)
 }
 
-fn printed(bit: Bit) -> Text {
-  match bit {
-    :mark(mark) | :escaped_mark(mark) => marks[mark]
-    :word => "é"
-    :no_break_space => "\u{a0}"
-    :escaped_space => " "
-    :escaped_backslash => `\`
-    :aside => "(-x;y,)"
-  }
+test "a refused mark comes with both ways to mend it" {
+  error = lacuna.TemplateError { mistake: :ambiguous_mark, column: 8 }
+  expect "{error}"
+    == `column 8: move the mark between the parts, or put \ before it to keep it with its field`
 }
 
-type Label = List<Bit> where it.size <= 2
-type Name = a | b | c
-type Labeled { label: Label, node: Node, suffix: Label }
-type Part = labeled(Labeled) | bare(Node) | plain(Plain)
-type Node = field(Name) | group(Group)
-type Group { is_bracketed: Bool, first: Row, fallbacks: List<Row>, default: Plain? }
-
-// The middle is a mark or else a word, so the text is never blank.
-type Plain { before: Label, middle: Mark?, after: Label }
-
-fn Plain.bits(self) -> List<Bit> {
-  @before + [if @middle is some(mark) { Bit.mark(mark) } else { Bit.word }] + @after
+test "an escaped mark stays with its field" {
+  expect filled(`{host}{\:{port}}`, "host port") == "HOST:PORT"
+  expect filled(`{host}{\:{port}}`, "port") == ":PORT"
 }
 
-// One part always has a field, or the row would be plain text.
-type Row { before: List<Part>, middle: Labeled, after: List<Part> }
-
-fn parts_of(row: Row) -> List<Part> { row.before + [Part.labeled(row.middle)] + row.after }
-
-fn rows_of(group: Group) -> List<Row> { [group.first] + group.fallbacks }
-
-fn labeled_of(part: Part) -> Labeled? {
-  match part {
-    :labeled(labeled) => labeled
-    :bare(node) => Labeled { label: [], node, suffix: [] }
-    :plain(_) => none
-  }
+test "a label keeps a mark that has no other part beyond it" {
+  expect filled(`- {item}`, "item") == "- ITEM"
+  expect filled(`{Dear {name},|Hello,}`, "name") == "Dear NAME,"
+  expect filled(`{Dear {name},|Hello,}`, "") == "Hello,"
+  expect filled(`{{a}|/{b}}`, "b") == "/B"
+  expect filled(`{name} (-{discount})`, "name discount") == "NAME (-DISCOUNT)"
+  expect filled(`{name} (-{discount})`, "name") == "NAME"
 }
 
-// Two parts touch, unless there's text between them.
-fn touch(left: Part, right: Part) -> Bool {
-  labeled_of(left)?.suffix.size == 0 and labeled_of(right)?.label.size == 0
+test "a mark is just text at a label's inner end" {
+  expect filled(`{name}, {Tel: {phone}}`, "phone") == "Tel: PHONE"
 }
 
-// A template's source, with the columns of the marks that have to be refused.
-type Draft {
-  padding: Text,
-  source: Text = "",
-  columns: List<Int> = [],
-
-  // The offset just after the last field, or the last plain text that's a part of its own.
-  last_part_end: Size = 0,
+test "brackets with no field aren't a part, so a mark beside them is kept" {
+  expect filled(`{{a},}(x)`, "a b") == "A,(x)"
+  expect filled(`(x){,{a}}`, "a b") == "(x),A"
 }
 
-// The flags say whether the template has another part before and after the row.
-fn Draft.add_row(edit self, row: Row, has_before: Bool, has_after: Bool) {
-  parts = parts_of(row)
-  @source.add(@padding)
-  for at, part in parts {
-    if at > 0 and not touch(parts[at - 1], part) { @source.add("{@padding}<_>{@padding}") }
-    if part is :plain(plain) {
-      @add_plain(plain, has_before or at > 0, has_after or at < parts.size - 1)
-      @last_part_end = @source.size
-    }
-
-    if labeled_of(part) is some(labeled) {
-      @add_labeled(labeled, has_before or at > 0, has_after or at < parts.size - 1)
-    }
-  }
-
-  @source.add(@padding)
+test "no kind of unescaped space hides a mark" {
+  space = each(" ", "\t", "\u{a0}", "\u{202f}", "\u{3000}", "\u{200b}")
+  expect mistake_in(`{a}{_: {b}}`.replace("_", space)) == (:ambiguous_mark, 6)
+  expect mistake_in(`{a}{_ , {b}}`.replace("_", space)) == (:ambiguous_mark, 7)
+  expect mistake_in(`{{a},_}{b}`.replace("_", space)) == (:ambiguous_mark, 5)
+  expect mistake_in(`{a}, _<at> {b}`.replace("_", space)) == (:ambiguous_mark, 4)
 }
 
-fn Draft.add_labeled(edit self, labeled: Labeled, has_before: Bool, has_after: Bool) {
-  for at, bit in labeled.label { @add_bit(bit, has_before and is_spaces(labeled.label[..at])) }
-
-  match labeled.node {
-    :field(name) => {
-      @source.add("\{{name.name}}")
-      @last_part_end = @source.size
-    }
-    :group(group) => {
-      is_open = not group.is_bracketed
-      @source.add(if is_open { `{` } else { "[" })
-
-      // Fallbacks after one that's always present are refused, so they aren't written.
-      var is_closed = false
-      for at, row in rows_of(group) {
-        if is_closed { break }
-        if at > 0 { @source.add("|") }
-        @add_row(row, is_open and has_before, is_open and has_after)
-        is_closed = is_usable(row, names: [])
-      }
-
-      if not is_closed and group.default is some(plain) {
-        @source.add("|")
-        @add_plain(plain, is_open and has_before, is_open and has_after)
-        @source.add(@padding)
-      }
-
-      @source.add(if is_open { `}` } else { "]" })
-    }
-  }
-
-  for at, bit in labeled.suffix {
-    @add_bit(bit, has_after and is_spaces(labeled.suffix[at + 1..]))
-  }
-}
-
-fn Draft.add_plain(edit self, plain: Plain, has_before: Bool, has_after: Bool) {
-  bits = plain.bits()
-  has_other_text = bits.any(bit => bit is :word | :escaped_backslash | :aside)
-  for at, bit in bits {
-    faces_a_part =
-      (has_before and is_spaces(bits[..at])) or (has_after and is_spaces(bits[at + 1..]))
-    @add_bit(bit, has_other_text and faces_a_part)
-  }
-}
-
-fn is_spaces(bits: [Bit]) -> Bool { bits.all(bit => bit is :no_break_space) }
-
-fn Draft.add_bit(edit self, bit: Bit, faces_a_part: Bool) {
-  if faces_a_part and bit is :mark(_) { @columns.push(@source.char_count() + 1) }
-  @source.add(written(bit))
-}
-
-fn expected_line(row: Row, names: [Name], padding: Str) -> Text {
-  parts = parts_of(row)
-  var line = "", gap = ""
-  for at, part in parts {
-    if at > 0 and gap.is_empty() and not touch(parts[at - 1], part) {
-      gap = "{trailing_spaces(parts[at - 1])}{padding}_{padding}{leading_spaces(part)}"
-    }
-
-    var words = expected_words(part, names, padding)
-    if words.is_empty() { continue }
-
-    // Between two parts, the no-break spaces at the outer ends of their text are the separator's.
-    if at > 0 { words = words.trim_prefix(leading_spaces(part)) }
-    if at < parts.size - 1 { words = words.trim_suffix(trailing_spaces(part)) }
-    line = if line.is_empty() { words } else { line + gap + words }
-    gap = ""
-  }
-
-  line
-}
-
-fn leading_spaces(part: Part) -> Text {
-  spaces_at_start(
-    if part is :plain(plain) { plain.before } else { labeled_of(part)?.label else [] }
-  )
-}
-
-fn trailing_spaces(part: Part) -> Text {
-  bits = if part is :plain(plain) { plain.after } else { labeled_of(part)?.suffix else [] }
-  spaces_at_start(bits.reversed())
-}
-
-fn spaces_at_start(bits: [Bit]) -> Text {
-  "\u{a0}".repeat(bits.find_where(bit => bit is not :no_break_space) else bits.size)
-}
-
-fn expected_words(part: Part, names: [Name], padding: Str) -> Text {
-  if part is :plain(plain) { return plain.bits().map(printed).join("") }
-  labeled = labeled_of(part) else panic("only plain text has no labels")
-  inside = expected_inside(labeled.node, names, padding) else return ""
-  labeled.label.map(printed).join("") + inside + labeled.suffix.map(printed).join("")
-}
-
-fn expected_inside(node: Node, names: [Name], padding: Str) -> Text? {
-  match node {
-    :field(name) => if names.has(name) { name.name.upper_ascii() } else { none }
-    :group(group) => {
-      used = rows_of(group).first_where(row => is_usable(row, names))
-      line = if used is some(row) {
-        expected_line(row, names, padding)
-      } else {
-        expected_words(:plain(try group.default), names, padding)
-      }
-
-      if group.is_bracketed { "[{padding}{line}{padding}]" } else { line }
+test "a mark that faces another part is refused behind any whitespace" {
+  for c in whitespace() {
+    for mark in ",;:/-–—·•".chars {
+      expect mistake_in("\{a}\{{c} {c}{mark}\{b}}") == (:ambiguous_mark, 8)
+      expect mistake_in("\{\{a}{mark}{c} {c}}\{b}") == (:ambiguous_mark, 5)
     }
   }
 }
 
-fn is_usable(row: Row, names: [Name]) -> Bool {
-  parts_of(row).any(part => part is not :plain(_) and expected_words(part, names, "") != "")
+test "an escaped space keeps the mark beside it in its label" {
+  expect filled(`{a}{\ , {b}}`, "b") == " , B"
+  expect filled(`{{a},\_}{b}`.replace("_", "\u{a0}"), "a") == "A,\u{a0}"
+}
+
+test "a mark at either end of plain text is refused where it could join two parts" {
+  expect mistake_in(`{name}{, Tel.<: >{phone}}`) == (:ambiguous_mark, 8)
+  expect mistake_in(`{name}{{title}|, staff}`) == (:ambiguous_mark, 16)
+  expect mistake_in(spaced(`{name}{{title}|⍽, staff}`)) == (:ambiguous_mark, 17)
+  expect mistake_in(`Contact:< >{name}`) == (:ambiguous_mark, 8)
+  expect mistake_in(spaced(`{{title}|staff,⍽}{name}`)) == (:ambiguous_mark, 15)
+  expect mistake_in(`{a}<;>-x-<;>{b}`) == (:ambiguous_mark, 7)
+}
+
+test "plain text keeps a mark that's escaped, or has no other part beyond it" {
+  expect filled(`{name} ({score}|-1)`, "name") == "NAME (-1)"
+  expect filled(`{name}{{title}|\, staff}`, "name") == "NAME, staff"
+  expect filled(`{name}, {Tel.<: >{phone}}`, "name") == "NAME"
+  expect filled(`{{score}|-1}`, "") == "-1"
+}
+
+test "plain text of nothing but marks and whitespace is accepted, escaped or not" {
+  expect filled(`{name}, {{score}|-}`, "name") == "NAME, -"
+  expect filled_spaced(each(`{a} {{b}|-⍽- /} {a}`, `{a} {{b}|\-⍽-\ /} {a}`), "a") == "A -⍽- / A"
+  expect filled(`{a}< >—< >{b}`, "a") == "A —"
+}
+
+test "each part of a plain fallback, or of brackets with no field, has its own ends" {
+  expect mistake_in(`{{a}|x,< >y}`) == (:ambiguous_mark, 7)
+  expect mistake_in(`{a} (x,< >y)`) == (:ambiguous_mark, 7)
+  expect filled(`{a}{{b}|,< >y}`, "") == ", y"
+}
+
+test "the first mark is reported, even if a later one is deeper" {
+  expect mistake_in(`{a}{, {{b}{; {c}}}}`) == (:ambiguous_mark, 5)
+  expect mistake_in(`{{a},}({b}{; {c}})`) == (:ambiguous_mark, 5)
+}
+
+test "the first mark is reported, even if its part has another mistake further on" {
+  expect mistake_in(`{a}{, {{b}{; {c}} kg {d}}}`) == (:ambiguous_mark, 5)
+  expect mistake_in(`{{a},}({b}{; {c}} {})`) == (:ambiguous_mark, 5)
+  expect mistake_in(`{{a},}({b}{; {c}}` + "(".repeat(64)) == (:ambiguous_mark, 5)
+
+  // These brackets have no field, so they aren't a part, and the comma is allowed.
+  expect mistake_in(`{{a},|{b}{; {c}}}(\n)`) == (:ambiguous_mark, 11)
+}
+
+test "a mark takes its turn among a template's other mistakes" {
+  expect mistake_in(`{a}{, {b}} {c`) == (:ambiguous_mark, 5)
+  expect mistake_in(`{a}{, {b}`) == (:unclosed, 4)
+  expect mistake_in(`{a} kg {b}{, {c}}`) == (:ambiguous_text, 4)
+  expect mistake_in(`{a}{, {b}}` + "\n") == (:line_break, 11)
 }
 
 test "each mark that faces another part is refused in turn, and a backslash keeps it" (
@@ -234,18 +134,6 @@ test "each mark that faces another part is refused in turn, and a backslash keep
 
   values = Map.of(names, name => (Text(name.name), name.name.upper_ascii()))
   expect lacuna.parse(source).fill(values) == expected_line(row, names, draft.padding)
-}
-
-// Generated rows seldom have marks at several depths, so these are put around one.
-type Layer { before: Part, mark: Mark?, is_bracketed: Bool }
-type Layers = List<Layer> where it.size <= 4
-
-fn inside_layers(row: Row, layers: [Layer]) -> Row {
-  Layer { before, mark, is_bracketed } = layers.first() else return row
-  label: Label = if mark is some(leading) { [:mark(leading)] } else { [] }
-  first = inside_layers(row, layers[1..])
-  group = Group { is_bracketed, first, fallbacks: [], default: none }
-  Row { before: [before], middle: Labeled { label, node: :group(group), suffix: [] }, after: [] }
 }
 
 // By the end of the last part, it's settled which of the earlier marks face another part.
@@ -277,4 +165,45 @@ test "the same mark is refused whichever fields are needed" (row: Row, needed: L
   }
 
   expect (with_needs, mistake_in(with_needs)) == (with_needs, mistake_in(without_needs))
+}
+
+// Whether the line's one · has a part on each side, once the separators are taken out. A value is
+// V, a labeled one starts with T and ends with x, and plain text is P.
+fn mark_joins_parts(line: Str) -> Bool {
+  packed = line
+    .replace("Tel.", "T")
+    .replace("(x)", "x")
+    .char_list()
+    .filter(c => not " ,;:/-–—•|".chars.has(c))
+  at = packed.find('·') else return false
+  packed.get(at - 1) is some('V' | 'P' | ')' | ']' | 'x')
+    and packed.get(at + 1) is some('V' | 'P' | '(' | '[' | 'T')
+}
+
+// This knows nothing of which templates are refused, and looks only at the lines.
+test "wherever a mark is typed, if it can join two parts it's never printed without both" (
+  row: filling.Row,
+) {
+  set_time_limit(120s)
+
+  // The only · is the one that's typed.
+  source = filling.source_of(row)
+    .replace("none", "P")
+    .replace("Contact", "P")
+    .replace("·", "•")
+    .char_list()
+  every_set =
+    List.filled_by(16, mask => Map.of(filling.values_for(mask).keys(), name => (name, Text("V"))))
+  for at in 0..=source.size {
+    var marked = ""
+    for c in source[..at] { marked.push_char(c) }
+    marked.add("·")
+    for c in source[at..] { marked.push_char(c) }
+
+    template = lacuna.parse(marked) catch _ { continue }
+    lines = every_set.map(values => template.fill(values)).filter(line => line.contains("·"))
+    if lines.any(line => mark_joins_parts(line)) {
+      expect (marked, lines.first_where(line => not mark_joins_parts(line))) == (marked, none)
+    }
+  }
 }

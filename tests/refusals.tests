@@ -3,9 +3,8 @@
 
 import lacuna
 import unicode
-import ./helpers { filled, mistake_in }
+import ./helpers { filled, line_breaks, many_characters, mistake_in, whitespace }
 
-const line_breaks = "\n\u{b}\u{c}\r\u{85}\u{2028}\u{2029}"
 const brackets = "()[]⟨⟩（）［］【】〔〕\u{3008}\u{3009}《》「」『』"
 
 fn expect_text_or_refused(c: Char) {
@@ -38,28 +37,7 @@ fn expect_text_or_refused(c: Char) {
 }
 
 test "every character that has no meaning can be in a name, a label and a separator" {
-  // These are all the characters of up to three bytes, and some of four.
-  for code in 0..0x1_0100 {
-    if Char.of(u32(code)) is some(c) { expect_text_or_refused(c) }
-  }
-}
-
-// Every run of up to five of these is tried. The dash has three bytes, and counts as one column.
-fn try_every_separator(text: Str, chars_left: Int) {
-  template = "\{a}{text}\{b}"
-  (before, last_marks) = text.cut_last(' ')
-  if last_marks is some(marks) and marks != "" {
-    expect mistake_in(template) == (:ambiguous_sign, before.char_count() + 5)
-  } else {
-    expect filled(template, "a b") == "A{text}B"
-  }
-
-  if chars_left == 0 { return }
-  for c in " ,–".chars { try_every_separator("{text}{c}", chars_left - 1) }
-}
-
-test "a bare separator is refused exactly when marks follow its last space" {
-  try_every_separator("", 5)
+  for c in many_characters() { expect_text_or_refused(c) }
 }
 
 test "a bracket is closed by its own partner and no other" {
@@ -104,21 +82,8 @@ test "the end that has no partner is blamed, however braces and brackets are nes
   try_every_nesting(`{a}`, [], 6)
 }
 
-test "a mark that faces another part is refused behind any whitespace" {
-  for code in 0..0x1_0100 {
-    c = Char.of(u32(code)) else continue
-    if not "{c}".is_blank() or line_breaks.chars.has(c) { continue }
-    for mark in ",;:/-–—·•".chars {
-      expect mistake_in("\{a}\{{c} {c}{mark}\{b}}") == (:ambiguous_mark, 8)
-      expect mistake_in("\{\{a}{mark}{c} {c}}\{b}") == (:ambiguous_mark, 5)
-    }
-  }
-}
-
 test "any whitespace comes and goes with its separator, as far as the first that's escaped" {
-  for code in 0..0x1_0100 {
-    c = Char.of(u32(code)) else continue
-    if not "{c}".is_blank() or line_breaks.chars.has(c) { continue }
+  for c in whitespace() {
     for run in ["{c}", " {c}", "{c} ", "{c} {c}\t"] {
       for (written, kept) in [("", ""), ("x", "x"), ("{c}\\{c}", "{c}{c}")] {
         expect filled("\{a}{written}{run}<:>{run}\{b}", "a b") == "A{kept}{run}:{run}B"
@@ -133,9 +98,7 @@ test "any whitespace comes and goes with its separator, as far as the first that
 }
 
 test "no whitespace around a name changes which field it is, or whether it's needed" {
-  for code in 0..0x1_0100 {
-    c = Char.of(u32(code)) else continue
-    if not "{c}".is_blank() or line_breaks.chars.has(c) { continue }
+  for c in whitespace() {
     name = "é{c}文"
     for before in ["", "{c}", " {c} "] {
       for after in ["", "{c}", " {c} "] {
@@ -146,11 +109,6 @@ test "no whitespace around a name changes which field it is, or whether it's nee
       }
     }
   }
-}
-
-test "brackets with no field aren't a part, so a mark beside them is kept" {
-  expect filled(`{{a},}(x)`, "a b") == "A,(x)"
-  expect filled(`(x){,{a}}`, "a b") == "(x),A"
 }
 
 test "a name with a backslash is refused where its field starts" {
