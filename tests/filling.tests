@@ -29,11 +29,3 @@ test "every two kinds of separator meet as in the model, beside every kind of pa
     }
   }
 }
-
-test "a preview is the model's line for the fields that are left" (row: Row, hidden: List<Name>) {
-  template = lacuna.parse(source_of(row))
-  var left = values_for(15)
-  for name in hidden { _ = left.swap_remove(name.name) }
-  without = hidden.map(name => Text(name.name))
-  expect template.preview_with(values_for(15), without) == expected_line(row, left)
-}

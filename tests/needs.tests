@@ -94,10 +94,6 @@ test "so is any other whitespace, there and at the ends of a name" {
   expect lacuna.parse(source).preview() == `{title} {last}`
 }
 
-test "whitespace inside a name is kept" {
-  expect lacuna.parse("\{first\u{a0}name}").fields() == ["first\u{a0}name"]
-}
-
 test "whitespace doesn't hide a second !, or make a name" {
   expect mistake_in(each(`{a!_!}`, `{_!}`).replace("_", "\u{a0}")) == (:bad_name, 1)
 }

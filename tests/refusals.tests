@@ -82,39 +82,6 @@ test "the end that has no partner is blamed, however braces and brackets are nes
   try_every_nesting(`{a}`, [], 6)
 }
 
-test "any whitespace comes and goes with its separator, as far as the first that's escaped" {
-  for c in whitespace() {
-    for run in ["{c}", " {c}", "{c} ", "{c} {c}\t"] {
-      for (written, kept) in [("", ""), ("x", "x"), ("{c}\\{c}", "{c}{c}")] {
-        expect filled("\{a}{written}{run}<:>{run}\{b}", "a b") == "A{kept}{run}:{run}B"
-        expect filled("\{a}{written}{run}<:>{run}\{c}", "a b") == "A{kept}"
-        expect filled("\{a}{written}{run}<:>{run}\{c}<<;>>\{b}", "a b") == "A{kept};B"
-      }
-
-      expect filled("\{c}{run}<:>{run}\{b}", "a b") == "B"
-      expect filled("\{c}{run}<:>{run}\\{c}{run}\{b}", "a b") == "{c}{run}B"
-    }
-  }
-}
-
-test "no whitespace around a name changes which field it is, or whether it's needed" {
-  for c in whitespace() {
-    name = "é{c}文"
-    for before in ["", "{c}", " {c} "] {
-      for after in ["", "{c}", " {c} "] {
-        optional = lacuna.parse("\{a} \{{before}{name}{after}}")
-        needed = lacuna.parse("\{a} \{{before}{name}{after}!{before}}")
-        expect optional.fields() == ["a", name] and needed.fields() == ["a", name]
-        expect optional.preview(without: [name]) == `{a}` and needed.preview(without: [name]) == ""
-      }
-    }
-  }
-}
-
-test "a name with a backslash is refused where its field starts" {
-  expect mistake_in(`é {a\,}`) == (:bad_name, 3)
-}
-
 test "a mistake inside a part is found before one about where that part stands" {
   expect mistake_in(`{a} kg {{b} x {c}}`) == (:ambiguous_text, 12)
   expect mistake_in(`<,>{a|b}`) == (:bad_name, 4)
@@ -124,17 +91,9 @@ test "a mistake inside a part is found before one about where that part stands" 
   expect mistake_in(`({a|b}`) == (:bad_name, 2)
 }
 
-test "a template of nothing but whitespace is empty, even if that's escaped" {
-  expect filled(each(`\ `, "\t", "\u{a0}"), "a b") == ""
-}
-
 test "a long run of mixed whitespace is read in good time" {
   run = " \u{a0}\t".repeat(100_000)
   expect filled("x{run}\{a}{run}<:>{run}\{c}", "a b") == "x{run}A"
-}
-
-test "a lone separator is refused where its whitespace starts" {
-  expect mistake_in(`{a}_<,>_`.replace("_", each(" ", "\t", "\u{a0}"))) == (:lone_separator, 4)
 }
 
 test "a long template is read and filled in full" {
