@@ -1,95 +1,64 @@
-// Checks which fallbacks are refused, on generated templates that have fallbacks at every depth.
+// Which fallback is used, and which are refused. needs.tests has those that need a field.
 
 import lacuna
-import ./helpers { mistake_in }
+import ./helpers { filled, mistake_in }
+import ./models/fallbacks { Group, draft_of }
 
-// Plain text in a row is a label, an aside or a part of its own, and none of those is a fallback.
-table Extra | before: Str | after: Str {
-  nothing   | ""          | ""
-  label     | "by "       | ""
-  aside     | ""          | " (draft)"
-  part      | "Ref<: >"   | ""
+test "the first fallback that has something is used" {
+  name = `by { {nick} | {first} {last} | an unknown<, >hand }`
+  expect filled(name, "nick first last") == "by NICK"
+  expect filled(name, "first last") == "by FIRST LAST"
+  expect filled(name, "last") == "by LAST"
+  expect filled(name, "") == "by an unknown, hand"
 }
 
-type Node = field | group(Group)
-type Row { extra: Extra, first: Node, others: List<Node>, ends_with_needed_field: Bool }
-type Group { is_bracketed: Bool, first: Row, fallbacks: List<Row>, has_default: Bool }
-
-fn nodes_of(row: Row) -> List<Node> { [row.first] + row.others }
-
-fn rows_of(group: Group) -> List<Row> { [group.first] + group.fallbacks }
-
-fn is_usable_with_nothing(row: Row) -> Bool {
-  not row.ends_with_needed_field
-    and nodes_of(row).any(
-      node => node is :group(group)
-        and (group.has_default or rows_of(group).any(inner => is_usable_with_nothing(inner)))
-    )
+test "each fallback has its own label" {
+  contact = `{name}, {Tel. {phone}|Mail: {email}}`
+  expect filled(contact, "name email") == "NAME, Mail: EMAIL"
+  expect filled(contact, "name") == "NAME"
 }
 
-// Each field and each plain fallback has a word of its own, so a line shows which were printed.
-type Draft {
-  bar: Text,
-  source: Text = "",
-  words: List<Text> = [],
-
-  // For each word, the needed fields of the fallbacks that it's in.
-  needs: Map<Text, List<Text>> = Map(),
-
-  // The columns of the fallbacks that have to be refused, in the order in which they end.
-  columns: List<Int> = [],
+test "a fixed fallback keeps the group around it" {
+  expect filled(`{by {{author}|Anonymous}}, {year}`, "year") == "by Anonymous, YEAR"
 }
 
-fn Draft.add_word(edit self) {
-  word = "#{@words.size}#"
-  @source.add(word)
-  @words.push(word)
+test "a fallback can't be empty or blank" {
+  expect mistake_in(`{{a}|}`) == (:empty_choice, 6)
+  expect mistake_in(`{{a}|\ }`) == (:empty_choice, 6)
 }
 
-fn Draft.add_row(edit self, row: Row) {
-  first_word = @words.size
-  @source.add(row.extra.before)
-  for at, node in nodes_of(row) {
-    if at > 0 { @source.add(", ") }
-    match node {
-      :field => {
-        @source.add(`{`)
-        @add_word()
-        @source.add(`}`)
-      }
-      :group(group) => @add_group(group)
-    }
-  }
-
-  if row.ends_with_needed_field {
-    @source.add(` {`)
-    @add_word()
-    @source.add(`!}`)
-    for word in @words[first_word..] {
-      @needs.get_or_insert(word, []).push(@words[@words.size - 1])
-    }
-  }
-
-  @source.add(row.extra.after)
+test "a fallback has to be inside braces or brackets" {
+  expect mistake_in(`{a} | {b}`) == (:stray_bar, 5)
 }
 
-fn Draft.add_group(edit self, group: Group) {
-  rows = rows_of(group)
-  @source.add(if group.is_bracketed { "「" } else { `{` })
-  for at in 0..rows.size + (if group.has_default { 1 } else { 0 }) {
-    if at > 0 { @source.add(@bar) }
-    column = @source.char_count() + 1
-    if rows.get(at) is some(row) { @add_row(row) } else { @add_word() }
-    if rows[..at].any(row => is_usable_with_nothing(row)) { @columns.push(column) }
-  }
-
-  @source.add(if group.is_bracketed { "」" } else { `}` })
+test "a fallback is refused after plain text" {
+  expect mistake_in(`{{a}|none|{b}}`) == (:unreachable, 11)
 }
 
-fn draft_of(group: Group, is_padded: Bool) -> Draft {
-  var draft = Draft { bar: if is_padded { " | " } else { "|" } }
-  draft.add_group(group)
-  draft
+test "a fallback is refused after one that's always present" {
+  expect mistake_in(`{{title} ({year}|n.d.)|{file}}`) == (:unreachable, 24)
+  expect mistake_in(`{{{a}|x}|{b}}`) == (:unreachable, 10)
+  expect mistake_in(`{{{a}|x}|y}`) == (:unreachable, 10)
+  expect mistake_in(`{{a}|{{{b}|x}}|{c}}`) == (:unreachable, 16)
+  expect mistake_in(`{name} ({{a}|?} | {b})`) == (:unreachable, 19)
+  expect mistake_in(`{{{a}|x}|{b}|{c}}`) == (:unreachable, 10)
+}
+
+test "the advice for a fallback that's never used fits both kinds" {
+  error = lacuna.TemplateError { mistake: :unreachable, column: 10 }
+  expect "{error}"
+    == "column 10: this fallback would never be used, since the one before it always has text to print"
+}
+
+test "the last fallback may be always present" {
+  document = `{{file}|{title} ({year}|n.d.)}`
+  expect filled(document, "file") == "FILE"
+  expect filled(document, "title") == "TITLE (n.d.)"
+  expect filled(document, "") == "(n.d.)"
+}
+
+test "other plain text doesn't shut a fallback out, and nor does a repeated field" {
+  expect filled(each(`{Ref<: >{a}|{b}}`, `{{a} (draft)|{b}}`, `{{a} {b}|{b}}`), "b") == "B"
 }
 
 test "a fallback is refused exactly when an earlier one can be used with every field missing" (

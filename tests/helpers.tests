@@ -31,6 +31,9 @@ pub fn filled_spaced(template: Str, names: Str) -> Text {
   filled(spaced(template), names).replace("\u{a0}", "⍽").replace("\t", "⇥")
 }
 
+// Each opening bracket is followed by its partner.
+pub const brackets = "()[]⟨⟩（）［］【】〔〕\u{3008}\u{3009}《》「」『』"
+
 pub const line_breaks = "\n\u{b}\u{c}\r\u{85}\u{2028}\u{2029}"
 
 // Returns every character of up to three bytes, and some of four.

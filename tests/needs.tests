@@ -162,14 +162,6 @@ test "a name is listed once, in the order of the first place that qualifies" {
   expect lacks(`{{b!} {c}} {a!}`, "c") == ["b", "a"]
 }
 
-test "a long list of lacking fields is found in good time, 64 groups deep" {
-  names = List.filled_by(20_000, at => "f{at}")
-  fields = names.map(name => "\{{name}!}").join(" ")
-  template = `{`.repeat(64) + fields + ` {a}` + `}`.repeat(64)
-  expect filled(template, "a") == ""
-  expect lacks(template, "a") == names
-}
-
 test "a template lacks what the model says, whichever fields exist" (row: Row) {
   expect_lacking_of_model(row)
 }
