@@ -1,7 +1,7 @@
 // Which fallback is used, and which are refused. needs.tests has those that need a field.
 
 import lacuna
-import ./helpers { filled, mistake_in }
+import ./helpers { filled, mistake_in, refusal_of }
 import ./models/fallbacks { Group, draft_of }
 
 test "the first fallback that has something is used" {
@@ -29,6 +29,8 @@ test "a fallback can't be empty or blank" {
 
 test "a fallback has to be inside braces or brackets" {
   expect mistake_in(`{a} | {b}`) == (:stray_bar, 5)
+  expect refusal_of(`{a} | {b}`)
+    == `column 5: a fallback has to be inside { } or brackets. For a separator, write <|>`
 }
 
 test "a fallback is refused after plain text" {

@@ -1,11 +1,17 @@
 // The names of fields, and their values. needs.tests has the ! that makes a field needed.
 
 import lacuna
-import ./helpers { filled, mistake_in, whitespace }
+import ./helpers { filled, filled_with, mistake_in, whitespace }
 
 test "an empty or blank value is missing" {
   values = Map<Text, Text>.of_pairs([("a", "A"), ("b", each("", " ", "\t\n", "\u{a0}"))])
   expect lacuna.parse(`{a}, {b}`).fill(values) == "A"
+}
+
+test "a zero-width value is missing, but those characters are kept beside others" {
+  invisible = each("\u{200b}", "\u{200c}", "\u{200d}", "\u{2060}", "\u{feff}")
+  expect filled_with(`{a} ({b})`, [("a", "A"), ("b", Text(invisible))]) == "A"
+  expect filled_with(`{a} ({b})`, [("a", "A"), ("b", "\u{200b}x ")]) == "A (\u{200b}x )"
 }
 
 test "a value is never read as a template, or tidied" {
@@ -36,6 +42,12 @@ test "a name with a backslash is refused where its field starts" {
 
 test "whitespace inside a name is kept" {
   expect lacuna.parse("\{first\u{a0}name}").fields() == ["first\u{a0}name"]
+}
+
+test "only the template's names are trimmed" {
+  template = `{ a }, {b}`
+  expect filled_with(template, [(" a", "A"), ("b", "B")]) == "B"
+  expect lacuna.parse(template).preview(without: [" a"]) fails lacuna.UnknownField { name: " a" }
 }
 
 test "no whitespace around a name changes which field it is, or whether it's needed" {

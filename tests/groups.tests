@@ -38,3 +38,9 @@ test "groups nest 64 deep, and no deeper" {
   expect filled(nested(64), "a") == "A"
   expect mistake_in(nested(each(65, 100_000))) == (:too_deep, 65)
 }
+
+test "braces and brackets share the limit on depth" {
+  (opening, closing) = (`{(`.repeat(32), `)}`.repeat(32))
+  expect filled(opening + `{a}` + closing, "a") == "(".repeat(32) + "A" + ")".repeat(32)
+  expect mistake_in(opening + `({a})` + closing) == (:too_deep, 65)
+}

@@ -24,6 +24,12 @@ pub fn mistake_in(template: Str) -> (lacuna.Mistake, Int)? {
   none
 }
 
+// Returns what a template's author is told, or none if it's accepted.
+pub fn refusal_of(template: Str) -> Text? {
+  _ = lacuna.parse(template) catch error { return "{error}" }
+  none
+}
+
 // In these two, ⍽ stands for a no-break space and ⇥ for a tab.
 pub fn spaced(template: Str) -> Text { template.replace("⍽", "\u{a0}").replace("⇥", "\t") }
 

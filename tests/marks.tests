@@ -45,6 +45,17 @@ test "brackets with no field aren't a part, so a mark beside them is kept" {
   expect filled(`(x){,{a}}`, "a b") == "(x),A"
 }
 
+test "a mark is refused even if the next part is behind brackets with no field" {
+  expect mistake_in(`{{a},}(x){b}`) == (:ambiguous_mark, 5)
+}
+
+test "what follows a group follows each of its fallbacks, unless it's outside their brackets" {
+  expect mistake_in(`{{a},|{b}}{c}`) == (:ambiguous_mark, 5)
+  expect mistake_in(`{{a}|{b},}{c}`) == (:ambiguous_mark, 9)
+  expect filled(`({{a},|{b}}){c}`, "a c") == "(A,)C"
+  expect filled(`({{a},|{b}}){c}`, "c") == "C"
+}
+
 test "no kind of unescaped space hides a mark" {
   space = each(" ", "\t", "\u{a0}", "\u{202f}", "\u{3000}", "\u{200b}")
   expect mistake_in(`{a}{_: {b}}`.replace("_", space)) == (:ambiguous_mark, 6)

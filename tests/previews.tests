@@ -24,6 +24,14 @@ test "a preview refuses a misspelled field" {
   expect card.preview_with(Map(), without: ["titel"]) fails lacuna.UnknownField { name: "titel" }
 }
 
+test "a preview names the first of several unknown fields" {
+  card = lacuna.parse(`{name}, {title}`)
+  expect card.preview(without: ["titel", "nmae"]) fails lacuna.UnknownField { name: "titel" }
+
+  unknown = lacuna.UnknownField { name: "titel" }
+  expect "{unknown}" == "there's no field named titel"
+}
+
 test "a preview is the model's line for the fields that are left" (row: Row, hidden: List<Name>) {
   template = lacuna.parse(source_of(row))
   var left = values_for(15)

@@ -2,7 +2,7 @@
 // in < > takes.
 
 import lacuna
-import ./helpers { filled, mistake_in }
+import ./helpers { filled, mistake_in, refusal_of }
 
 test "two commas never touch on a contact card" {
   card = `{name}, {title}, {city}`
@@ -50,6 +50,11 @@ test "a separator in < > needs some text, and can hold nothing else" {
   expect mistake_in(`{a}<>{b}`) == (:empty_separator, 4)
   expect mistake_in(`{name} <{email}>`) == (:inside_separator, 9)
   expect mistake_in(`{a}< (>{b}<)>{c}`) == (:inside_separator, 6)
+}
+
+test "a } in a separator has to be escaped, even with no brace open" {
+  expect refusal_of(`{a} <}> {b}`)
+    == `column 6: a separator holds only text, so put \ before this or before the <`
 }
 
 test "a separator needs as many > as <" {

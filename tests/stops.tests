@@ -37,6 +37,15 @@ test "a stop goes after the template's own text too" {
   expect titled(`Really?. {title}!.`, "Cells") == "Really? Cells!"
 }
 
+test "a stop goes after a fallback, whether or not a needed field was lacking" {
+  template = lacuna.parse(`{{author!}<. >{title}|Anon.}<. >{year}.`)
+  var values = Map<Text, Text>.of_pairs([("title", "Why?"), ("year", "1999")])
+  expect template.fill(values) == "Anon. 1999." and template.lacking(values) == ["author"]
+
+  values["author"] = "Lee, A."
+  expect template.fill(values) == "Lee, A. Why? 1999." and template.lacking(values) == []
+}
+
 test "plain text loses its stop, and is still present" {
   expect titled(`{title}{{note}|. No notes}`, "Why?") == "Why? No notes"
   expect titled(`{title}<!>{{note}|.}`, "Cells") == "Cells!"
