@@ -7,7 +7,7 @@
 part proofs/grammar
 
 import unicode
-import ./parts { Brackets, Choice, Content, Field, Group, Part, Separator }
+import ./parts { Brackets, Content, Fallback, Field, Group, Part, Separator }
 import ./rules { usable }
 import ./wording { Wording }
 
@@ -42,7 +42,9 @@ pub spec fn is_row_or_blank(
 }
 
 pub spec fn is_blank(source: [u8], start: Int, end: Int) -> Bool {
-  any text: Text { is_text(source, start, end, text) and is_whitespace(text) }
+  any text: Text {
+    is_text(source, start, end, text) and is_all_whitespace(text)
+  }
 }
 
 // A row is one or more stretches, with a separator in < > between each and the next.
@@ -68,9 +70,9 @@ pub spec fn is_row(source: [u8], start: Int, end: Int, row: [Part], around: Neig
   }
 }
 
-// A stretch with nothing but text is one fixed part. In any other, the text before the first field
-// or group is that one's label, the text after the last is that one's suffix, and there's no other.
-// Neither has an unescaped mark at an outer end that faces another part, even behind whitespace.
+// A stretch with nothing but text is one part of plain text. In any other, the only labels are the
+// text before the first field or group, and the text after the last. Neither has an unescaped mark
+// at an outer end that faces another part, even behind whitespace.
 pub spec fn is_stretch(
   source: [u8],
   start: Int,
@@ -84,23 +86,23 @@ pub spec fn is_stretch(
 
   if parts.size == 0 or char_at(source, start) == ' ' { return false }
   (first, last) = (parts[0], parts[parts.size - 1])
-  if first.content is :fixed(words) {
+  if first.content is :plain(plain) {
     return parts.size == 1
-      and first.label.text == ""
-      and first.suffix.text == ""
-      and is_plain_part(source, start, end, words.text, around)
+      and first.label_before.text == ""
+      and first.label_after.text == ""
+      and is_plain_part(source, start, end, plain.text, around)
   }
 
   (every at in 1..parts.size {
-    parts[at - 1].suffix.text == "" and parts[at].label.text == ""
+    parts[at - 1].label_after.text == "" and parts[at].label_before.text == ""
   })
     and any left in start..=end {
       any right in left..=end {
-        is_text(source, start, left, first.label.text)
+        is_text(source, start, left, first.label_before.text)
           and are_contents(source, left, right, parts, parts.size, around)
-          and is_text(source, right, end, last.suffix.text)
+          and is_text(source, right, end, last.label_after.text)
           and not (around.before and starts_with_mark(source, start))
-          and (not around.after or ends_without_mark(source, right, end, last.suffix.text))
+          and (not around.after or ends_without_mark(source, right, end, last.label_after.text))
       }
     }
 }
@@ -142,9 +144,9 @@ pub spec fn is_content(
   decreases (max(end - start, 0), 2)
 
   match content {
-    :fixed(_) => false
+    :plain(_) => false
     :field(field) => is_field(source, start, end, field)
-    :group(group) => group.choices.size > 0 and is_group(source, start, end, group, around)
+    :group(group) => group.fallbacks.size > 0 and is_group(source, start, end, group, around)
   }
 }
 
@@ -157,7 +159,7 @@ pub spec fn is_group(source: [u8], start: Int, end: Int, group: Group, around: N
   any left in start + 1..end {
     any right in left..end {
       are_ends(source, start, left, right, end, group.brackets)
-        and are_fallbacks(source, left, right, group.choices, group.default, inside)
+        and are_fallbacks(source, left, right, group.fallbacks, group.plain_fallback, inside)
     }
   }
 }
@@ -184,13 +186,13 @@ pub spec fn are_ends(
     and char_at(source, end - 1) == '}'
 }
 
-// The choices and then the default, if there is one, with a bar between each and the next.
+// The fallbacks and then the plain one, if there is one, with a bar between each and the next.
 pub spec fn are_fallbacks(
   source: [u8],
   start: Int,
   end: Int,
-  choices: [Choice],
-  default: Wording?,
+  fallbacks: [Fallback],
+  plain_fallback: Wording?,
   around: Neighbors,
 ) -> Bool {
   opaque
@@ -198,33 +200,33 @@ pub spec fn are_fallbacks(
   decreases (max(end - start, 0), 9)
 
   any cut in start..=end {
-    if default is some(words) {
-      are_earlier_choices(source, start, cut, choices, around)
-        and is_plain_row(source, cut, end, words.text, around)
+    if plain_fallback is some(plain) {
+      are_earlier_fallbacks(source, start, cut, fallbacks, around)
+        and is_plain_row(source, cut, end, plain.text, around)
     } else {
-      choices.size > 0
-        and are_earlier_choices(source, start, cut, choices[..choices.size - 1], around)
-        and is_choice(source, cut, end, choices[choices.size - 1], around)
+      fallbacks.size > 0
+        and are_earlier_fallbacks(source, start, cut, fallbacks[..fallbacks.size - 1], around)
+        and is_fallback(source, cut, end, fallbacks[fallbacks.size - 1], around)
     }
   }
 }
 
-// No choices, or some that are followed by a bar. None of them is used when every field is missing,
-// or what's after the bar would never get its turn.
-pub spec fn are_earlier_choices(
+// No fallbacks, or some that are followed by a bar. None is used when every field is missing, or
+// what's after the bar would never get its turn.
+pub spec fn are_earlier_fallbacks(
   source: [u8],
   start: Int,
   end: Int,
-  choices: [Choice],
+  fallbacks: [Fallback],
   around: Neighbors,
 ) -> Bool {
   opaque
 
   decreases (max(end - start, 0), 8)
 
-  if choices.size == 0 { return start == end }
-  (every choice in choices { not usable(choice, Map()) }) and any cut in start..end {
-    are_fallbacks(source, start, cut, choices, none, around) and is_bar(source, cut, end)
+  if fallbacks.size == 0 { return start == end }
+  (every fallback in fallbacks { not usable(fallback, Map()) }) and any cut in start..end {
+    are_fallbacks(source, start, cut, fallbacks, none, around) and is_bar(source, cut, end)
   }
 }
 
@@ -237,20 +239,20 @@ pub spec fn is_bar(source: [u8], start: Int, end: Int) -> Bool {
   }
 }
 
-pub spec fn is_choice(
+pub spec fn is_fallback(
   source: [u8],
   start: Int,
   end: Int,
-  choice: Choice,
+  fallback: Fallback,
   around: Neighbors,
 ) -> Bool {
   decreases (max(end - start, 0), 7)
 
-  is_row(source, start, end, choice.row, around) and not is_all_fixed(choice.row)
+  is_row(source, start, end, fallback.row, around) and not is_all_plain(fallback.row)
 }
 
-pub spec fn is_all_fixed(row: [Part]) -> Bool {
-  every part in row { part.content is :fixed(_) }
+pub spec fn is_all_plain(row: [Part]) -> Bool {
+  every part in row { part.content is :plain(_) }
 }
 
 // A row with no field is just text, since its separators are always printed.
@@ -300,8 +302,8 @@ pub spec fn is_plain_part(
 pub spec fn are_marks_and_whitespace(text: [u8]) -> Bool {
   opaque
 
-  any words: Text {
-    words.bytes == text and every c in words.chars { is_mark(c) or is_blank_char(Int(c)) }
+  any same: Text {
+    same.bytes == text and every c in same.chars { is_mark(c) or is_blank_char(Int(c)) }
   }
 }
 
@@ -387,7 +389,7 @@ pub spec fn is_aside(source: [u8], start: Int, end: Int, text: [u8]) -> Bool {
         and are_partners(opening, closing)
         and text[..opening.size] == opening
         and is_plain_row(source, left, right, text[opening.size..after], alone())
-        and not is_whitespace(text[opening.size..after])
+        and not is_all_whitespace(text[opening.size..after])
         and text[after..] == closing
     }
   }
@@ -403,7 +405,7 @@ pub spec fn is_field(source: [u8], start: Int, end: Int, field: Field) -> Bool {
   source[start] == '{'
     and source[end - 1] == '}'
     and name.last() != '!'
-    and not is_whitespace(name)
+    and not is_all_whitespace(name)
     and (every byte in name { byte is not '{' | '}' | '<' | '>' | '|' | '\\' })
     and any written: Text {
       is_trimmed(source[start + 1..end - 1], written)
@@ -544,7 +546,7 @@ pub spec fn are_partners(opening: [u8], closing: [u8]) -> Bool {
   }
 }
 
-pub spec fn is_whitespace(text: [u8]) -> Bool {
+pub spec fn is_all_whitespace(text: [u8]) -> Bool {
   every c in utf8_chars(text) { is_blank_char(c) }
 }
 

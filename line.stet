@@ -1,6 +1,6 @@
 // Works out which parts of a template are present, and writes them as a line.
 
-import ./parts { Choice, Content, Group, Part, Separator }
+import ./parts { Content, Fallback, Group, Part, Separator }
 import ./rules
 import ./stops { Draft }
 
@@ -21,9 +21,9 @@ pub fn write_row(edit line: Draft, row: [Part], values: Values) {
       line.add_separator(strongest_separator(row, before + 1, at).text)
     }
 
-    line.add_wording(part.label)
+    line.add_wording(part.label_before)
     write_content(edit line, part.content, values)
-    line.add_wording(part.suffix)
+    line.add_wording(part.label_after)
     previous = at
   }
 }
@@ -32,43 +32,43 @@ fn write_content(edit line: Draft, content: Content, values: Values) {
   claim line.continues(old line, rules.content_pieces(content, values))
 
   match content {
-    :fixed(words) => line.add_wording(words)
+    :plain(plain) => line.add_wording(plain)
     :field(field) => if values.get(field.name) is some(value) { line.add_verbatim(value) }
     :group(group) => {
       if group.brackets is some(pair) { line.add_verbatim(pair.opening) }
-      write_choice(edit line, group, values)
+      write_fallback(edit line, group, values)
       if group.brackets is some(pair) { line.add_verbatim(pair.closing) }
     }
   }
 }
 
-fn write_choice(edit line: Draft, group: Group, values: Values) {
-  claim line.continues(old line, rules.choice_pieces(group, values))
+fn write_fallback(edit line: Draft, group: Group, values: Values) {
+  claim line.continues(old line, rules.fallback_pieces(group, values))
 
-  for choice in group.choices {
-    if is_usable(choice, values) { return write_row(edit line, choice.row, values) }
+  for fallback in group.fallbacks {
+    if is_usable(fallback, values) { return write_row(edit line, fallback.row, values) }
   }
 
-  if group.default is some(words) { line.add_wording(words) }
+  if group.plain_fallback is some(plain) { line.add_wording(plain) }
 }
 
 fn is_present(content: Content, values: Values) -> Bool {
   claim result == rules.present(content, values)
 
   match content {
-    :fixed(_) => true
+    :plain(_) => true
     :field(field) => has_value(field.name, values)
-    :group(group) =>
-      group.default is not none or group.choices.any(choice => is_usable(choice, values))
+    :group(group) => group.plain_fallback is not none
+      or group.fallbacks.any(fallback => is_usable(fallback, values))
   }
 }
 
-// Fixed text can't keep a choice alive, since it's only there for the sake of the fields.
-pub fn is_usable(choice: Choice, values: Values) -> Bool {
-  claim result == rules.usable(choice, values)
+// Plain text can't keep a fallback alive, since it's only there for the sake of the fields.
+pub fn is_usable(fallback: Fallback, values: Values) -> Bool {
+  claim result == rules.usable(fallback, values)
 
-  choice.row.any(part => part.content is not :fixed(_) and is_present(part.content, values))
-    and (not choice.has_needs or are_needs_met(choice.row, values))
+  fallback.row.any(part => part.content is not :plain(_) and is_present(part.content, values))
+    and (not fallback.has_needs or are_needs_met(fallback.row, values))
 }
 
 // Only the row's own fields count, since a need reaches no further out than its group.

@@ -4,9 +4,9 @@ fn field_after(text: Str, strength: Int, name: Str) -> Part {
   field = parts.Field { name, is_needed: false }
   Part {
     separator: Separator { text, strength },
-    label: Wording(),
+    label_before: Wording(),
     content: :field(field),
-    suffix: Wording(),
+    label_after: Wording(),
   }
 }
 
@@ -43,8 +43,14 @@ test "the first of two equally strong separators wins" {
   expect line_with(row, ["a", "c"]) == "a,c"
 }
 
-test "a label and a suffix come and go with their field" {
-  row = [Part { ..field_after("", 0, "a"), label: Wording("about "), suffix: Wording(" kg") }]
+test "both labels come and go with their field" {
+  row = [
+    Part {
+      ..field_after("", 0, "a"),
+      label_before: Wording("about "),
+      label_after: Wording(" kg"),
+    },
+  ]
   expect line_with(row, ["a"]) == "about a kg"
   expect line_with(row, []) == ""
 }

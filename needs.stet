@@ -43,29 +43,29 @@ fn add_printed(edit names: Set<Text>, row: [Part], values: Values) {
     }
 
     match part.content {
-      :fixed(_) => {}
+      :plain(_) => {}
       :field(field) => if has_value(field.name, values) { names.add(field.name) }
-      :group(group) => add_printed_choice(edit names, group, values)
+      :group(group) => add_printed_fallback(edit names, group, values)
     }
   }
 }
 
-fn add_printed_choice(edit names: Set<Text>, group: Group, values: Values) {
+fn add_printed_fallback(edit names: Set<Text>, group: Group, values: Values) {
   claim every name: Text {
     names.has(name)
       == ((old names).has(name)
         or (given(name, values) and places_from(group, 0, values).has(name)))
   }
 
-  for at, choice in group.choices {
+  for at, fallback in group.fallbacks {
     invariant every name: Text {
       if given(name, values) {
         places_from(group, at, values).has(name) == places_from(group, 0, values).has(name)
       }
     }
 
-    if is_usable(choice, values) { return add_printed(edit names, choice.row, values) }
-    proof unusable_has_no_values(choice, values)
+    if is_usable(fallback, values) { return add_printed(edit names, fallback.row, values) }
+    proof unusable_has_no_values(fallback, values)
   }
 }
 
@@ -94,16 +94,16 @@ fn add_lacking(
       lacking_in(part.content, row_holds_back, places, values),
     )
     match part.content {
-      :fixed(_) => {}
+      :plain(_) => {}
       :field(field) => if has_lost_value and is_unmet_need(part.content, values) {
         names.add(field.name)
       }
-      :group(group) => add_lacking_in_choices(edit names, group, values, printed, places)
+      :group(group) => add_lacking_in_fallbacks(edit names, group, values, printed, places)
     }
   }
 }
 
-fn add_lacking_in_choices(
+fn add_lacking_in_fallbacks(
   edit names: Set<Text>,
   group: Group,
   values: Values,
@@ -113,12 +113,12 @@ fn add_lacking_in_choices(
   proved require agrees(printed, places, values)
   claim names.keys() == with_new_names((old names).keys(), lacking_from(group, 0, places, values))
 
-  for at, choice in group.choices {
+  for at, fallback in group.fallbacks {
     invariant with_new_names(names.keys(), lacking_from(group, at, places, values))
       == with_new_names((old names).keys(), lacking_from(group, 0, places, values))
 
-    add_lacking(edit names, choice.row, values, printed, places)
-    if is_usable(choice, values) { return }
+    add_lacking(edit names, fallback.row, values, printed, places)
+    if is_usable(fallback, values) { return }
   }
 }
 
@@ -131,16 +131,16 @@ fn holds_back(row: [Part], values: Values, printed: Set<Text>, places: Places) -
     invariant not rules.holds_back(row[..at], places, values)
 
     match part.content {
-      :fixed(_) => {}
+      :plain(_) => {}
       :field(field) => if has_value(field.name, values) and not printed.has(field.name) {
         return true
       }
-      :group(group) => for inner, choice in group.choices {
+      :group(group) => for inner, fallback in group.fallbacks {
         invariant every earlier in 0..inner {
-          not rules.holds_back(group.choices[earlier].row, places, values)
+          not rules.holds_back(group.fallbacks[earlier].row, places, values)
         }
 
-        if holds_back(choice.row, values, printed, places) { return true }
+        if holds_back(fallback.row, values, printed, places) { return true }
       }
     }
   }

@@ -1,11 +1,11 @@
-// Reads a template's text, and decides which field each piece of fixed text belongs to.
+// Reads a template's text, and decides which field each label belongs to.
 
 import scan { Scanner }
 import unicode
 import ./grammar {
-  Neighbors, after_spaces, after_whitespace, are_characters, are_earlier_choices, are_ends,
+  Neighbors, after_spaces, after_whitespace, are_characters, are_earlier_fallbacks, are_ends,
   are_fallbacks, are_marks_and_whitespace, are_spaces, char_at, ends_are_partners, ends_visibly,
-  ends_without_mark, group_is_aside, has_mark_at, has_whitespace_at, is_all_fixed,
+  ends_without_mark, group_is_aside, has_mark_at, has_whitespace_at, is_all_plain,
   is_angled_separator, is_bare_separator, is_blank, is_character, is_closing_bracket, is_content,
   is_end_of_stretch, is_field, is_group, is_mark, is_row_or_blank, is_run_of_whitespace, is_stretch,
   is_stretch_so_far, is_template, is_text, is_text_item, is_trimmed, joined, needs_escape,
@@ -13,7 +13,7 @@ import ./grammar {
 }
 import ./line
 import ./mistakes { Mistake, TemplateError }
-import ./parts { Brackets, Choice, Content, Field, Group, Part, Separator, no_separator }
+import ./parts { Brackets, Content, Fallback, Field, Group, Part, Separator, no_separator }
 import ./rules { usable }
 import ./wording { Wording }
 
@@ -42,7 +42,7 @@ type Parser {
   source: Str,
   input: Scanner,
 
-  // The first mark that ends a suffix or plain text, and is refused if another part follows.
+  // The first mark that ends a label or plain text, and is refused if another part follows.
   trailing_mark: Size? = none,
 
   // The first mark that's refused. Those inside a group are found before those that lead up to it,
@@ -134,8 +134,8 @@ fn Parser.read_row(edit self, follows_part: Bool) -> List<Part> {
   row
 }
 
-// Reads as far as the next separator in < >. Text before the first field is that field's label,
-// text after the last is that one's suffix, and text between two has to be a separator.
+// Reads as far as the next separator in < >. Text before the first field or after the last is that
+// field's label, and text between two has to be a separator.
 fn Parser.read_stretch(edit self, separator: Separator, follows_part: Bool) -> List<Part> {
   proved require @next_char() != ' '
   claim if succeeds and result.size > 0 { result[0].separator == separator }
@@ -211,13 +211,13 @@ fn Parser.read_stretch(edit self, separator: Separator, follows_part: Bool) -> L
     spec label_end = if stretch.size == 0 { item_start } else { label_end }
     stretch.push(
       if stretch.is_empty() {
-        Part { separator, label: wording, content, suffix: Wording() }
+        Part { separator, label_before: wording, content, label_after: Wording() }
       } else {
         Part {
           separator: @bare_separator(text_start, item_start),
-          label: Wording(),
+          label_before: Wording(),
           content,
-          suffix: Wording(),
+          label_after: Wording(),
         }
       }
     )
@@ -251,7 +251,7 @@ fn Parser.read_stretch(edit self, separator: Separator, follows_part: Bool) -> L
   }
 
   if edit stretch.last() is some(last) {
-    last.suffix = wording
+    last.label_after = wording
     @trailing_mark = @trailing_mark else @mark_at(last_visible)
   } else if not wording.text.is_blank() {
     @refuse_mark(@trailing_mark)
@@ -262,7 +262,12 @@ fn Parser.read_stretch(edit self, separator: Separator, follows_part: Bool) -> L
       @trailing_mark = @trailing_mark else @mark_at(last_visible)
     }
 
-    stretch.push(Part { separator, label: Wording(), content: :fixed(wording), suffix: Wording() })
+    stretch.push(Part {
+      separator,
+      label_before: Wording(),
+      content: :plain(wording),
+      label_after: Wording(),
+    })
   }
 
   stretch
@@ -420,7 +425,7 @@ fn Parser.read_braces(edit self, follows_part: Bool) -> Content {
   was_in_braces = replace(edit @is_in_braces, true)
   group = @read_group('}', follows_part)
   @is_in_braces = was_in_braces
-  if group.choices.is_empty() { fail @error(:bad_name, start) }
+  if group.fallbacks.is_empty() { fail @error(:bad_name, start) }
 
   :group(group)
 }
@@ -448,7 +453,9 @@ fn Parser.read_brackets(edit self, closer: Char) -> Item {
   group = @read_group(closer, follows_part: false)
   @trailing_mark = outer_mark
 
-  if group.choices.is_empty() and group.brackets is some(pair) and group.default is some(inside) {
+  if group.fallbacks.is_empty()
+      and group.brackets is some(pair)
+      and group.plain_fallback is some(inside) {
     proof if @refused_mark is none {
       group_is_aside(@source, (old self).at(), @at(), group, pair, inside)
     }
@@ -462,7 +469,7 @@ fn Parser.read_brackets(edit self, closer: Char) -> Item {
   :content(:group(group))
 }
 
-// Reads the choices between the next character and its closer.
+// Reads the fallbacks between the next character and its closer.
 fn Parser.read_group(edit self, closer: Char, follows_part: Bool) -> Group {
   proved require @next_char() is some(opener)
     and if closer == '}' { opener == '{' } else { partner_of(opener) == closer }
@@ -475,7 +482,10 @@ fn Parser.read_group(edit self, closer: Char, follows_part: Bool) -> Group {
 
   claim if succeeds and @refused_mark is none { old @refused_mark is none }
   claim if succeeds { (result.brackets is none) == (closer == '}') }
-  claim if succeeds { result.choices.size > 0 or result.default is not none }
+  claim if succeeds {
+    result.fallbacks.size > 0 or result.plain_fallback is not none
+  }
+
   claim if succeeds { @input.remaining() < old @input.remaining() }
 
   // Deeper groups could overflow a browser's stack. The advice for :too_deep names this number.
@@ -485,30 +495,30 @@ fn Parser.read_group(edit self, closer: Char, follows_part: Bool) -> Group {
   _ = @eat_char()
   _ = @eat_spaces()
   opening = @input.text_since(start)
-  var group = Group { brackets: none, choices: [], default: none }
+  var group = Group { brackets: none, fallbacks: [], plain_fallback: none }
   var trailing_mark: Size? = none
   spec left = @at()
   loop {
     invariant left <= @at() and @next_char() != ' ' and group.brackets is none
     invariant if @refused_mark is none { old @refused_mark is none }
 
-    // This is why only the last choice has to be asked whether it shuts the next one out.
-    invariant every at in 1..group.choices.size { not usable(group.choices[at - 1], Map()) }
+    // This is why only the last fallback has to be asked whether it shuts the next one out.
+    invariant every at in 1..group.fallbacks.size { not usable(group.fallbacks[at - 1], Map()) }
     invariant every around: Neighbors {
       if not is_closed_to_fallbacks(group)
           and Parser { ..self, trailing_mark }.allows(around, follows_part) {
-        are_earlier_choices(@source, left, @at(), group.choices, around)
+        are_earlier_fallbacks(@source, left, @at(), group.fallbacks, around)
       }
     }
 
-    choice_start = @input.offset()
+    fallback_start = @input.offset()
 
-    // A choice doesn't follow the one before it, but what follows the group follows them all.
+    // A fallback doesn't follow the one before it, but what follows the group follows them all.
     @trailing_mark = none
     row = @read_row(follows_part)
     trailing_mark = trailing_mark else @trailing_mark
 
-    choice_end = @input.offset()
+    fallback_end = @input.offset()
     _ = @eat_spaces()
     ender_start = @input.offset()
     ender = @eat_char() else fail @error(:unclosed, start)
@@ -517,19 +527,19 @@ fn Parser.read_group(edit self, closer: Char, follows_part: Bool) -> Group {
       fail @error(:unopened, ender_start)
     }
 
-    if row.is_empty() { fail @error(:empty_choice, choice_start) }
-    if is_closed_to_fallbacks(group) { fail @error(:unreachable, choice_start) }
+    if row.is_empty() { fail @error(:empty_choice, fallback_start) }
+    if is_closed_to_fallbacks(group) { fail @error(:unreachable, fallback_start) }
 
-    if row.all(part => part.content is :fixed(_)) {
-      // allow(slow-guard): it runs once for each default, and stops at its first visible character.
-      group.default = fixed_text(row)
+    if row.all(part => part.content is :plain(_)) {
+      // allow(slow-guard): it runs once for each plain fallback, as far as its first visible text.
+      group.plain_fallback = join_plain_text(row)
     } else {
-      group.choices.push(Choice.new(row))
+      group.fallbacks.push(Fallback.new(row))
     }
 
     prove every around: Neighbors {
       if Parser { ..self, trailing_mark }.allows(around, follows_part) {
-        are_fallbacks(@source, left, choice_end, group.choices, group.default, around)
+        are_fallbacks(@source, left, fallback_end, group.fallbacks, group.plain_fallback, around)
       }
     }
 
@@ -539,15 +549,15 @@ fn Parser.read_group(edit self, closer: Char, follows_part: Bool) -> Group {
           @source,
           start,
           start + opening.size,
-          choice_end,
+          fallback_end,
           @at(),
           char_at(@source, start) else never,
           closer,
         )
-        group.brackets = Brackets.new(opening, @input.text_since(choice_end))
+        group.brackets = Brackets.new(opening, @input.text_since(fallback_end))
       }
 
-      prove are_ends(@source, start, left, choice_end, @at(), group.brackets)
+      prove are_ends(@source, start, left, fallback_end, @at(), group.brackets)
       @trailing_mark = trailing_mark
       return group
     }
@@ -559,20 +569,21 @@ fn Parser.read_group(edit self, closer: Char, follows_part: Bool) -> Group {
 // Whether the last fallback so far is used even with every field missing, so that another would
 // never get its turn.
 fn is_closed_to_fallbacks(group: Group) -> Bool {
-  group.default is not none or (group.choices.last() is some(last) and line.is_usable(last, Map()))
+  group.plain_fallback is not none
+    or (group.fallbacks.last() is some(last) and line.is_usable(last, Map()))
 }
 
 // Joins a row that has no fields, and so is always printed in full.
-fn fixed_text(row: [Part]) -> Wording {
-  proved require is_all_fixed(row)
+fn join_plain_text(row: [Part]) -> Wording {
+  proved require is_all_plain(row)
   claim result.text.bytes == joined(row)
   claim row.size == 0 or not result.text.is_blank()
 
   var wording = Wording()
   for part in row {
-    :fixed(words) = part.content else panic("the row has only fixed text")
+    :plain(plain) = part.content else panic("the row has only plain text")
     if not part.separator.text.is_empty() { wording.add_separator(part.separator.text) }
-    wording.append(words)
+    wording.append(plain)
   }
 
   wording

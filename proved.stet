@@ -6,7 +6,7 @@
 import ./grammar { are_partners }
 import ./parts { Content, Group, Part }
 import ./rules {
-  Piece, choice_pieces, content_pieces, gap_pieces, given, holds_back, lacking_from, lacking_in,
+  Piece, fallback_pieces, content_pieces, gap_pieces, given, holds_back, lacking_from, lacking_in,
   lacking_in_row, line_pieces, line_places, names_in, with_new_names, written_names, last_present,
   needs_met, part_pieces, places_from, places_in, places_in_row, present, row_pieces, usable,
   winner, bytes_of, finished_text, is_doubled, kept, lone_stops_of, nothing_doubled, text_of,
@@ -21,9 +21,11 @@ spec fn is_clean(pieces: [Piece]) -> Bool {
     and every at in 1..pieces.size { not (looks_ahead(pieces[at - 1]) and looks_back(pieces[at])) }
 }
 
-spec fn looks_ahead(piece: Piece) -> Bool { piece is :separator(_) | :label(_) | :opening(_) }
+spec fn looks_ahead(piece: Piece) -> Bool {
+  piece is :separator(_) | :label_before(_) | :opening(_)
+}
 
-spec fn looks_back(piece: Piece) -> Bool { piece is :separator(_) | :suffix(_) | :closing(_) }
+spec fn looks_back(piece: Piece) -> Bool { piece is :separator(_) | :label_after(_) | :closing(_) }
 
 pub proof fn nothing_dangles(row: [Part], count: Int, values: Map<Text, Text>) {
   require 0 <= count <= row.size
@@ -44,8 +46,8 @@ proof fn content_is_clean(content: Content, values: Map<Text, Text>) {
   claim is_clean(content_pieces(content, values))
 
   if content is :group(group)
-      and group.choices.find_where(choice => usable(choice, values)) is some(at) {
-    nothing_dangles(group.choices[at].row, group.choices[at].row.size, values)
+      and group.fallbacks.find_where(fallback => usable(fallback, values)) is some(at) {
+    nothing_dangles(group.fallbacks[at].row, group.fallbacks[at].row.size, values)
   }
 }
 
@@ -54,7 +56,7 @@ spec fn has_no_blanks(pieces: [Piece]) -> Bool {
   every piece in pieces {
     match piece {
       :value(text) => not text.is_blank()
-      :fixed(words) => not words.text.is_blank()
+      :plain(plain) => not plain.text.is_blank()
       else => true
     }
   }
@@ -77,8 +79,8 @@ proof fn content_is_not_blank(content: Content, values: Map<Text, Text>) {
   claim has_no_blanks(content_pieces(content, values))
 
   if content is :group(group)
-      and group.choices.find_where(choice => usable(choice, values)) is some(at) {
-    nothing_is_blank(group.choices[at].row, group.choices[at].row.size, values)
+      and group.fallbacks.find_where(fallback => usable(fallback, values)) is some(at) {
+    nothing_is_blank(group.fallbacks[at].row, group.fallbacks[at].row.size, values)
   }
 }
 
@@ -100,8 +102,8 @@ proof fn content_is_balanced(content: Content, values: Map<Text, Text>) {
   claim unclosed_brackets(content_pieces(content, values)) == 0
 
   if content is :group(group)
-      and group.choices.find_where(choice => usable(choice, values)) is some(at) {
-    brackets_keep_their_partners(group.choices[at].row, group.choices[at].row.size, values)
+      and group.fallbacks.find_where(fallback => usable(fallback, values)) is some(at) {
+    brackets_keep_their_partners(group.fallbacks[at].row, group.fallbacks[at].row.size, values)
   }
 }
 
@@ -137,7 +139,7 @@ proof fn row_closes_its_own(before: [Piece], row: [Part], count: Int, values: Ma
     part = row[count - 1]
     earlier = before + row_pieces(row, count - 1, values)
     separated = earlier + gap_pieces(row, count - 1, values)
-    labeled = separated + [Piece.label(part.label)]
+    labeled = separated + [Piece.label_before(part.label_before)]
     content_closes_its_own(labeled, part.content, values)
   }
 }
@@ -152,11 +154,11 @@ proof fn content_closes_its_own(before: [Piece], content: Content, values: Map<T
       before
     }
 
-    if group.choices.find_where(choice => usable(choice, values)) is some(at) {
-      row_closes_its_own(opened, group.choices[at].row, group.choices[at].row.size, values)
+    if group.fallbacks.find_where(fallback => usable(fallback, values)) is some(at) {
+      row_closes_its_own(opened, group.fallbacks[at].row, group.fallbacks[at].row.size, values)
     }
 
-    prove still_open(opened + choice_pieces(group, values)) == still_open(opened)
+    prove still_open(opened + fallback_pieces(group, values)) == still_open(opened)
   }
 }
 
@@ -184,12 +186,12 @@ pub proof fn strongest_wins(row: [Part], left: Int, right: Int, values: Map<Text
 // in one that lacks a field that it needs.
 spec fn asks_for(content: Content, name: Text, values: Map<Text, Text>) -> Bool {
   match content {
-    :fixed(_) => false
+    :plain(_) => false
     :field(field) => field.name == name
-    :group(group) => any at in 0..group.choices.size {
-      (every earlier in 0..at { not usable(group.choices[earlier], values) })
-        and needs_met(group.choices[at].row, values)
-        and any part in group.choices[at].row { asks_for(part.content, name, values) }
+    :group(group) => any at in 0..group.fallbacks.size {
+      (every earlier in 0..at { not usable(group.fallbacks[earlier], values) })
+        and needs_met(group.fallbacks[at].row, values)
+        and any part in group.fallbacks[at].row { asks_for(part.content, name, values) }
     }
   }
 }
@@ -223,15 +225,15 @@ proof fn content_keeps_value(content: Content, name: Text, value: Text, values: 
   claim content_pieces(content, values).has(:value(value))
 
   if content is :group(group) {
-    prove every choice in group.choices {
-      every at in 0..choice.row.size {
-        if needs_met(choice.row, values) and asks_for(choice.row[at].content, name, values) {
-          usable(choice, values)
-            and row_pieces(choice.row, choice.row.size, values).has(:value(value))
+    prove every fallback in group.fallbacks {
+      every at in 0..fallback.row.size {
+        if needs_met(fallback.row, values) and asks_for(fallback.row[at].content, name, values) {
+          usable(fallback, values)
+            and row_pieces(fallback.row, fallback.row.size, values).has(:value(value))
         }
       }
     } by {
-      no_value_is_lost(choice.row, at, choice.row.size, name, value, values)
+      no_value_is_lost(fallback.row, at, fallback.row.size, name, value, values)
     }
   }
 }
@@ -264,34 +266,34 @@ proof fn content_keeps_order(content: Content, values: Map<Text, Text>) {
   claim given_values(places_in(content, values), values)
     == if present(content, values) { printed_values(content_pieces(content, values)) } else { [] }
 
-  if content is :group(group) { choices_keep_order(group, 0, values) }
+  if content is :group(group) { fallbacks_keep_order(group, 0, values) }
 }
 
-proof fn choices_keep_order(group: Group, at: Int, values: Map<Text, Text>) {
-  require 0 <= at <= group.choices.size
-  require every earlier in 0..at { not usable(group.choices[earlier], values) }
+proof fn fallbacks_keep_order(group: Group, at: Int, values: Map<Text, Text>) {
+  require 0 <= at <= group.fallbacks.size
+  require every earlier in 0..at { not usable(group.fallbacks[earlier], values) }
   claim given_values(places_from(group, at, values), values)
-    == printed_values(choice_pieces(group, values))
+    == printed_values(fallback_pieces(group, values))
 
-  if at < group.choices.size {
-    row = group.choices[at].row
+  if at < group.fallbacks.size {
+    row = group.fallbacks[at].row
     values_keep_their_order(row, row.size, values)
-    if not usable(group.choices[at], values) {
-      if needs_met(row, values) { fixed_text_has_no_values(row, row.size, values) }
-      choices_keep_order(group, at + 1, values)
+    if not usable(group.fallbacks[at], values) {
+      if needs_met(row, values) { plain_text_has_no_values(row, row.size, values) }
+      fallbacks_keep_order(group, at + 1, values)
     }
   }
 }
 
-proof fn fixed_text_has_no_values(row: [Part], count: Int, values: Map<Text, Text>) {
+proof fn plain_text_has_no_values(row: [Part], count: Int, values: Map<Text, Text>) {
   require 0 <= count <= row.size
   require every part in row {
-    part.content is :fixed(_) or not present(part.content, values)
+    part.content is :plain(_) or not present(part.content, values)
   }
 
   claim printed_values(row_pieces(row, count, values)).size == 0
 
-  if count > 0 { fixed_text_has_no_values(row, count - 1, values) }
+  if count > 0 { plain_text_has_no_values(row, count - 1, values) }
 }
 
 // A fallback that lacks a field that it needs might as well not have been written.
@@ -301,13 +303,13 @@ pub proof fn lacking_fallback_is_passed_over(
   at: Int,
   values: Map<Text, Text>,
 ) {
-  require 0 <= at < group.choices.size
-  require any part in group.choices[at].row {
+  require 0 <= at < group.fallbacks.size
+  require any part in group.fallbacks[at].row {
     part.content is :field(field) and field.is_needed and not given(field.name, values)
   }
 
-  require shorter.choices == group.choices.without(at)
-  require shorter.brackets == group.brackets and shorter.default == group.default
+  require shorter.fallbacks == group.fallbacks.without(at)
+  require shorter.brackets == group.brackets and shorter.plain_fallback == group.plain_fallback
   claim present(:group(group), values) == present(:group(shorter), values)
   claim content_pieces(:group(group), values) == content_pieces(:group(shorter), values)
 }
@@ -326,7 +328,7 @@ spec fn is_accounted_for(row: [Part], name: Text, listed: [Text], values: Map<Te
 
   every part in row {
     match part.content {
-      :fixed(_) => true
+      :plain(_) => true
       :field(field) => field.name != name
       :group(group) => is_accounted_for_from(group, 0, name, listed, values)
     }
@@ -340,9 +342,9 @@ spec fn is_accounted_for_from(
   listed: [Text],
   values: Map<Text, Text>,
 ) -> Bool {
-  if not (0 <= at < group.choices.size) { return true }
-  is_accounted_for(group.choices[at].row, name, listed, values)
-    and (usable(group.choices[at], values)
+  if not (0 <= at < group.fallbacks.size) { return true }
+  is_accounted_for(group.fallbacks[at].row, name, listed, values)
+    and (usable(group.fallbacks[at], values)
       or is_accounted_for_from(group, at + 1, name, listed, values))
 }
 
@@ -391,7 +393,7 @@ proof fn row_is_accounted_for(
       if part.content is :group(group) { is_accounted_for_from(group, 0, name, listed, values) }
     } by {
       if part.content is :group(group) {
-        choices_are_accounted_for(group, 0, name, printed, listed, values)
+        fallbacks_are_accounted_for(group, 0, name, printed, listed, values)
       }
     }
   } else if written_names(row).has(name) {
@@ -399,7 +401,7 @@ proof fn row_is_accounted_for(
   }
 }
 
-proof fn choices_are_accounted_for(
+proof fn fallbacks_are_accounted_for(
   group: Group,
   at: Int,
   name: Text,
@@ -412,10 +414,10 @@ proof fn choices_are_accounted_for(
   require every lacking in lacking_from(group, at, printed, values) { listed.has(lacking) }
   claim is_accounted_for_from(group, at, name, listed, values)
 
-  if 0 <= at < group.choices.size {
-    row_is_accounted_for(group.choices[at].row, name, printed, listed, values)
-    if not usable(group.choices[at], values) {
-      choices_are_accounted_for(group, at + 1, name, printed, listed, values)
+  if 0 <= at < group.fallbacks.size {
+    row_is_accounted_for(group.fallbacks[at].row, name, printed, listed, values)
+    if not usable(group.fallbacks[at], values) {
+      fallbacks_are_accounted_for(group, at + 1, name, printed, listed, values)
     }
   }
 }

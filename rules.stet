@@ -3,14 +3,14 @@
 
 import unicode
 import ./grammar { char_at }
-import ./parts { Choice, Content, Group, Part }
+import ./parts { Content, Fallback, Group, Part }
 import ./wording { Wording }
 
 pub type Piece =
   | value(Text)
-  | fixed(Wording)
-  | label(Wording)
-  | suffix(Wording)
+  | plain(Wording)
+  | label_before(Wording)
+  | label_after(Wording)
   | separator(Text)
   | opening(Text)
   | closing(Text)
@@ -19,7 +19,7 @@ pub spec fn text_of(pieces: [Piece]) -> [u8] { pieces.flat_map(piece => bytes_of
 
 pub spec fn bytes_of(piece: Piece) -> [u8] {
   match piece {
-    :fixed(wording) | :label(wording) | :suffix(wording) => wording.text.bytes
+    :plain(wording) | :label_before(wording) | :label_after(wording) => wording.text.bytes
     :value(text) | :separator(text) | :opening(text) | :closing(text) => text.bytes
   }
 }
@@ -61,7 +61,7 @@ pub spec fn lone_stops_of(pieces: [Piece]) -> [Bool] {
 
 pub spec fn lone_stops_of_piece(piece: Piece) -> [Bool] {
   match piece {
-    :fixed(wording) | :label(wording) | :suffix(wording) =>
+    :plain(wording) | :label_before(wording) | :label_after(wording) =>
       lone_stops_in(wording.text, wording.seams)
     :separator(text) => lone_stops_in(text, [])
     :value(text) | :opening(text) | :closing(text) => no_stops(text)
@@ -86,16 +86,16 @@ pub spec fn given(name: Text, values: Map<Text, Text>) -> Bool {
 
 pub spec fn present(content: Content, values: Map<Text, Text>) -> Bool {
   match content {
-    :fixed(_) => true
+    :plain(_) => true
     :field(field) => given(field.name, values)
-    :group(group) => group.default is not none
-      or any choice in group.choices { usable(choice, values) }
+    :group(group) => group.plain_fallback is not none
+      or any fallback in group.fallbacks { usable(fallback, values) }
   }
 }
 
-pub spec fn usable(choice: Choice, values: Map<Text, Text>) -> Bool {
-  needs_met(choice.row, values) and any part in choice.row {
-    part.content is not :fixed(_) and present(part.content, values)
+pub spec fn usable(fallback: Fallback, values: Map<Text, Text>) -> Bool {
+  needs_met(fallback.row, values) and any part in fallback.row {
+    part.content is not :plain(_) and present(part.content, values)
   }
 }
 
@@ -151,27 +151,29 @@ pub spec fn row_pieces(row: [Part], count: Int, values: Map<Text, Text>) -> [Pie
 }
 
 pub spec fn part_pieces(part: Part, values: Map<Text, Text>) -> [Piece] {
-  [Piece.label(part.label)] + content_pieces(part.content, values) + [Piece.suffix(part.suffix)]
+  [Piece.label_before(part.label_before)]
+    + content_pieces(part.content, values)
+    + [Piece.label_after(part.label_after)]
 }
 
 pub spec fn content_pieces(content: Content, values: Map<Text, Text>) -> [Piece] {
   match content {
-    :fixed(words) => [:fixed(words)]
+    :plain(plain) => [:plain(plain)]
     :field(field) => if values.get(field.name) is some(value) { [:value(value)] } else { [] }
     :group(group) => {
-      inside = choice_pieces(group, values)
+      inside = fallback_pieces(group, values)
       pair = group.brackets else return inside
       [Piece.opening(pair.opening)] + inside + [Piece.closing(pair.closing)]
     }
   }
 }
 
-pub spec fn choice_pieces(group: Group, values: Map<Text, Text>) -> [Piece] {
-  if group.choices.find_where(choice => usable(choice, values)) is some(at) {
-    return row_pieces(group.choices[at].row, group.choices[at].row.size, values)
+pub spec fn fallback_pieces(group: Group, values: Map<Text, Text>) -> [Piece] {
+  if group.fallbacks.find_where(fallback => usable(fallback, values)) is some(at) {
+    return row_pieces(group.fallbacks[at].row, group.fallbacks[at].row.size, values)
   }
 
-  if group.default is some(words) { [:fixed(words)] } else { [] }
+  if group.plain_fallback is some(plain) { [:plain(plain)] } else { [] }
 }
 
 // The name at each place where a field is written, from left to right.
@@ -179,9 +181,9 @@ pub spec fn written_names(row: [Part]) -> [Text] { row.flat_map(part => names_in
 
 pub spec fn names_in(content: Content) -> [Text] {
   match content {
-    :fixed(_) => []
+    :plain(_) => []
     :field(field) => [field.name]
-    :group(group) => group.choices.flat_map(choice => written_names(choice.row))
+    :group(group) => group.fallbacks.flat_map(fallback => written_names(fallback.row))
   }
 }
 
@@ -193,17 +195,17 @@ pub spec fn places_in_row(row: [Part], values: Map<Text, Text>) -> [Text] {
 
 pub spec fn places_in(content: Content, values: Map<Text, Text>) -> [Text] {
   match content {
-    :fixed(_) => []
+    :plain(_) => []
     :field(field) => [field.name]
     :group(group) => places_from(group, 0, values)
   }
 }
 
 pub spec fn places_from(group: Group, at: Int, values: Map<Text, Text>) -> [Text] {
-  if not (0 <= at < group.choices.size) { return [] }
-  row = group.choices[at].row
+  if not (0 <= at < group.fallbacks.size) { return [] }
+  row = group.fallbacks[at].row
   here: [Text] = if needs_met(row, values) { places_in_row(row, values) } else { [] }
-  if usable(group.choices[at], values) { here } else { here + places_from(group, at + 1, values) }
+  if usable(group.fallbacks[at], values) { here } else { here + places_from(group, at + 1, values) }
 }
 
 // A field that's present is printed exactly at these places, as `values_keep_their_order` shows.
@@ -229,7 +231,7 @@ pub spec fn lacking_in(
   values: Map<Text, Text>,
 ) -> [Text] {
   match content {
-    :fixed(_) => []
+    :plain(_) => []
     :field(field) => if row_holds_back and field.is_needed and not given(field.name, values) {
       [field.name]
     } else {
@@ -245,9 +247,9 @@ pub spec fn lacking_from(
   printed: [Text],
   values: Map<Text, Text>,
 ) -> [Text] {
-  if not (0 <= at < group.choices.size) { return [] }
-  here = lacking_in_row(group.choices[at].row, printed, values)
-  if usable(group.choices[at], values) { return here }
+  if not (0 <= at < group.fallbacks.size) { return [] }
+  here = lacking_in_row(group.fallbacks[at].row, printed, values)
+  if usable(group.fallbacks[at], values) { return here }
   here + lacking_from(group, at + 1, printed, values)
 }
 

@@ -83,7 +83,7 @@ pub proof fn one_more_stretch(
   }
 }
 
-// A stretch as far as its last field or group, which has no suffix yet.
+// A stretch as far as its last field or group, which has no label after it yet.
 pub spec fn is_stretch_so_far(
   source: [u8],
   start: Int,
@@ -100,11 +100,11 @@ pub spec fn is_stretch_so_far(
   if parts.size == 0 { return start == end }
   start <= label_end <= end
     and parts[0].separator == separator
-    and parts[0].content is not :fixed(_)
-    and is_text(source, start, label_end, parts[0].label.text)
+    and parts[0].content is not :plain(_)
+    and is_text(source, start, label_end, parts[0].label_before.text)
     and are_contents(source, label_end, end, parts, parts.size, around)
     and every at, part in parts {
-      part.suffix.text == "" and (at == 0 or part.label.text == "")
+      part.label_after.text == "" and (at == 0 or part.label_before.text == "")
     }
 }
 
@@ -151,10 +151,10 @@ proof fn finish_stretch(
   require right <= end, parts.size > 0, finished.size == parts.size, char_at(source, start) != ' '
   require is_stretch_so_far(source, start, label_end, right, separator, parts, around)
   require finished
-    == parts.with_item_at(last, Part { ..parts[last], suffix: finished[last].suffix })
+    == parts.with_item_at(last, Part { ..parts[last], label_after: finished[last].label_after })
   require not (around.before and starts_with_mark(source, start))
-  require not around.after or ends_without_mark(source, right, end, finished[last].suffix.text)
-  require is_text(source, right, end, finished[last].suffix.text)
+  require not around.after or ends_without_mark(source, right, end, finished[last].label_after.text)
+  require is_text(source, right, end, finished[last].label_after.text)
 
   claim is_stretch(source, start, end, finished, around) and finished[0].separator == separator
 
@@ -206,17 +206,17 @@ proof fn one_more_item(source: [u8], start: Int, cut: Int, end: Int, text: [u8],
 }
 
 pub spec fn joined(row: [Part]) -> [u8] {
-  row.flat_map(part => part.separator.text.bytes + words_of(part))
+  row.flat_map(part => part.separator.text.bytes + plain_text_in(part))
 }
 
-pub spec fn words_of(part: Part) -> [u8] {
-  if part.content is :fixed(words) { words.text.bytes } else { [] }
+pub spec fn plain_text_in(part: Part) -> [u8] {
+  if part.content is :plain(plain) { plain.text.bytes } else { [] }
 }
 
-proof fn fixed_row_is_plain(source: [u8], start: Int, end: Int, row: [Part], around: Neighbors) {
+proof fn plain_row_is_plain(source: [u8], start: Int, end: Int, row: [Part], around: Neighbors) {
   about is_row(source, start, end, row, around), joined(row)
 
-  require is_row(source, start, end, row, around), is_all_fixed(row)
+  require is_row(source, start, end, row, around), is_all_plain(row)
   decreases row.size
 
   claim is_plain_row(source, start, end, joined(row), around)
@@ -232,7 +232,7 @@ proof fn fixed_row_is_plain(source: [u8], start: Int, end: Int, row: [Part], aro
       }
     }
   } by {
-    fixed_row_is_plain(source, start, left, row[..at], around.and_after())
+    plain_row_is_plain(source, start, left, row[..at], around.and_after())
     more_plain_text(
       source,
       start,
@@ -241,7 +241,7 @@ proof fn fixed_row_is_plain(source: [u8], start: Int, end: Int, row: [Part], aro
       end,
       joined(row[..at]),
       row[at].separator,
-      words_of(row[at]),
+      plain_text_in(row[at]),
       around,
     )
   }
@@ -280,8 +280,8 @@ pub proof fn group_is_aside(
   pair: Brackets,
   inside: Wording,
 ) {
-  require is_group(source, start, end, group, alone()), group.choices.size == 0
-  require group.brackets == pair, group.default == inside
+  require is_group(source, start, end, group, alone()), group.fallbacks.size == 0
+  require group.brackets == pair, group.plain_fallback == inside
 
   spec text = pair.opening.bytes + inside.text.bytes + pair.closing.bytes
   claim is_aside(source, start, end, text)
@@ -289,7 +289,7 @@ pub proof fn group_is_aside(
   prove every left in start + 1..end {
     every right in left..end {
       if are_ends(source, start, left, right, end, group.brackets)
-          and are_fallbacks(source, left, right, group.choices, group.default, alone()) {
+          and are_fallbacks(source, left, right, group.fallbacks, group.plain_fallback, alone()) {
         is_aside(source, start, end, text)
       }
     }

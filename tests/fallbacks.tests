@@ -18,7 +18,7 @@ test "each fallback has its own label" {
   expect filled(contact, "name") == "NAME"
 }
 
-test "a fixed fallback keeps the group around it" {
+test "a plain-text fallback keeps the group around it" {
   expect filled(`{by {{author}|Anonymous}}, {year}`, "year") == "by Anonymous, YEAR"
 }
 

@@ -19,7 +19,7 @@ test "every two kinds of separator meet as in the model, beside every kind of pa
   ends = [
     Part.bare(:field(Field { name: :a })),
     :labeled(Labeled { labels: :both, node: :field(Field { name: :c }) }),
-    :fixed,
+    :plain,
   ]
   (first, last) = (each(ends), each(ends))
   middle = Labeled { labels: none, node: :field(Field { name: :b }) }

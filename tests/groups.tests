@@ -16,7 +16,7 @@ test "a group's label stays while any of its fields does" {
   expect filled(greeting, "") == ""
 }
 
-test "fixed text alone doesn't keep a group" {
+test "plain text alone doesn't keep a group" {
   expect filled(`{Contact<: >{name}}`, "name") == "Contact: NAME"
   expect filled(`{Contact<: >{name}}`, "") == ""
 }

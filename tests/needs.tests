@@ -174,18 +174,18 @@ fn row_of(first: Node, second: Node) -> Row {
   }
 }
 
-fn either(first: Row, second: Row, has_default: Bool) -> Node {
-  :group(Group { ends: :round, first, fallbacks: [second], has_default })
+fn either(first: Row, second: Row, has_plain_fallback: Bool) -> Node {
+  :group(Group { ends: :round, first, fallbacks: [second], has_plain_fallback })
 }
 
 // Generated rows seldom have needs at several depths. This is `(_ (_ _|_ _)|_ _) _`.
 test "needs at three depths give the model's lines and lack the same fields" (
   places: [(Name, Bool); 8],
-  has_default: Bool,
+  has_plain_fallback: Bool,
 ) {
   fields = places.map(((name, is_needed)) => Node.field(Field { name, draws: (is_needed, true) }))
-  inner = either(row_of(fields[1], fields[2]), row_of(fields[3], fields[4]), has_default)
-  outer = either(row_of(fields[0], inner), row_of(fields[5], fields[6]), has_default: false)
+  inner = either(row_of(fields[1], fields[2]), row_of(fields[3], fields[4]), has_plain_fallback)
+  outer = either(row_of(fields[0], inner), row_of(fields[5], fields[6]), has_plain_fallback: false)
   row = row_of(outer, fields[7])
   expect_lines_of_model(row)
   expect_lacking_of_model(row)

@@ -32,7 +32,7 @@ fn expect_clean_or_refused(source: Str) {
   // A comma that joins two values must never dangle. With two, the lines don't say which is which.
   if source.count(",") == 1 and lines.any(line => comma_joins_values(line)) {
     for line in lines {
-      // When one of those values is missing, the comma may go on to join fixed text.
+      // When one of those values is missing, the comma may go on to join plain text.
       expect not line.has(',') or comma_joins_values(line.replace("x", "A"))
     }
   }

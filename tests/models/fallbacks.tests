@@ -11,7 +11,7 @@ pub table Extra | before: Str | after: Str {
 
 pub type Node = field | group(Group)
 pub data Row { extra: Extra, first: Node, others: List<Node>, ends_with_needed_field: Bool }
-pub data Group { is_bracketed: Bool, first: Row, fallbacks: List<Row>, has_default: Bool }
+pub data Group { is_bracketed: Bool, first: Row, fallbacks: List<Row>, has_plain_fallback: Bool }
 
 fn nodes_of(row: Row) -> List<Node> { [row.first] + row.others }
 
@@ -21,7 +21,7 @@ fn is_usable_with_nothing(row: Row) -> Bool {
   not row.ends_with_needed_field
     and nodes_of(row).any(
       node => node is :group(group)
-        and (group.has_default or rows_of(group).any(inner => is_usable_with_nothing(inner)))
+        and (group.has_plain_fallback or rows_of(group).any(inner => is_usable_with_nothing(inner)))
     )
 }
 
@@ -74,7 +74,7 @@ fn Draft.add_row(edit self, row: Row) {
 fn Draft.add_group(edit self, group: Group) {
   rows = rows_of(group)
   @source.add(if group.is_bracketed { "「" } else { `{` })
-  for at in 0..rows.size + (if group.has_default { 1 } else { 0 }) {
+  for at in 0..rows.size + (if group.has_plain_fallback { 1 } else { 0 }) {
     if at > 0 { @source.add(@bar) }
     column = @source.char_count() + 1
     if rows.get(at) is some(row) { @add_row(row) } else { @add_word() }

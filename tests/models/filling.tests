@@ -23,7 +23,7 @@ pub type Joint =
 
 type Gap { written: Text, printed: Text, strength: Int }
 
-// A bare separator can't stand beside a label or fixed text, so there it's put in < >.
+// A bare separator can't stand beside a label or plain text, so there it's put in < >.
 fn gap_of(joint: Joint, is_beside_text: Bool) -> Gap {
   (text, strength): (Text, Int) = match joint {
     :touching => ("", -1)
@@ -60,9 +60,9 @@ pub table Labels | before: Str | after: Str {
 
 // One part always has a field, or the row would be plain text.
 pub data Row { before: List<(Part, Joint)>, middle: Labeled, after: List<(Joint, Part)> }
-pub type Part = bare(Node) | labeled(Labeled) | fixed
+pub type Part = bare(Node) | labeled(Labeled) | plain
 pub data Labeled { labels: Labels?, node: Node }
-pub data Group { ends: Ends, first: Row, fallbacks: List<Row>, has_default: Bool }
+pub data Group { ends: Ends, first: Row, fallbacks: List<Row>, has_plain_fallback: Bool }
 pub type Node = field(Field) | group(Group)
 
 // Only one field in four is needed, so that most rows are still printed with parts missing.
@@ -88,7 +88,7 @@ fn text_before(part: Part) -> Str {
   match part {
     :bare(_) => ""
     :labeled(labeled) => labeled.labels?.before else ""
-    :fixed => "Contact"
+    :plain => "Contact"
   }
 }
 
@@ -96,7 +96,7 @@ fn text_after(part: Part) -> Str {
   match part {
     :bare(_) => ""
     :labeled(labeled) => labeled.labels?.after else ""
-    :fixed => "Contact"
+    :plain => "Contact"
   }
 }
 
@@ -104,7 +104,7 @@ fn node_of(part: Part) -> read Node? {
   match part {
     :bare(node) => node
     :labeled(labeled) => labeled.node
-    :fixed => none
+    :plain => none
   }
 }
 
@@ -129,14 +129,14 @@ fn node_source(node: Node) -> Text {
     :field(field) => `{` + field.name.name + if field.is_needed() { `!}` } else { `}` }
     :group(group) => {
       rows = rows_of(group)
-      var choices = rows.map(row => source_of(row))
-      if group.has_default { choices.push("none") }
+      var fallbacks = rows.map(row => source_of(row))
+      if group.has_plain_fallback { fallbacks.push("none") }
 
       // Fallbacks after one that's always present are refused, so they aren't written. The expected
       // line still takes them into account, which shows that they'd never be printed.
-      if rows.find_where(row => can_be_used(row, Map())) is some(at) { choices.truncate(at + 1) }
+      if rows.find_where(row => can_be_used(row, Map())) is some(at) { fallbacks.truncate(at + 1) }
 
-      "{group.ends.opener}{choices.join("|")}{group.ends.closer}"
+      "{group.ends.opener}{fallbacks.join("|")}{group.ends.closer}"
     }
   }
 }
@@ -192,21 +192,21 @@ fn expected_words(node: Node, values: Map<Text, Text>) -> Text {
     :field(field) => values.get(field.name.name) else ""
     :group(group) => {
       var lines = rows_of(group)
-        .filter(row => has_more_than_fixed_text(row, values))
+        .filter(row => has_more_than_plain_text(row, values))
         .map(row => expected_line(row, values))
-      if group.has_default { lines.push("none") }
+      if group.has_plain_fallback { lines.push("none") }
       inside = lines.first_where(line => line != "") else return ""
       "{group.ends.opening}{inside}{group.ends.closing}"
     }
   }
 }
 
-fn has_more_than_fixed_text(row: Row, values: Map<Text, Text>) -> Bool {
-  parts_of(row).any(part => part is not :fixed and expected_part(part, values) != "")
+fn has_more_than_plain_text(row: Row, values: Map<Text, Text>) -> Bool {
+  parts_of(row).any(part => part is not :plain and expected_part(part, values) != "")
 }
 
 pub fn can_be_used(row: Row, values: Map<Text, Text>) -> Bool {
-  has_more_than_fixed_text(row, values) and expected_line(row, values) != ""
+  has_more_than_plain_text(row, values) and expected_line(row, values) != ""
 }
 
 // These look like the template's own punctuation, so that any tidying of a value would show.

@@ -38,10 +38,10 @@ fn printed(bit: Bit) -> Text {
 
 pub type Label = List<Bit> where it.size <= 2
 pub type Name = a | b | c
-pub data Labeled { label: Label, node: Node, suffix: Label }
+pub data Labeled { label_before: Label, node: Node, label_after: Label }
 pub type Part = labeled(Labeled) | bare(Node) | plain(Plain)
 pub type Node = field(Name) | group(Group)
-pub data Group { is_bracketed: Bool, first: Row, fallbacks: List<Row>, default: Plain? }
+pub data Group { is_bracketed: Bool, first: Row, fallbacks: List<Row>, plain_fallback: Plain? }
 
 // The middle is a mark or else a word, so the text is never blank.
 pub data Plain { before: Label, middle: Mark?, after: Label }
@@ -60,14 +60,14 @@ fn rows_of(group: Group) -> List<Row> { [group.first] + group.fallbacks }
 fn labeled_of(part: Part) -> Labeled? {
   match part {
     :labeled(labeled) => labeled
-    :bare(node) => Labeled { label: [], node, suffix: [] }
+    :bare(node) => Labeled { label_before: [], node, label_after: [] }
     :plain(_) => none
   }
 }
 
 // Two parts touch, unless there's text between them.
 fn touch(left: Part, right: Part) -> Bool {
-  labeled_of(left)?.suffix.size == 0 and labeled_of(right)?.label.size == 0
+  labeled_of(left)?.label_after.size == 0 and labeled_of(right)?.label_before.size == 0
 }
 
 // A template's source, with the columns of the marks that have to be refused.
@@ -100,7 +100,9 @@ pub fn Draft.add_row(edit self, row: Row, has_before: Bool, has_after: Bool) {
 }
 
 fn Draft.add_labeled(edit self, labeled: Labeled, has_before: Bool, has_after: Bool) {
-  for at, bit in labeled.label { @add_bit(bit, has_before and is_spaces(labeled.label[..at])) }
+  for at, bit in labeled.label_before {
+    @add_bit(bit, has_before and is_spaces(labeled.label_before[..at]))
+  }
 
   match labeled.node {
     :field(name) => {
@@ -120,7 +122,7 @@ fn Draft.add_labeled(edit self, labeled: Labeled, has_before: Bool, has_after: B
         is_closed = is_usable(row, names: [])
       }
 
-      if not is_closed and group.default is some(plain) {
+      if not is_closed and group.plain_fallback is some(plain) {
         @source.add("|")
         @add_plain(plain, is_open and has_before, is_open and has_after)
         @source.add(@padding)
@@ -130,8 +132,8 @@ fn Draft.add_labeled(edit self, labeled: Labeled, has_before: Bool, has_after: B
     }
   }
 
-  for at, bit in labeled.suffix {
-    @add_bit(bit, has_after and is_spaces(labeled.suffix[at + 1..]))
+  for at, bit in labeled.label_after {
+    @add_bit(bit, has_after and is_spaces(labeled.label_after[at + 1..]))
   }
 }
 
@@ -175,12 +177,12 @@ pub fn expected_line(row: Row, names: [Name], padding: Str) -> Text {
 
 fn leading_spaces(part: Part) -> Text {
   spaces_at_start(
-    if part is :plain(plain) { plain.before } else { labeled_of(part)?.label else [] }
+    if part is :plain(plain) { plain.before } else { labeled_of(part)?.label_before else [] }
   )
 }
 
 fn trailing_spaces(part: Part) -> Text {
-  bits = if part is :plain(plain) { plain.after } else { labeled_of(part)?.suffix else [] }
+  bits = if part is :plain(plain) { plain.after } else { labeled_of(part)?.label_after else [] }
   spaces_at_start(bits.reversed())
 }
 
@@ -192,7 +194,7 @@ fn expected_words(part: Part, names: [Name], padding: Str) -> Text {
   if part is :plain(plain) { return plain.bits().map(printed).join("") }
   labeled = labeled_of(part) else panic("only plain text has no labels")
   inside = expected_inside(labeled.node, names, padding) else return ""
-  labeled.label.map(printed).join("") + inside + labeled.suffix.map(printed).join("")
+  labeled.label_before.map(printed).join("") + inside + labeled.label_after.map(printed).join("")
 }
 
 fn expected_inside(node: Node, names: [Name], padding: Str) -> Text? {
@@ -203,7 +205,7 @@ fn expected_inside(node: Node, names: [Name], padding: Str) -> Text? {
       line = if used is some(row) {
         expected_line(row, names, padding)
       } else {
-        expected_words(:plain(try group.default), names, padding)
+        expected_words(:plain(try group.plain_fallback), names, padding)
       }
 
       if group.is_bracketed { "[{padding}{line}{padding}]" } else { line }
@@ -221,8 +223,12 @@ pub type Layers = List<Layer> where it.size <= 4
 
 pub fn inside_layers(row: Row, layers: [Layer]) -> Row {
   Layer { before, mark, is_bracketed } = layers.first() else return row
-  label: Label = if mark is some(leading) { [:mark(leading)] } else { [] }
+  label_before: Label = if mark is some(leading) { [:mark(leading)] } else { [] }
   first = inside_layers(row, layers[1..])
-  group = Group { is_bracketed, first, fallbacks: [], default: none }
-  Row { before: [before], middle: Labeled { label, node: :group(group), suffix: [] }, after: [] }
+  group = Group { is_bracketed, first, fallbacks: [], plain_fallback: none }
+  Row {
+    before: [before],
+    middle: Labeled { label_before, node: :group(group), label_after: [] },
+    after: [],
+  }
 }
