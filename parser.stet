@@ -1,39 +1,24 @@
 // Reads a template's text, and decides which field each label belongs to.
 
 import scan { Scanner }
-import unicode
+import ./characters {
+  can_be_escaped, closer_of, has_only_marks_and_whitespace, is_bracket, is_closer, is_line_break,
+  is_mark, is_whitespace, next_visible, trim_whitespace,
+}
 import ./grammar {
   Neighbors, after_spaces, after_whitespace, are_characters, are_earlier_fallbacks, are_ends,
-  are_fallbacks, are_marks_and_whitespace, are_spaces, char_at, ends_are_partners, ends_visibly,
-  ends_without_mark, group_is_aside, has_mark_at, has_whitespace_at, is_all_plain,
-  is_angled_separator, is_bare_separator, is_blank, is_character, is_closing_bracket, is_content,
-  is_end_of_stretch, is_field, is_group, is_mark, is_row_or_blank, is_run_of_whitespace, is_stretch,
-  is_stretch_so_far, is_template, is_text, is_text_item, is_trimmed, joined, needs_escape,
-  one_more_part, one_more_stretch, partner_of, spaces_are_whitespace, starts_separator,
+  are_fallbacks, are_spaces, char_at, ends_are_partners, ends_without_mark, group_is_aside,
+  has_mark_at, has_whitespace_at, is_all_plain, is_angled_separator, is_bare_separator, is_blank,
+  is_character, is_content, is_end_of_stretch, is_field, is_group, is_row_or_blank,
+  is_run_of_whitespace, is_stretch, is_stretch_so_far, is_template, is_text, is_text_item, joined,
+  needs_escape, one_more_part, one_more_stretch, partner_of, spaces_are_whitespace,
+  starts_separator,
 }
 import ./line
 import ./mistakes { Mistake, TemplateError }
 import ./parts { Brackets, Content, Fallback, Field, Group, Part, Separator, no_separator }
 import ./rules { usable }
 import ./wording { Wording }
-
-// These separate two fields without being put in < >.
-const separating_marks = [',', ';', ':', '/', '-', '–', '—', '·', '•']
-
-// Quotation marks aren't here, since the same one opens in some languages and closes in others.
-const bracket_pairs = [
-  ('(', ')'),
-  ('[', ']'),
-  ('⟨', '⟩'),
-  ('（', '）'),
-  ('［', '］'),
-  ('【', '】'),
-  ('〔', '〕'),
-  ('〈', '〉'),
-  ('《', '》'),
-  ('「', '」'),
-  ('『', '』'),
-]
 
 // Text is read a little at a time, and only later known to be a label, a separator or a part.
 type Item = text(Wording) | content(Content)
@@ -157,7 +142,7 @@ fn Parser.read_stretch(edit self, separator: Separator, follows_part: Bool) -> L
   var last_visible = text_start  // This is where the last item that isn't whitespace starts.
   spec var label_end: Int = text_start
 
-  leading_mark = if follows_part { @mark_at(@next_visible()) } else { none }
+  leading_mark = if follows_part { @mark_at(next_visible(@source, @input.offset())) } else { none }
   while not @is_at_end_of_stretch() {
     invariant (old self).at() <= label_end <= text_start <= @at()
     invariant if @refused_mark is none { is_text(@source, text_start, @at(), wording.text) }
@@ -257,7 +242,7 @@ fn Parser.read_stretch(edit self, separator: Separator, follows_part: Bool) -> L
     @refuse_mark(@trailing_mark)
 
     // Marks with no other text, such as a - for a missing score, are meant to be printed.
-    if not has_only_marks(wording.text) {
+    if not has_only_marks_and_whitespace(wording.text) {
       @refuse_mark(leading_mark)
       @trailing_mark = @trailing_mark else @mark_at(last_visible)
     }
@@ -278,7 +263,7 @@ fn Parser.mark_at(self, at: Size) -> Size? {
   proved require @source.is_boundary(at)
   claim result == if has_mark_at(@source, at) { at } else { none }
 
-  if is_separating_mark(try scan.new(@source[at..]).peek()) { at } else { none }
+  if is_mark(try characters.char_at(@source, at)) { at } else { none }
 }
 
 // A mark at the outer end of a label or plain text, with another part beyond it, may be meant to
@@ -297,9 +282,7 @@ fn Parser.bare_separator(self, start: Size, end: Size) -> Separator {
 
   text = @source[start..end]
   if text.is_empty() { return no_separator }
-  if not text.chars.all(c => c == ' ' or is_separating_mark(c)) {
-    fail @error(:ambiguous_text, start)
-  }
+  if not text.chars.all(c => c == ' ' or is_mark(c)) { fail @error(:ambiguous_text, start) }
 
   // The - in {a}, -{b}, {c} may be b's sign, and as a separator it would move to c without b.
   if text.bytes.find_last(' ') is some(space) and space + 1 < text.size {
@@ -589,7 +572,7 @@ fn join_plain_text(row: [Part]) -> Wording {
   wording
 }
 
-// Only punctuation and spaces can be escaped, or \n and C:\Users would silently lose a backslash.
+// Reads one character of text, with its backslash if it has one.
 fn Parser.read_character(edit self) -> Char {
   proved require @next_char() is some(c) and not needs_escape(c)
   claim if succeeds { is_character(@source, (old self).at(), @at(), result) }
@@ -599,9 +582,7 @@ fn Parser.read_character(edit self) -> Char {
   if first != '\\' { return first }
 
   escaped = @eat_char() else fail @error(:bad_escape, start)
-  if not (unicode.is_punctuation_or_symbol(escaped) or is_whitespace(escaped)) {
-    fail @error(:bad_escape, start)
-  }
+  if not can_be_escaped(escaped) { fail @error(:bad_escape, start) }
 
   escaped
 }
@@ -655,7 +636,7 @@ fn Parser.is_at_end_of_stretch(self) -> Bool {
 fn Parser.is_at_separator(self) -> Bool {
   claim result == starts_separator(@source, @at())
 
-  @source.get(@next_visible()) == '<'
+  @source.get(next_visible(@source, @input.offset())) == '<'
 }
 
 fn Parser.next_after_spaces(self) -> Char? {
@@ -666,21 +647,10 @@ fn Parser.next_after_spaces(self) -> Char? {
   ahead.peek()
 }
 
-// A tab or a no-break space is printed like any other text, but it looks like a space. So it goes
-// with a separator in < >, and mustn't hide a mark.
 fn Parser.is_at_whitespace(self) -> Bool {
   claim result == has_whitespace_at(@source, @at())
 
   @peek() is some(c) and is_whitespace(c)
-}
-
-// Returns the offset of the next character that isn't whitespace, or of the end.
-fn Parser.next_visible(self) -> Size {
-  claim result == after_whitespace(@source, @at()) and @source.is_boundary(result)
-
-  var ahead = self
-  _ = ahead.eat_whitespace()
-  ahead.input.offset()
 }
 
 fn Parser.error(self, mistake: Mistake, at: Size) -> TemplateError {
@@ -695,62 +665,3 @@ fn Parser.first_error(self, last: TemplateError) -> TemplateError {
   mark = @error(:ambiguous_mark, at)
   if mark.column < last.column { mark } else { last }
 }
-
-fn closer_of(c: Char) -> Char? {
-  claim result == partner_of(c)
-
-  bracket_pairs.first_where(pair => pair.0 == c)?.1
-}
-
-fn is_closer(c: Char) -> Bool {
-  claim result == is_closing_bracket(c)
-
-  bracket_pairs.any(pair => pair.1 == c)
-}
-
-fn is_separating_mark(c: Char) -> Bool {
-  claim result == is_mark(c)
-
-  separating_marks.has(c)
-}
-
-// Whitespace is allowed among them. The text has lost its backslashes, so escaped marks count too.
-fn has_only_marks(text: Str) -> Bool {
-  claim result == are_marks_and_whitespace(text)
-
-  text.chars.all(c => is_separating_mark(c) or is_whitespace(c))
-}
-
-fn is_bracket(c: Char) -> Bool { closer_of(c) is not none or is_closer(c) }
-
-fn is_whitespace(c: Char) -> Bool {
-  claim result == is_blank_char(Int(c))
-
-  // This is asked of nearly every character, and most are settled without making a text.
-  c is not '!'..='~' and "{c}".is_blank()
-}
-
-// Str.trim would leave a no-break space, and unicode.trim a zero-width one.
-fn trim_whitespace(text: Str) -> Str {
-  claim is_trimmed(text, result)
-
-  var parser = Parser { source: text, input: scan.new(text) }
-  _ = parser.eat_whitespace()
-  start = parser.input.offset()
-  var end = start
-  while not parser.input.is_at_end() {
-    invariant parser.source == text and start <= end <= parser.at() and text.is_boundary(end)
-    invariant after_whitespace(text, end) == parser.at()
-      and not has_whitespace_at(text, parser.at())
-    invariant if start == end { end == parser.at() } else { ends_visibly(text, end) }
-    decreases parser.input.remaining()
-
-    _ = parser.eat_char()
-    end = parser.input.offset()
-    _ = parser.eat_whitespace()
-  }
-
-  text[start..end]
-}
-
-fn is_line_break(c: Char) -> Bool { Int(c) is 0x0a..=0x0d | 0x85 | 0x2028 | 0x2029 }
