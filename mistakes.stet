@@ -7,6 +7,11 @@ TemplateError is Shown {
   fn text(self) -> Text { "column {@column}: {@mistake.advice}" }
 }
 
+// Returns the error for a mistake that has this much of the template before it.
+pub fn error_after(before: Str, mistake: Mistake) -> TemplateError {
+  TemplateError { mistake, column: before.char_count() + 1 }
+}
+
 // Each of these would print something that the author didn't mean, or hide something that they did.
 pub table Mistake  | advice: Str {
   line_break       | `a template has to be one line`

@@ -2,8 +2,8 @@
 
 import scan { Scanner }
 import ./characters {
-  can_be_escaped, closer_of, has_only_marks_and_whitespace, is_bracket, is_closer, is_line_break,
-  is_mark, is_whitespace, next_visible, trim_whitespace,
+  can_be_escaped, closer_of, is_bracket, is_closer, is_line_break, is_mark, is_whitespace,
+  next_visible, trim_whitespace,
 }
 import ./grammar {
   Neighbors, after_spaces, after_whitespace, are_characters, are_earlier_fallbacks, are_ends,
@@ -15,7 +15,8 @@ import ./grammar {
   starts_separator,
 }
 import ./line
-import ./mistakes { Mistake, TemplateError }
+import ./marks { Place, Refusals, find_sign, mark_at }
+import ./mistakes { Mistake, TemplateError, error_after }
 import ./parts { Brackets, Content, Fallback, Field, Group, Part, Separator, no_separator }
 import ./rules { usable }
 import ./wording { Wording }
@@ -26,56 +27,52 @@ type Item = text(Wording) | content(Content)
 type Parser {
   source: Str,
   input: Scanner,
-
-  // The first mark that ends a label or plain text, and is refused if another part follows.
-  trailing_mark: Size? = none,
-
-  // The first mark that's refused. Those inside a group are found before those that lead up to it,
-  // so reading goes on after one is found.
-  refused_mark: Size? = none,
-
-  last_field_end: Size = 0,
+  refusals: Refusals,
 
   // Whether a brace is open, inside or outside the nearest brackets.
   is_in_braces: Bool = false,
 }
   claim @input.text == @source and @input.rest.bytes == @source.bytes[@input.offset()..]
   claim @source.is_boundary(@input.offset())
-  claim if @trailing_mark is some(at) { @source.is_boundary(at) }
-  claim if @refused_mark is some(at) { @source.is_boundary(at) }
 
 spec fn Parser.at(self) -> Int { @input.offset() }
 
 spec fn Parser.next_char(self) -> Char? { char_at(@source, @at()) }
 
-// Whether what has just been read could have these neighbors, with none of its marks refused.
-spec fn Parser.allows(self, around: Neighbors, follows_part: Bool) -> Bool {
-  @refused_mark is none
-    and around.before == follows_part
-    and (not around.after or @trailing_mark is none)
+spec fn Parser.is_clean(self) -> Bool { @refusals.first is none }
+
+// Whether what was read between two places could have these neighbors, with no mark refused.
+spec fn Parser.allows(self, around: Neighbors, start: Place, end: Place) -> Bool {
+  @is_clean() and around.before == start.follows_part and (not around.after or end.trailing is none)
 }
 
 pub fn parse(source: Str) -> List<Part> {
   claim terminates
   claim if succeeds { is_template(source, result) }
 
-  var parser = Parser { source, input: scan.new(source) }
+  var parser = Parser { source, input: scan.new(source), refusals: Refusals() }
   _ = parser.input.eat_chars_while(c => not is_line_break(c))
   if not parser.input.is_at_end() { fail parser.error(:line_break, parser.input.offset()) }
 
   parser.input = scan.new(source)
-  row = parser.read_template() catch error { fail parser.first_error(error) }
-  if parser.refused_mark is some(at) { fail parser.error(:ambiguous_mark, at) }
+  var stopped_by: TemplateError? = none
+  row = parser.read_template() catch error {
+    stopped_by = error
+    []
+  }
+
+  if parser.refusals.first_error(stopped_by) is some(error) { fail error }
 
   row
 }
 
 fn Parser.read_template(edit self) -> List<Part> {
   proved require @at() == 0
-  claim if succeeds and @refused_mark is none { is_template(@source, result) }
+  claim if succeeds and @is_clean() { is_template(@source, result) }
 
   _ = @eat_spaces()
-  row = @read_row(follows_part: false) catch TooDeep(_) { fail @error(:too_deep, @input.offset()) }
+  var place = Place()
+  row = @read_row(edit place) catch TooDeep(_) { fail @error(:too_deep, @input.offset()) }
   _ = @eat_spaces()
   if @peek() == '|' { fail @error(:stray_bar, @input.offset()) }
   if not @input.is_at_end() { fail @error(:unopened, @input.offset()) }
@@ -83,34 +80,38 @@ fn Parser.read_template(edit self) -> List<Part> {
   row
 }
 
-// Reads parts and separators, and stops before any spaces that follow the last part. `follows_part`
-// says whether another part comes before them, in the same brackets and the same fallbacks.
-fn Parser.read_row(edit self, follows_part: Bool) -> List<Part> {
+// Reads parts and separators, and stops before any spaces that follow the last part.
+fn Parser.read_row(edit self, edit place: Place) -> List<Part> {
   proved require @next_char() != ' '
   claim every around: Neighbors {
-    if succeeds and @allows(around, follows_part) {
+    if succeeds and @allows(around, old place, place) {
       is_row_or_blank(@source, (old self).at(), @at(), result, around)
     }
   }
 
-  claim if succeeds and @refused_mark is none { old @refused_mark is none }
+  claim if succeeds and @is_clean() { (old self).is_clean() }
+  claim if succeeds and @is_clean() and not is_all_plain(result) { (old place).outer is none }
   claim if succeeds { @input.remaining() <= old @input.remaining() }
 
-  var row = @read_stretch(no_separator, follows_part)
+  var row = @read_stretch(no_separator, edit place)
   while @is_at_separator() {
     decreases @input.remaining()
 
     // What has been read so far is a row in its own right.
     invariant every around: Neighbors {
-      if @allows(around, follows_part) {
+      if @allows(around, old place, place) {
         is_row_or_blank(@source, (old self).at(), @at(), row, around)
       }
     }
 
+    invariant place.outer == (old place).outer
+    invariant if @is_clean() and not is_all_plain(row) { place.outer is none }
+
+    place.pass_part()
     start = @input.offset()
     separator = @read_separator()
     spec right = @at()
-    stretch = @read_stretch(separator, follows_part: true)
+    stretch = @read_stretch(separator, edit place)
     if row.is_empty() or stretch.is_empty() { fail @error(:lone_separator, start) }
     proof one_more_stretch(@source, (old self).at(), start, right, @at(), row, stretch)
     row.append(stretch)
@@ -121,47 +122,49 @@ fn Parser.read_row(edit self, follows_part: Bool) -> List<Part> {
 
 // Reads as far as the next separator in < >. Text before the first field or after the last is that
 // field's label, and text between two has to be a separator.
-fn Parser.read_stretch(edit self, separator: Separator, follows_part: Bool) -> List<Part> {
+fn Parser.read_stretch(edit self, separator: Separator, edit place: Place) -> List<Part> {
   proved require @next_char() != ' '
   claim if succeeds and result.size > 0 { result[0].separator == separator }
-  claim if succeeds and @refused_mark is none and result.size == 0 {
+  claim if succeeds and @is_clean() and result.size == 0 {
     is_blank(@source, (old self).at(), @at())
   }
 
   claim every around: Neighbors {
-    if succeeds and @allows(around, follows_part) {
+    if succeeds and @allows(around, old place, place) {
       result.size == 0 or is_stretch(@source, (old self).at(), @at(), result, around)
     }
   }
 
-  claim if succeeds and @refused_mark is none { old @refused_mark is none }
-  claim if succeeds and @refused_mark is none and result.size > 0 { old @trailing_mark is none }
+  claim if succeeds and @is_clean() { (old self).is_clean() }
+  claim if succeeds and @is_clean() and not is_all_plain(result) { (old place).outer is none }
+  claim if succeeds { place.outer == (old place).outer }
+  claim if succeeds and @is_clean() and result.size > 0 { (old place).trailing is none }
   claim if succeeds { @input.remaining() <= old @input.remaining() }
 
   var stretch = List<Part>(), wording = Wording(), text_start = @input.offset()
   var last_visible = text_start  // This is where the last item that isn't whitespace starts.
   spec var label_end: Int = text_start
 
-  leading_mark = if follows_part { @mark_at(next_visible(@source, @input.offset())) } else { none }
+  place.start_stretch(mark_at(@source, next_visible(@source, @input.offset())))
+  spec first_place = place
   while not @is_at_end_of_stretch() {
     invariant (old self).at() <= label_end <= text_start <= @at()
-    invariant if @refused_mark is none { is_text(@source, text_start, @at(), wording.text) }
-    invariant if @refused_mark is none and not has_mark_at(@source, last_visible) {
+    invariant if @is_clean() { is_text(@source, text_start, @at(), wording.text) }
+    invariant if @is_clean() and not has_mark_at(@source, last_visible) {
       ends_without_mark(@source, text_start, @at(), wording.text)
     }
 
+    invariant place.outer == first_place.outer
     invariant if stretch.size == 0 {
-      text_start == (old self).at() and @trailing_mark == old @trailing_mark
+      text_start == (old self).at() and place == first_place
     } else {
-      stretch[0].separator == separator
+      stretch[0].separator == separator and place.follows_part
     }
 
-    invariant if @refused_mark is none and stretch.size > 0 {
-      old @trailing_mark is none and leading_mark is none
-    }
+    invariant if @is_clean() and stretch.size > 0 { first_place.waiting() is none }
 
     invariant every around: Neighbors {
-      if @allows(around, follows_part) {
+      if @allows(around, old place, place) {
         is_stretch_so_far(
           @source,
           (old self).at(),
@@ -176,14 +179,7 @@ fn Parser.read_stretch(edit self, separator: Separator, follows_part: Bool) -> L
 
     item_start = @input.offset()
     if not @is_at_whitespace() { last_visible = item_start }
-    mark_before = @trailing_mark else leading_mark
-    item = @read_item(follows_part or not stretch.is_empty()) catch error {
-      // An item with a field in it is a part, even if it has a mistake further on.
-      if @last_field_end > item_start { @refuse_mark(mark_before) }
-      fail error
-    }
-
-    content = match take item {
+    content = match @read_item(edit place) {
       :content(found) => found
       :text(more) => {
         wording.append(more)
@@ -191,7 +187,7 @@ fn Parser.read_stretch(edit self, separator: Separator, follows_part: Bool) -> L
       }
     }
 
-    @refuse_mark(mark_before)
+    place.pass_part()
     spec earlier = stretch
     spec label_end = if stretch.size == 0 { item_start } else { label_end }
     stretch.push(
@@ -209,8 +205,8 @@ fn Parser.read_stretch(edit self, separator: Separator, follows_part: Bool) -> L
 
     // No mark was refused, so the earlier parts can have one after them, and this one can follow.
     proof if earlier.size > 0 {
-      followed = Neighbors { before: follows_part, after: true }
-      prove if @refused_mark is none {
+      followed = Neighbors { before: (old place).follows_part, after: true }
+      prove if @is_clean() {
         is_stretch_so_far(
           @source,
           (old self).at(),
@@ -223,7 +219,7 @@ fn Parser.read_stretch(edit self, separator: Separator, follows_part: Bool) -> L
       }
 
       prove every around: Neighbors {
-        if @allows(around, follows_part) {
+        if @allows(around, old place, place) {
           is_content(@source, item_start, @at(), stretch[earlier.size].content, around.and_before())
         }
       }
@@ -237,16 +233,9 @@ fn Parser.read_stretch(edit self, separator: Separator, follows_part: Bool) -> L
 
   if edit stretch.last() is some(last) {
     last.label_after = wording
-    @trailing_mark = @trailing_mark else @mark_at(last_visible)
+    place.end_with(mark_at(@source, last_visible))
   } else if not wording.text.is_blank() {
-    @refuse_mark(@trailing_mark)
-
-    // Marks with no other text, such as a - for a missing score, are meant to be printed.
-    if not has_only_marks_and_whitespace(wording.text) {
-      @refuse_mark(leading_mark)
-      @trailing_mark = @trailing_mark else @mark_at(last_visible)
-    }
-
+    place.add_plain_text(wording.text, mark_at(@source, last_visible), edit @refusals)
     stretch.push(Part {
       separator,
       label_before: Wording(),
@@ -258,23 +247,6 @@ fn Parser.read_stretch(edit self, separator: Separator, follows_part: Bool) -> L
   stretch
 }
 
-// Returns an item's offset if it's a mark. An escaped one starts with \, and so doesn't count.
-fn Parser.mark_at(self, at: Size) -> Size? {
-  proved require @source.is_boundary(at)
-  claim result == if has_mark_at(@source, at) { at } else { none }
-
-  if is_mark(try characters.char_at(@source, at)) { at } else { none }
-}
-
-// A mark at the outer end of a label or plain text, with another part beyond it, may be meant to
-// join the two, as in {a}{, {b}}, or be a sign, as in {x} {-{y}}. As text it would dangle, and as a
-// separator it would be lost.
-fn Parser.refuse_mark(edit self, mark: Size?) {
-  proved require if mark is some(at) { @source.is_boundary(at) }
-
-  if mark is some(at) { @refused_mark = min(at, @refused_mark else at) }
-}
-
 // This looks at the source, so that an escaped mark is never taken for a separator.
 fn Parser.bare_separator(self, start: Size, end: Size) -> Separator {
   proved require start <= end and @source.is_boundary(start) and @source.is_boundary(end)
@@ -284,10 +256,7 @@ fn Parser.bare_separator(self, start: Size, end: Size) -> Separator {
   if text.is_empty() { return no_separator }
   if not text.chars.all(c => c == ' ' or is_mark(c)) { fail @error(:ambiguous_text, start) }
 
-  // The - in {a}, -{b}, {c} may be b's sign, and as a separator it would move to c without b.
-  if text.bytes.find_last(' ') is some(space) and space + 1 < text.size {
-    fail @error(:ambiguous_sign, start + space + 1)
-  }
+  if find_sign(text) is some(at) { fail @error(:ambiguous_sign, start + at) }
 
   Separator { text, strength: if text.chars.all(c => c == ' ') { 0 } else { 1 } }
 }
@@ -320,25 +289,27 @@ fn Parser.read_separator(edit self) -> Separator {
 }
 
 // Reads a field, a group, a run of whitespace or one character of text.
-fn Parser.read_item(edit self, follows_part: Bool) -> Item {
+fn Parser.read_item(edit self, edit place: Place) -> Item {
   proved require not is_end_of_stretch(@source, @at())
-  claim if succeeds and @refused_mark is none and result is :text(wording) {
+  claim if succeeds and @is_clean() and result is :text(wording) {
     is_text_item(@source, (old self).at(), @at(), wording.text)
   }
 
   claim every around: Neighbors {
-    if succeeds and @allows(around, follows_part) and result is :content(content) {
+    if succeeds and @allows(around, old place, place) and result is :content(content) {
       is_content(@source, (old self).at(), @at(), content, around)
     }
   }
 
-  claim if succeeds and @refused_mark is none { old @refused_mark is none }
-  claim if succeeds and result is :text(_) { @trailing_mark == old @trailing_mark }
+  claim if succeeds and @is_clean() { (old self).is_clean() }
+  claim if succeeds and @is_clean() and result is :content(_) { (old place).waiting() is none }
+  claim if succeeds { place.outer == (old place).outer }
+  claim if succeeds and result is :text(_) { place == old place }
   claim if succeeds { @input.remaining() < old @input.remaining() }
 
   next = @peek() else panic("the stretch hasn't ended")
-  if next == '{' { return :content(@read_braces(follows_part)) }
-  if closer_of(next) is some(closer) { return @read_brackets(closer) }
+  if next == '{' { return :content(@read_braces(edit place)) }
+  if closer_of(next) is some(closer) { return @read_brackets(closer, place) }
 
   :text(Wording(if is_whitespace(next) { @read_whitespace() } else { "{@read_character()}" }))
 }
@@ -387,26 +358,31 @@ fn Parser.read_field(edit self) -> Field {
     fail @error(:bad_name, start)
   }
 
-  @last_field_end = @input.offset()
   Field { name, is_needed }
 }
 
-fn Parser.read_braces(edit self, follows_part: Bool) -> Content {
+fn Parser.read_braces(edit self, edit place: Place) -> Content {
   proved require @next_char() == '{'
   claim every around: Neighbors {
-    if succeeds and @allows(around, follows_part) {
+    if succeeds and @allows(around, old place, place) {
       is_content(@source, (old self).at(), @at(), result, around)
     }
   }
 
-  claim if succeeds and @refused_mark is none { old @refused_mark is none }
+  claim if succeeds and @is_clean() { (old self).is_clean() }
+  claim if succeeds and @is_clean() { (old place).waiting() is none }
+  claim if succeeds { place.outer == (old place).outer }
   claim if succeeds { @input.remaining() < old @input.remaining() }
 
-  if @is_at_field() { return :field(@read_field()) }
+  if @is_at_field() {
+    field = @read_field()
+    place.add_field(edit @refusals)
+    return :field(field)
+  }
 
   start = @input.offset()
   was_in_braces = replace(edit @is_in_braces, true)
-  group = @read_group('}', follows_part)
+  group = @read_group('}', edit place)
   @is_in_braces = was_in_braces
   if group.fallbacks.is_empty() { fail @error(:bad_name, start) }
 
@@ -415,36 +391,35 @@ fn Parser.read_braces(edit self, follows_part: Bool) -> Content {
 
 // Brackets are a group that prints its own ends. With no field in them, as in "Author(s)", they're
 // just text.
-fn Parser.read_brackets(edit self, closer: Char) -> Item {
+fn Parser.read_brackets(edit self, closer: Char, place: Place) -> Item {
+  from place
+
   proved require @next_char() is some(opener) and partner_of(opener) == closer
-  claim if succeeds and @refused_mark is none and result is :text(wording) {
+  claim if succeeds and @is_clean() and result is :text(wording) {
     is_text_item(@source, (old self).at(), @at(), wording.text)
   }
 
   claim every around: Neighbors {
-    if succeeds and @refused_mark is none and result is :content(content) {
+    if succeeds and @is_clean() and result is :content(content) {
       is_content(@source, (old self).at(), @at(), content, around)
     }
   }
 
-  claim if succeeds and @refused_mark is none { old @refused_mark is none }
-  claim if succeeds { @trailing_mark == old @trailing_mark }
+  claim if succeeds and @is_clean() { (old self).is_clean() }
+  claim if succeeds and @is_clean() and result is :content(_) { place.waiting() is none }
   claim if succeeds { @input.remaining() < old @input.remaining() }
 
-  // The marks on one side of a bracket have nothing to do with the parts on the other.
-  outer_mark = @trailing_mark
-  group = @read_group(closer, follows_part: false)
-  @trailing_mark = outer_mark
-
+  var inside = place.inside_brackets()
+  group = @read_group(closer, edit inside)
   if group.fallbacks.is_empty()
       and group.brackets is some(pair)
-      and group.plain_fallback is some(inside) {
-    proof if @refused_mark is none {
-      group_is_aside(@source, (old self).at(), @at(), group, pair, inside)
+      and group.plain_fallback is some(plain) {
+    proof if @is_clean() {
+      group_is_aside(@source, (old self).at(), @at(), group, pair, plain)
     }
 
     var aside = Wording(pair.opening)
-    aside.append(inside)
+    aside.append(plain)
     aside.add(pair.closing)
     return :text(aside)
   }
@@ -453,17 +428,19 @@ fn Parser.read_brackets(edit self, closer: Char) -> Item {
 }
 
 // Reads the fallbacks between the next character and its closer.
-fn Parser.read_group(edit self, closer: Char, follows_part: Bool) -> Group {
+fn Parser.read_group(edit self, closer: Char, edit place: Place) -> Group {
   proved require @next_char() is some(opener)
     and if closer == '}' { opener == '{' } else { partner_of(opener) == closer }
-  proved require closer == '}' or not follows_part
+  proved require closer == '}' or not place.follows_part
   claim every around: Neighbors {
-    if succeeds and @allows(around, follows_part) {
+    if succeeds and @allows(around, old place, place) {
       is_group(@source, (old self).at(), @at(), result, around)
     }
   }
 
-  claim if succeeds and @refused_mark is none { old @refused_mark is none }
+  claim if succeeds and @is_clean() { (old self).is_clean() }
+  claim if succeeds and @is_clean() and result.fallbacks.size > 0 { (old place).waiting() is none }
+  claim if succeeds { place.outer == (old place).outer }
   claim if succeeds { (result.brackets is none) == (closer == '}') }
   claim if succeeds {
     result.fallbacks.size > 0 or result.plain_fallback is not none
@@ -479,27 +456,26 @@ fn Parser.read_group(edit self, closer: Char, follows_part: Bool) -> Group {
   _ = @eat_spaces()
   opening = @input.text_since(start)
   var group = Group { brackets: none, fallbacks: [], plain_fallback: none }
-  var trailing_mark: Size? = none
+  fresh = place.start_of_fallback()
   spec left = @at()
   loop {
     invariant left <= @at() and @next_char() != ' ' and group.brackets is none
-    invariant if @refused_mark is none { old @refused_mark is none }
+    invariant if @is_clean() { (old self).is_clean() }
+    invariant if @is_clean() and group.fallbacks.size > 0 { (old place).waiting() is none }
+    invariant place.outer == (old place).outer
 
     // This is why only the last fallback has to be asked whether it shuts the next one out.
     invariant every at in 1..group.fallbacks.size { not usable(group.fallbacks[at - 1], Map()) }
     invariant every around: Neighbors {
-      if not is_closed_to_fallbacks(group)
-          and Parser { ..self, trailing_mark }.allows(around, follows_part) {
+      if not is_closed_to_fallbacks(group) and @allows(around, old place, place) {
         are_earlier_fallbacks(@source, left, @at(), group.fallbacks, around)
       }
     }
 
     fallback_start = @input.offset()
-
-    // A fallback doesn't follow the one before it, but what follows the group follows them all.
-    @trailing_mark = none
-    row = @read_row(follows_part)
-    trailing_mark = trailing_mark else @trailing_mark
+    var inside = copy fresh
+    row = @read_row(edit inside)
+    place.add_fallback(inside)
 
     fallback_end = @input.offset()
     _ = @eat_spaces()
@@ -521,7 +497,7 @@ fn Parser.read_group(edit self, closer: Char, follows_part: Bool) -> Group {
     }
 
     prove every around: Neighbors {
-      if Parser { ..self, trailing_mark }.allows(around, follows_part) {
+      if @allows(around, old place, place) {
         are_fallbacks(@source, left, fallback_end, group.fallbacks, group.plain_fallback, around)
       }
     }
@@ -541,7 +517,6 @@ fn Parser.read_group(edit self, closer: Char, follows_part: Bool) -> Group {
       }
 
       prove are_ends(@source, start, left, fallback_end, @at(), group.brackets)
-      @trailing_mark = trailing_mark
       return group
     }
 
@@ -656,12 +631,5 @@ fn Parser.is_at_whitespace(self) -> Bool {
 fn Parser.error(self, mistake: Mistake, at: Size) -> TemplateError {
   proved require @source.is_boundary(at)
 
-  TemplateError { mistake, column: @source[..at].char_count() + 1 }
-}
-
-// Only the first mistake is reported, and that may be a mark that has already been refused.
-fn Parser.first_error(self, last: TemplateError) -> TemplateError {
-  at = @refused_mark else return last
-  mark = @error(:ambiguous_mark, at)
-  if mark.column < last.column { mark } else { last }
+  error_after(@source[..at], mistake)
 }
