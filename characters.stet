@@ -67,7 +67,7 @@ pub fn char_at(text: Str, at: Size) -> Char? {
 }
 
 // Returns the offset of the next character that isn't whitespace, or of the end.
-pub fn next_visible(text: Str, start: Size) -> Size {
+pub inline fn next_visible(text: Str, start: Size) -> Size {
   proved require text.is_boundary(start)
   claim result == after_whitespace(text, start) and not has_whitespace_at(text, result)
   claim start <= result and text.is_boundary(result)

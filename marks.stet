@@ -5,7 +5,7 @@
 // The parser reports what it reads to a Place. A mark waits there until there's known to be a part
 // on each side of it, and then `add_field` or `add_plain_text` refuses it.
 
-import ./characters { char_at, has_only_marks_and_whitespace, is_mark }
+import ./characters { char_at, has_only_marks_and_whitespace, is_mark, next_visible }
 import ./grammar { has_mark_at }
 import ./mistakes { TemplateError, error_after }
 
@@ -63,11 +63,13 @@ pub fn Place.new() -> Place { Place {} }
 // Returns the leftmost of the marks that a field here would put between two parts.
 pub fn Place.waiting(self) -> Mark? { @outer else @trailing else @leading }
 
-// `first` is the mark that the stretch begins with, behind any whitespace.
-pub fn Place.start_stretch(edit self, first: Mark?) {
-  from first
+// Notes the mark that a stretch begins with, behind any whitespace, if it faces another part.
+pub fn Place.start_stretch(edit self, source: Str, start: Size) {
+  from source
 
-  @leading = if @follows_part { first } else { none }
+  proved require source.is_boundary(start)
+
+  @leading = if @follows_part { mark_at(source, next_visible(source, start)) } else { none }
 }
 
 // A field is a part, and so are all the groups and brackets around it. That holds even if one of

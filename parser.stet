@@ -11,8 +11,8 @@ import ./grammar {
   has_mark_at, has_whitespace_at, is_all_plain, is_angled_separator, is_bare_separator, is_blank,
   is_character, is_content, is_end_of_stretch, is_field, is_group, is_row_or_blank,
   is_run_of_whitespace, is_stretch, is_stretch_so_far, is_template, is_text, is_text_item, joined,
-  needs_escape, one_more_part, one_more_stretch, partner_of, spaces_are_whitespace,
-  starts_separator,
+  needs_escape, one_more_stretch, partner_of, spaces_are_whitespace, starts_separator,
+  starts_with_mark, stretch_grows,
 }
 import ./line
 import ./marks { Place, Refusals, find_sign, mark_at }
@@ -23,6 +23,14 @@ import ./wording { Wording }
 
 // Text is read a little at a time, and only later known to be a label, a separator or a part.
 type Item = text(Wording) | content(Content)
+
+// All the text up to the next field or group, or else to the end of the stretch.
+type Run {
+  wording: Wording,
+  last_visible: Size,  // This is where the last item that isn't whitespace starts, if there is one.
+  end: Size,
+  followed_by: Content?,
+}
 
 type Parser {
   source: Str,
@@ -141,110 +149,121 @@ fn Parser.read_stretch(edit self, separator: Separator, edit place: Place) -> Li
   claim if succeeds and @is_clean() and result.size > 0 { (old place).trailing is none }
   claim if succeeds { @input.remaining() <= old @input.remaining() }
 
-  var stretch = List<Part>(), wording = Wording(), text_start = @input.offset()
-  var last_visible = text_start  // This is where the last item that isn't whitespace starts.
-  spec var label_end: Int = text_start
+  if @is_at_end_of_stretch() { return [] }
+  place.start_stretch(@source, @input.offset())
+  first = @read_run(edit place)
+  spec label_end = first.end
+  content = take first.followed_by else {
+    if first.wording.text.is_blank() { return [] }
+    place.add_plain_text(first.wording.text, mark_at(@source, first.last_visible), edit @refusals)
+    return [Part { separator, content: :plain(first.wording) }]
+  }
 
-  place.start_stretch(mark_at(@source, next_visible(@source, @input.offset())))
-  spec first_place = place
+  var stretch: List<Part> = [Part { separator, label_before: first.wording, content }]
   while not @is_at_end_of_stretch() {
-    invariant (old self).at() <= label_end <= text_start <= @at()
-    invariant if @is_clean() { is_text(@source, text_start, @at(), wording.text) }
-    invariant if @is_clean() and not has_mark_at(@source, last_visible) {
-      ends_without_mark(@source, text_start, @at(), wording.text)
+    invariant (old self).at() <= label_end <= @at()
+    invariant stretch.size > 0 and stretch[0].separator == separator
+    invariant place.outer == (old place).outer
+    invariant if @is_clean() {
+      (old self).is_clean()
+        and (old place).outer is none
+        and (old place).trailing is none
+        and not ((old place).follows_part and starts_with_mark(@source, (old self).at()))
     }
-
-    invariant place.outer == first_place.outer
-    invariant if stretch.size == 0 {
-      text_start == (old self).at() and place == first_place
-    } else {
-      stretch[0].separator == separator and place.follows_part
-    }
-
-    invariant if @is_clean() and stretch.size > 0 { first_place.waiting() is none }
 
     invariant every around: Neighbors {
       if @allows(around, old place, place) {
-        is_stretch_so_far(
-          @source,
-          (old self).at(),
-          label_end,
-          text_start,
-          separator,
-          stretch,
-          around,
-        )
-      }
-    }
-
-    item_start = @input.offset()
-    if not @is_at_whitespace() { last_visible = item_start }
-    content = match @read_item(edit place) {
-      :content(found) => found
-      :text(more) => {
-        wording.append(more)
-        continue
+        is_stretch_so_far(@source, (old self).at(), label_end, @at(), separator, stretch, around)
       }
     }
 
     place.pass_part()
-    spec earlier = stretch
-    spec label_end = if stretch.size == 0 { item_start } else { label_end }
-    stretch.push(
-      if stretch.is_empty() {
-        Part { separator, label_before: wording, content, label_after: Wording() }
-      } else {
-        Part {
-          separator: @bare_separator(text_start, item_start),
-          label_before: Wording(),
-          content,
-          label_after: Wording(),
-        }
-      }
-    )
-
-    // No mark was refused, so the earlier parts can have one after them, and this one can follow.
-    proof if earlier.size > 0 {
-      followed = Neighbors { before: (old place).follows_part, after: true }
-      prove if @is_clean() {
-        is_stretch_so_far(
-          @source,
-          (old self).at(),
-          label_end,
-          text_start,
-          separator,
-          earlier,
-          followed,
-        )
-      }
-
-      prove every around: Neighbors {
-        if @allows(around, old place, place) {
-          is_content(@source, item_start, @at(), stretch[earlier.size].content, around.and_before())
-        }
-      }
-
-      one_more_part(@source, label_end, text_start, item_start, @at(), earlier, stretch)
+    start = @input.offset()
+    run = @read_run(edit place)
+    spec end = run.end
+    next = take run.followed_by else {
+      stretch[stretch.size - 1].label_after = run.wording
+      place.end_with(mark_at(@source, run.last_visible))
+      return stretch
     }
 
-    wording = Wording()
-    text_start = @input.offset()
-  }
+    // No mark was refused, so the earlier parts can have another after them.
+    spec earlier = stretch
+    spec followed = Neighbors { before: (old place).follows_part, after: true }
+    prove if @is_clean() {
+      is_stretch_so_far(@source, (old self).at(), label_end, start, separator, earlier, followed)
+    }
 
-  if edit stretch.last() is some(last) {
-    last.label_after = wording
-    place.end_with(mark_at(@source, last_visible))
-  } else if not wording.text.is_blank() {
-    place.add_plain_text(wording.text, mark_at(@source, last_visible), edit @refusals)
-    stretch.push(Part {
+    stretch.push(Part { separator: @bare_separator(start, run.end), content: next })
+    proof stretch_grows(
+      @source,
+      (old self).at(),
+      label_end,
+      start,
+      end,
+      @at(),
       separator,
-      label_before: Wording(),
-      content: :plain(wording),
-      label_after: Wording(),
-    })
+      earlier,
+      stretch,
+    )
   }
 
   stretch
+}
+
+// Reads a run of text, and the field or group that ends it if there is one. Brackets have to be
+// read to find out which they are.
+fn Parser.read_run(edit self, edit place: Place) -> Run {
+  proved require not is_end_of_stretch(@source, @at())
+  claim if succeeds { (old self).at() <= result.end <= @at() }
+  claim if succeeds {
+    @source.is_boundary(result.end) and @source.is_boundary(result.last_visible)
+  }
+
+  claim if succeeds and @is_clean() {
+    is_text(@source, (old self).at(), result.end, result.wording.text)
+      and (has_mark_at(@source, result.last_visible)
+        or ends_without_mark(@source, (old self).at(), result.end, result.wording.text))
+  }
+
+  claim every around: Neighbors {
+    if succeeds and @allows(around, old place, place) and result.followed_by is some(content) {
+      is_content(@source, result.end, @at(), content, around)
+    }
+  }
+
+  claim if succeeds and @is_clean() { (old self).is_clean() }
+  claim if succeeds and result.followed_by is some(content) {
+    content is not :plain(_)
+      and result.end < @at()
+      and (not @is_clean() or (old place).waiting() is none)
+  }
+
+  claim if succeeds and result.followed_by is none { place == old place and result.end == @at() }
+  claim if succeeds { place.outer == (old place).outer }
+
+  var wording = Wording(), last_visible = @input.offset()
+  loop {
+    invariant not is_end_of_stretch(@source, @at())
+    invariant (old self).at() <= @at() and place == old place and @source.is_boundary(last_visible)
+    invariant if @is_clean() { (old self).is_clean() }
+    invariant if @is_clean() { is_text(@source, (old self).at(), @at(), wording.text) }
+    invariant if @is_clean() and not has_mark_at(@source, last_visible) {
+      ends_without_mark(@source, (old self).at(), @at(), wording.text)
+    }
+
+    at = @input.offset()
+    is_visible = not @is_at_whitespace()
+    match @read_item(edit place) {
+      :content(content) => return Run { wording, last_visible, end: at, followed_by: content }
+      :text(more) => wording.append(more)
+    }
+
+    if is_visible { last_visible = at }
+    if @is_at_end_of_stretch() {
+      return Run { wording, last_visible, end: @input.offset(), followed_by: none }
+    }
+  }
 }
 
 // This looks at the source, so that an escaped mark is never taken for a separator.
@@ -255,7 +274,6 @@ fn Parser.bare_separator(self, start: Size, end: Size) -> Separator {
   text = @source[start..end]
   if text.is_empty() { return no_separator }
   if not text.chars.all(c => c == ' ' or is_mark(c)) { fail @error(:ambiguous_text, start) }
-
   if find_sign(text) is some(at) { fail @error(:ambiguous_sign, start + at) }
 
   Separator { text, strength: if text.chars.all(c => c == ' ') { 0 } else { 1 } }

@@ -13,9 +13,9 @@ pub const no_separator = Separator { text: "", strength: -1 }
 // The separator is the one before the part. The labels come and go with the content.
 pub data Part {
   separator: Separator,
-  label_before: Wording,
+  label_before: Wording = Wording(),
   content: Content,
-  label_after: Wording,
+  label_after: Wording = Wording(),
 }
 
 // Text that counts as a part can't be blank, or brackets and separators would be kept for nothing.

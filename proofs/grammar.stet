@@ -108,7 +108,35 @@ pub spec fn is_stretch_so_far(
     }
 }
 
-pub proof fn one_more_part(
+pub proof fn stretch_grows(
+  source: [u8],
+  start: Int,
+  label_end: Int,
+  left: Int,
+  right: Int,
+  end: Int,
+  separator: Separator,
+  parts: [Part],
+  longer: [Part],
+) {
+  spec part = longer[parts.size]
+
+  require label_end <= left <= right < end, parts.size > 0
+  require longer.size == parts.size + 1, longer[..parts.size] == parts
+  require is_bare_separator(source, left, right, part.separator)
+  require part.label_before.text == "", part.label_after.text == ""
+
+  claim every around: Neighbors {
+    if is_stretch_so_far(source, start, label_end, left, separator, parts, around.and_after())
+        and is_content(source, right, end, part.content, around.and_before()) {
+      is_stretch_so_far(source, start, label_end, end, separator, longer, around)
+    }
+  }
+
+  one_more_part(source, label_end, left, right, end, parts, longer)
+}
+
+proof fn one_more_part(
   source: [u8],
   start: Int,
   left: Int,
