@@ -99,7 +99,6 @@ fn stand_ins(names: [Text]) -> Map<Text, Text> {
 pub fn Template.preview_with(self, values: Map<Text, Text>, without: [Str]) -> Text
     fails UnknownField {
   claim if succeeds { result == @fill(leave_out(values, without)) }
-  claim if without.all(name => values.has(name)) { succeeds }
   claim succeeds == every name in without { values.has(name) or @fields().has(name) }
   claim never panics except ["deep recursion"]
   claim terminates

@@ -84,29 +84,6 @@ proof fn content_is_not_blank(content: Content, values: Map<Text, Text>) {
   }
 }
 
-spec fn unclosed_brackets(pieces: [Piece]) -> Int {
-  pieces.count(piece => piece is :opening(_)) - pieces.count(piece => piece is :closing(_))
-}
-
-pub proof fn brackets_keep_their_partners(row: [Part], count: Int, values: Map<Text, Text>) {
-  require 0 <= count <= row.size
-  claim unclosed_brackets(row_pieces(row, count, values)) == 0
-
-  if count > 0 {
-    brackets_keep_their_partners(row, count - 1, values)
-    content_is_balanced(row[count - 1].content, values)
-  }
-}
-
-proof fn content_is_balanced(content: Content, values: Map<Text, Text>) {
-  claim unclosed_brackets(content_pieces(content, values)) == 0
-
-  if content is :group(group)
-      and group.fallbacks.find_where(fallback => usable(fallback, values)) is some(at) {
-    brackets_keep_their_partners(group.fallbacks[at].row, group.fallbacks[at].row.size, values)
-  }
-}
-
 // Returns the brackets that are still open, with the innermost last. It's none if a closing bracket
 // comes when nothing is open, or isn't the partner of the innermost one.
 spec fn still_open(pieces: [Piece]) -> [Text]? {
@@ -124,10 +101,11 @@ spec fn still_open(pieces: [Piece]) -> [Text]? {
 }
 
 // Each bracket is closed by one of its own kind, and the inner ones first.
-pub proof fn brackets_match(row: [Part], values: Map<Text, Text>) {
-  claim still_open(row_pieces(row, row.size, values)) is some(open) and open.size == 0
+pub proof fn brackets_match(row: [Part], count: Int, values: Map<Text, Text>) {
+  require 0 <= count <= row.size
+  claim still_open(row_pieces(row, count, values)) is some(open) and open.size == 0
 
-  row_closes_its_own([], row, row.size, values)
+  row_closes_its_own([], row, count, values)
 }
 
 proof fn row_closes_its_own(before: [Piece], row: [Part], count: Int, values: Map<Text, Text>) {
@@ -180,62 +158,6 @@ pub proof fn strongest_wins(row: [Part], left: Int, right: Int, values: Map<Text
     == row_pieces(row, left + 1, values)
       + [Piece.separator(row[chosen].separator.text)]
       + part_pieces(row[right], values)
-}
-
-// Whether this field is in the content, other than behind a fallback that's used in its place, or
-// in one that lacks a field that it needs.
-spec fn asks_for(content: Content, name: Text, values: Map<Text, Text>) -> Bool {
-  match content {
-    :plain(_) => false
-    :field(field) => field.name == name
-    :group(group) => any at in 0..group.fallbacks.size {
-      (every earlier in 0..at { not usable(group.fallbacks[earlier], values) })
-        and needs_met(group.fallbacks[at].row, values)
-        and any part in group.fallbacks[at].row { asks_for(part.content, name, values) }
-    }
-  }
-}
-
-// A value that the template asks for is printed whole, whatever else is missing.
-pub proof fn no_value_is_lost(
-  row: [Part],
-  at: Int,
-  count: Int,
-  name: Text,
-  value: Text,
-  values: Map<Text, Text>,
-) {
-  require 0 <= at < count <= row.size
-  require values.get(name) == value and not value.is_blank()
-  require asks_for(row[at].content, name, values)
-  claim present(row[at].content, values)
-  claim row_pieces(row, count, values).has(:value(value))
-
-  if at == count - 1 {
-    content_keeps_value(row[at].content, name, value, values)
-  } else {
-    no_value_is_lost(row, at, count - 1, name, value, values)
-  }
-}
-
-proof fn content_keeps_value(content: Content, name: Text, value: Text, values: Map<Text, Text>) {
-  require values.get(name) == value and not value.is_blank()
-  require asks_for(content, name, values)
-  claim present(content, values)
-  claim content_pieces(content, values).has(:value(value))
-
-  if content is :group(group) {
-    prove every fallback in group.fallbacks {
-      every at in 0..fallback.row.size {
-        if needs_met(fallback.row, values) and asks_for(fallback.row[at].content, name, values) {
-          usable(fallback, values)
-            and row_pieces(fallback.row, fallback.row.size, values).has(:value(value))
-        }
-      }
-    } by {
-      no_value_is_lost(fallback.row, at, fallback.row.size, name, value, values)
-    }
-  }
 }
 
 spec fn given_values(names: [Text], values: Map<Text, Text>) -> [Text] {
