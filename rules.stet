@@ -1,6 +1,8 @@
 // Says what a line should be, for the claims on the code. Nothing here runs. A line is described
 // as a list of pieces, so that a claim can tell a separator from a comma inside a value.
 
+part proofs/rules
+
 import unicode
 import ./grammar { char_at }
 import ./parts { Content, Fallback, Group, Part }
@@ -34,14 +36,6 @@ pub spec fn kept(line: [u8], lone_stops: [Bool], start: Int, end: Int) -> [u8] {
   if not (0 <= start < end <= line.size) { return [] }
   before = kept(line, lone_stops, start, end - 1)
   if is_doubled(line, lone_stops, end - 1) { before } else { before + [line[end - 1]] }
-}
-
-pub proof fn nothing_doubled(line: [u8], lone_stops: [Bool], start: Int, end: Int) {
-  require 0 <= start <= end <= line.size
-  require every at in start..end { not is_doubled(line, lone_stops, at) }
-  claim kept(line, lone_stops, 0, end) == kept(line, lone_stops, 0, start) + line[start..end]
-
-  if start < end { nothing_doubled(line, lone_stops, start, end - 1) }
 }
 
 pub spec fn is_doubled(line: [u8], lone_stops: [Bool], at: Int) -> Bool {
@@ -258,12 +252,4 @@ pub spec fn with_new_names(known: [Text], names: [Text]) -> [Text] {
   last = names.last() else return known
   earlier = with_new_names(known, names[..names.size - 1])
   if earlier.has(last) { earlier } else { earlier + [last] }
-}
-
-pub proof fn names_add_in_turn(known: [Text], first: [Text], second: [Text]) {
-  about with_new_names(with_new_names(known, first), second)
-  claim with_new_names(with_new_names(known, first), second)
-    == with_new_names(known, first + second)
-
-  if second.size > 0 { names_add_in_turn(known, first, second[..second.size - 1]) }
 }
