@@ -47,11 +47,13 @@ spec fn Parser.at(self) -> Int { @input.offset() }
 
 spec fn Parser.next_char(self) -> Char? { char_at(@source, @at()) }
 
-spec fn Parser.is_clean(self) -> Bool { @refusals.first is none }
+spec fn Parser.no_mark_refused(self) -> Bool { @refusals.first is none }
 
 // Whether what was read between two places could have these neighbors, with no mark refused.
 spec fn Parser.allows(self, around: Neighbors, start: Place, end: Place) -> Bool {
-  @is_clean() and around.before == start.follows_part and (not around.after or end.trailing is none)
+  @no_mark_refused()
+    and around.before == start.follows_part
+    and (not around.after or end.trailing is none)
 }
 
 pub fn parse(source: Str) -> List<Part> {
@@ -76,7 +78,7 @@ pub fn parse(source: Str) -> List<Part> {
 
 fn Parser.read_template(edit self) -> List<Part> {
   proved require @at() == 0
-  claim if succeeds and @is_clean() { is_template(@source, result) }
+  claim if succeeds and @no_mark_refused() { is_template(@source, result) }
 
   _ = @eat_spaces()
   var place = Place()
@@ -97,8 +99,11 @@ fn Parser.read_row(edit self, edit place: Place) -> List<Part> {
     }
   }
 
-  claim if succeeds and @is_clean() { (old self).is_clean() }
-  claim if succeeds and @is_clean() and not is_all_plain(result) { (old place).outer is none }
+  claim if succeeds and @no_mark_refused() { (old self).no_mark_refused() }
+  claim if succeeds and @no_mark_refused() and not is_all_plain(result) {
+    (old place).outer is none
+  }
+
   claim if succeeds { @input.remaining() <= old @input.remaining() }
 
   var row = @read_stretch(no_separator, edit place)
@@ -113,7 +118,7 @@ fn Parser.read_row(edit self, edit place: Place) -> List<Part> {
     }
 
     invariant place.outer == (old place).outer
-    invariant if @is_clean() and not is_all_plain(row) { place.outer is none }
+    invariant if @no_mark_refused() and not is_all_plain(row) { place.outer is none }
 
     place.pass_part()
     start = @input.offset()
@@ -133,7 +138,7 @@ fn Parser.read_row(edit self, edit place: Place) -> List<Part> {
 fn Parser.read_stretch(edit self, separator: Separator, edit place: Place) -> List<Part> {
   proved require @next_char() != ' '
   claim if succeeds and result.size > 0 { result[0].separator == separator }
-  claim if succeeds and @is_clean() and result.size == 0 {
+  claim if succeeds and @no_mark_refused() and result.size == 0 {
     is_blank(@source, (old self).at(), @at())
   }
 
@@ -143,10 +148,13 @@ fn Parser.read_stretch(edit self, separator: Separator, edit place: Place) -> Li
     }
   }
 
-  claim if succeeds and @is_clean() { (old self).is_clean() }
-  claim if succeeds and @is_clean() and not is_all_plain(result) { (old place).outer is none }
+  claim if succeeds and @no_mark_refused() { (old self).no_mark_refused() }
+  claim if succeeds and @no_mark_refused() and not is_all_plain(result) {
+    (old place).outer is none
+  }
+
   claim if succeeds { place.outer == (old place).outer }
-  claim if succeeds and @is_clean() and result.size > 0 { (old place).trailing is none }
+  claim if succeeds and @no_mark_refused() and result.size > 0 { (old place).trailing is none }
   claim if succeeds { @input.remaining() <= old @input.remaining() }
 
   if @is_at_end_of_stretch() { return [] }
@@ -164,8 +172,8 @@ fn Parser.read_stretch(edit self, separator: Separator, edit place: Place) -> Li
     invariant (old self).at() <= label_end <= @at()
     invariant stretch.size > 0 and stretch[0].separator == separator
     invariant place.outer == (old place).outer
-    invariant if @is_clean() {
-      (old self).is_clean()
+    invariant if @no_mark_refused() {
+      (old self).no_mark_refused()
         and (old place).outer is none
         and (old place).trailing is none
         and not ((old place).follows_part and starts_with_mark(@source, (old self).at()))
@@ -190,7 +198,7 @@ fn Parser.read_stretch(edit self, separator: Separator, edit place: Place) -> Li
     // No mark was refused, so the earlier parts can have another after them.
     spec earlier = stretch
     spec followed = Neighbors { before: (old place).follows_part, after: true }
-    prove if @is_clean() {
+    prove if @no_mark_refused() {
       is_stretch_so_far(@source, (old self).at(), label_end, start, separator, earlier, followed)
     }
 
@@ -220,7 +228,7 @@ fn Parser.read_run(edit self, edit place: Place) -> Run {
     @source.is_boundary(result.end) and @source.is_boundary(result.last_visible)
   }
 
-  claim if succeeds and @is_clean() {
+  claim if succeeds and @no_mark_refused() {
     is_text(@source, (old self).at(), result.end, result.wording.text)
       and (has_mark_at(@source, result.last_visible)
         or ends_without_mark(@source, (old self).at(), result.end, result.wording.text))
@@ -232,11 +240,11 @@ fn Parser.read_run(edit self, edit place: Place) -> Run {
     }
   }
 
-  claim if succeeds and @is_clean() { (old self).is_clean() }
+  claim if succeeds and @no_mark_refused() { (old self).no_mark_refused() }
   claim if succeeds and result.followed_by is some(content) {
     content is not :plain(_)
       and result.end < @at()
-      and (not @is_clean() or (old place).waiting() is none)
+      and (not @no_mark_refused() or (old place).waiting() is none)
   }
 
   claim if succeeds and result.followed_by is none { place == old place and result.end == @at() }
@@ -246,9 +254,9 @@ fn Parser.read_run(edit self, edit place: Place) -> Run {
   loop {
     invariant not is_end_of_stretch(@source, @at())
     invariant (old self).at() <= @at() and place == old place and @source.is_boundary(last_visible)
-    invariant if @is_clean() { (old self).is_clean() }
-    invariant if @is_clean() { is_text(@source, (old self).at(), @at(), wording.text) }
-    invariant if @is_clean() and not has_mark_at(@source, last_visible) {
+    invariant if @no_mark_refused() { (old self).no_mark_refused() }
+    invariant if @no_mark_refused() { is_text(@source, (old self).at(), @at(), wording.text) }
+    invariant if @no_mark_refused() and not has_mark_at(@source, last_visible) {
       ends_without_mark(@source, (old self).at(), @at(), wording.text)
     }
 
@@ -309,7 +317,7 @@ fn Parser.read_separator(edit self) -> Separator {
 // Reads a field, a group, a run of whitespace or one character of text.
 fn Parser.read_item(edit self, edit place: Place) -> Item {
   proved require not is_end_of_stretch(@source, @at())
-  claim if succeeds and @is_clean() and result is :text(wording) {
+  claim if succeeds and @no_mark_refused() and result is :text(wording) {
     is_text_item(@source, (old self).at(), @at(), wording.text)
   }
 
@@ -319,8 +327,11 @@ fn Parser.read_item(edit self, edit place: Place) -> Item {
     }
   }
 
-  claim if succeeds and @is_clean() { (old self).is_clean() }
-  claim if succeeds and @is_clean() and result is :content(_) { (old place).waiting() is none }
+  claim if succeeds and @no_mark_refused() { (old self).no_mark_refused() }
+  claim if succeeds and @no_mark_refused() and result is :content(_) {
+    (old place).waiting() is none
+  }
+
   claim if succeeds { place.outer == (old place).outer }
   claim if succeeds and result is :text(_) { place == old place }
   claim if succeeds { @input.remaining() < old @input.remaining() }
@@ -387,8 +398,8 @@ fn Parser.read_braces(edit self, edit place: Place) -> Content {
     }
   }
 
-  claim if succeeds and @is_clean() { (old self).is_clean() }
-  claim if succeeds and @is_clean() { (old place).waiting() is none }
+  claim if succeeds and @no_mark_refused() { (old self).no_mark_refused() }
+  claim if succeeds and @no_mark_refused() { (old place).waiting() is none }
   claim if succeeds { place.outer == (old place).outer }
   claim if succeeds { @input.remaining() < old @input.remaining() }
 
@@ -413,18 +424,18 @@ fn Parser.read_brackets(edit self, closer: Char, place: Place) -> Item {
   from place
 
   proved require @next_char() is some(opener) and partner_of(opener) == closer
-  claim if succeeds and @is_clean() and result is :text(wording) {
+  claim if succeeds and @no_mark_refused() and result is :text(wording) {
     is_text_item(@source, (old self).at(), @at(), wording.text)
   }
 
   claim every around: Neighbors {
-    if succeeds and @is_clean() and result is :content(content) {
+    if succeeds and @no_mark_refused() and result is :content(content) {
       is_content(@source, (old self).at(), @at(), content, around)
     }
   }
 
-  claim if succeeds and @is_clean() { (old self).is_clean() }
-  claim if succeeds and @is_clean() and result is :content(_) { place.waiting() is none }
+  claim if succeeds and @no_mark_refused() { (old self).no_mark_refused() }
+  claim if succeeds and @no_mark_refused() and result is :content(_) { place.waiting() is none }
   claim if succeeds { @input.remaining() < old @input.remaining() }
 
   var inside = place.inside_brackets()
@@ -432,7 +443,7 @@ fn Parser.read_brackets(edit self, closer: Char, place: Place) -> Item {
   if group.fallbacks.is_empty()
       and group.brackets is some(pair)
       and group.plain_fallback is some(plain) {
-    proof if @is_clean() {
+    proof if @no_mark_refused() {
       group_is_aside(@source, (old self).at(), @at(), group, pair, plain)
     }
 
@@ -456,8 +467,11 @@ fn Parser.read_group(edit self, closer: Char, edit place: Place) -> Group {
     }
   }
 
-  claim if succeeds and @is_clean() { (old self).is_clean() }
-  claim if succeeds and @is_clean() and result.fallbacks.size > 0 { (old place).waiting() is none }
+  claim if succeeds and @no_mark_refused() { (old self).no_mark_refused() }
+  claim if succeeds and @no_mark_refused() and result.fallbacks.size > 0 {
+    (old place).waiting() is none
+  }
+
   claim if succeeds { place.outer == (old place).outer }
   claim if succeeds { (result.brackets is none) == (closer == '}') }
   claim if succeeds {
@@ -478,8 +492,8 @@ fn Parser.read_group(edit self, closer: Char, edit place: Place) -> Group {
   spec left = @at()
   loop {
     invariant left <= @at() and @next_char() != ' ' and group.brackets is none
-    invariant if @is_clean() { (old self).is_clean() }
-    invariant if @is_clean() and group.fallbacks.size > 0 { (old place).waiting() is none }
+    invariant if @no_mark_refused() { (old self).no_mark_refused() }
+    invariant if @no_mark_refused() and group.fallbacks.size > 0 { (old place).waiting() is none }
     invariant place.outer == (old place).outer
 
     // This is why only the last fallback has to be asked whether it shuts the next one out.
