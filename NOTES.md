@@ -30,4 +30,6 @@
 - An empty fallback is refused.
 - A `}` inside brackets is blamed for closing nothing if no brace is open. If one is open outside the brackets, the innermost bracket is blamed for never being closed.
 - A plain-text fallback counts as present, so it keeps the labels, brackets and groups around it, as far out as a fallback or a template that lacks a needed field.
-- The mistake that's reported is the first that reading is sure of, and a line break comes before any other. Nothing after a mistake is read. A part is read to its end before the text that leads up to it is judged, apart from the mark at a label's outer end, and a fallback is read to its end before it's refused. A column counts characters from 1.
+- The mistake that's reported is the first that reading is sure of, and a line break comes before any other. Nothing after a mistake is read. A part is read to its end before the text that leads up to it is judged, apart from the mark at a label's outer end, and a fallback is read to its end before it's refused. So `{a} kg {{b} x {c}}` is refused for the `x`, and for the `kg` once that's mended.
+- A column counts characters from 1. It's that of the leftmost mark that's refused, of a sign's first mark after the last space, or of the start of the first fallback that could never be printed.
+- A preview that's given several unknown names fails for the first.

@@ -100,6 +100,12 @@ test "plain text of nothing but marks and whitespace is accepted, escaped or not
   expect filled(`{a}< >—< >{b}`, "a") == "A —"
 }
 
+test "a mark that's moved between the parts never dangles, though an escaped one can" {
+  expect filled(`{name}, {title}, {city}`, "title city") == "TITLE, CITY"
+  expect filled(`{name}, {Tel.<: >{phone}}`, "phone") == "Tel.: PHONE"
+  expect filled(`{name}{{title}|\, staff}`, "") == ", staff"
+}
+
 test "each part of a plain fallback, or of brackets with no field, has its own ends" {
   expect mistake_in(`{{a}|x,< >y}`) == (:ambiguous_mark, 7)
   expect mistake_in(`{a} (x,< >y)`) == (:ambiguous_mark, 7)

@@ -16,3 +16,8 @@ test "a mistake inside a part is found before one about where that part stands" 
   expect mistake_in(`{{{a}|x}|{{{b}|y}|{c}}}`) == (:unreachable, 19)
   expect mistake_in(`({a|b}`) == (:bad_name, 2)
 }
+
+test "the mistake that's reported needn't be the leftmost" {
+  expect lacuna.parse(`{a} kg {{b} x {c}}`) fails lacuna.TemplateError { column: 12, .. }
+  expect lacuna.parse(`{a} kg {{b} {c}}`) fails lacuna.TemplateError { column: 4, .. }
+}
