@@ -74,7 +74,6 @@ pub inline fn next_visible(text: Str, start: Size) -> Size {
 
   var at = start
   while char_at(text, at) is some(c) and is_whitespace(c) {
-    invariant start <= at and text.is_boundary(at)
     invariant after_whitespace(text, at) == after_whitespace(text, start)
     decreases text.size - at
 
@@ -91,7 +90,6 @@ pub fn trim_whitespace(text: Str) -> Str {
   start = next_visible(text, 0)
   var end = start, at = start
   while char_at(text, at) is some(c) {
-    invariant start <= end <= at and text.is_boundary(end) and text.is_boundary(at)
     invariant after_whitespace(text, end) == at and not has_whitespace_at(text, at)
     invariant if start == end { end == at } else { ends_visibly(text, end) }
     decreases text.size - at

@@ -117,9 +117,6 @@ fn Parser.read_row(edit self, edit place: Place) -> List<Part> {
       }
     }
 
-    invariant place.outer == (old place).outer
-    invariant if @no_mark_refused() and not is_all_plain(row) { place.outer is none }
-
     place.pass_part()
     start = @input.offset()
     separator = @read_separator()
@@ -169,9 +166,6 @@ fn Parser.read_stretch(edit self, separator: Separator, edit place: Place) -> Li
 
   var stretch: List<Part> = [Part { separator, label_before: first.wording, content }]
   while not @is_at_end_of_stretch() {
-    invariant (old self).at() <= label_end <= @at()
-    invariant stretch.size > 0 and stretch[0].separator == separator
-    invariant place.outer == (old place).outer
     invariant if @no_mark_refused() {
       (old self).no_mark_refused()
         and (old place).outer is none
@@ -252,9 +246,11 @@ fn Parser.read_run(edit self, edit place: Place) -> Run {
 
   var wording = Wording(), last_visible = @input.offset()
   loop {
-    invariant not is_end_of_stretch(@source, @at())
     invariant (old self).at() <= @at() and place == old place and @source.is_boundary(last_visible)
     invariant if @no_mark_refused() { (old self).no_mark_refused() }
+
+    // The wording is all that has been read, and only the item at `last_visible` can be a mark that
+    // ends it.
     invariant if @no_mark_refused() { is_text(@source, (old self).at(), @at(), wording.text) }
     invariant if @no_mark_refused() and not has_mark_at(@source, last_visible) {
       ends_without_mark(@source, (old self).at(), @at(), wording.text)
@@ -494,7 +490,6 @@ fn Parser.read_group(edit self, closer: Char, edit place: Place) -> Group {
     invariant left <= @at() and @next_char() != ' ' and group.brackets is none
     invariant if @no_mark_refused() { (old self).no_mark_refused() }
     invariant if @no_mark_refused() and group.fallbacks.size > 0 { (old place).waiting() is none }
-    invariant place.outer == (old place).outer
 
     // This is why only the last fallback has to be asked whether it shuts the next one out.
     invariant every at in 1..group.fallbacks.size { not usable(group.fallbacks[at - 1], Map()) }
