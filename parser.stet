@@ -214,8 +214,8 @@ fn Parser.read_stretch(edit self, separator: Separator, edit place: Place) -> Li
 }
 
 // Reads a run of text, and the field or group that ends it if there is one. Brackets have to be
-// read to find out which they are.
-fn Parser.read_run(edit self, edit place: Place) -> Run {
+// read to find out which they are. It's inline to save a call at every level of nesting.
+inline fn Parser.read_run(edit self, edit place: Place) -> Run {
   proved require not is_end_of_stretch(@source, @at())
   claim if succeeds { (old self).at() <= result.end <= @at() }
   claim if succeeds {
